@@ -1,0 +1,20 @@
+# Notes
+
+## Open questions about the spec
+- **What if a manual pairing moves an address that exists on the new site?** "Manual pairings always
+  win" and "no rule captures an address that exists" can't both hold. The command refuses to run and
+  names the line, so that neither is broken silently.
+- **What exists on the new site?** The command only knows the new listing. A prefix rule also applies
+  to addresses that are in neither listing, so the listing has to be complete.
+- **What does a listing look like, and which server runs the rules?** The spec doesn't say. README.md
+  gives the formats that were chosen.
+
+## Rules that must always hold
+1. Every matched old address reaches its chosen page in one step.
+2. No rule takes a visitor away from an address that exists on the new site.
+3. A page without a convincing successor stays unmatched, and no prefix rule sweeps it along.
+4. My manual pairings always win.
+5. No visitor is sent round in circles, even from an address that I didn't list.
+6. Every unmatched page is shown to me, the most visited first.
+
+## Other rules
