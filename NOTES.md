@@ -18,3 +18,5 @@
 6. Every unmatched page is shown to me, the most visited first.
 
 ## Other rules
+- Two addresses are the same if they differ only in scheme, host, port, fragment, dot segments or
+  percent-encoding. Case, a trailing slash and the order of a query's parameters all count.

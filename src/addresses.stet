@@ -1,0 +1,94 @@
+// Addresses within a site. Each is kept in one spelling, so that `==` says whether two of them name
+// the same page.
+import url
+
+// `path` begins with a slash, and `params` is the query, split at each `&`. Both are ASCII.
+pub data Address { path: Text, params: List<Text> = [] }
+
+pub Address is Ordered
+
+// An address as it was found in a file. `host` is none if the text didn't name one.
+pub data Location { host: Text? = none, address: Address }
+
+// The two parts of an address differ in which characters have a meaning of their own. A delimiter
+// is never the same as its escape: `a%2Fb` is one name, and `a/b` is two.
+pub table Part | delimiters: Str | punctuation: Str {
+  path         | "/"             | "!&'()+,:;=@"
+  query        | "&+;="          | "!'(),/:?@"
+}
+
+pub fn Address.text(self) -> Text {
+  // Without the dot, a browser would take the first name for a host.
+  path = if @path.starts_with("//") { "/.{@path}" } else { @path }
+  if @params.is_empty() { path } else { "{path}?{@params.join("&")}" }
+}
+
+// Reads a whole http or https address, or a path that begins with a slash.
+pub fn read(text: Str) -> Location? {
+  escaped = escape_blanks(text)
+  parts = try Url.raw_parts(escaped)
+  if parts.host is none and not parts.path.starts_with("/") { return none }
+  Address { path: "/" }.resolve(text)
+}
+
+// Works out where a link on this page leads. Returns none if it isn't to a web page.
+pub fn Address.resolve(self, link: Str) -> Location? {
+  escaped = escape_blanks(link)
+  parts = try Url.raw_parts(escaped)
+  if parts.scheme is some(scheme) and scheme.lower_ascii() is not "http" | "https" { return none }
+
+  if parts.host is none and parts.path.is_empty() and parts.query is none {
+    return Location { address: self }
+  }
+
+  path = if parts.path.starts_with("/") {
+    copy parts.path
+  } else if parts.host is not none {
+    "/"
+  } else if parts.path.is_empty() {
+    @path
+  } else {
+    "{@path.cut_last('/').0}/{parts.path}"
+  }
+
+  query = respell(parts.query else "", :query)
+  Location {
+    host: parts.host.map(host => copy host.lower_ascii().trim_prefix("www.")),
+    address: Address {
+      path: url.remove_dot_segments(respell(path, :path)),
+      params: if query.is_empty() { [] } else { query.split('&').map(param => copy param) },
+    },
+  }
+}
+
+fn escape_blanks(text: Str) -> Text { text.trim().replace(" ", "%20") }
+
+// Writes letters, digits and the part's punctuation plainly, and all else as an upper-case escape.
+fn respell(text: Str, part: Part) -> Text {
+  var spelled = "", at = 0
+  while at < text.size {
+    escaped = escape_at(text, at)
+    byte = escaped else text.bytes[at]
+    is_plain = if part.delimiters.bytes.has(byte) {
+      escaped is none
+    } else {
+      byte.is_letter()
+        or byte.is_digit()
+        or "-._~".bytes.has(byte)
+        or part.punctuation.bytes.has(byte)
+    }
+
+    if is_plain { spelled.push_char(Char(byte)) } else { spelled.add(escape(byte)) }
+    at += if escaped is none { 1 } else { 3 }
+  }
+
+  spelled
+}
+
+// The byte that an escape such as `%2f` stands for, if one begins at this position.
+pub fn escape_at(text: [u8], at: Int) -> u8? {
+  ['%', high, low] = try text.slice(at, at + 3) else return none
+  u8((try high.to_digit(16)) * 16 + (try low.to_digit(16)))
+}
+
+pub fn escape(byte: u8) -> Text { "%{Int(byte).hex(2).upper_ascii()}" }

@@ -1,0 +1,45 @@
+fn spelling(text: Str) -> Text? { read(text)?.address.text() }
+
+test spelling {
+  "/about.html"                              => "/about.html"
+  " https://example.com "                    => "/"
+  "http://example.com:8080/a/b/?x=1&y=2#top" => "/a/b/?x=1&y=2"
+  "/a?"                                      => "/a"
+  "/café menu"                               => "/caf%C3%A9%20menu"
+  "/caf%c3%a9%20menu"                        => "/caf%C3%A9%20menu"
+  "/%7Eann/%28old%29"                        => "/~ann/(old)"
+  "/a%2fb?q=a%26b+c%2B"                      => "/a%2Fb?q=a%26b+c%2B"
+  "/100%"                                    => "/100%25"
+  "/$5*\""                                   => "/%245%2A%22"
+  "/a/./b/%2e%2e/c"                          => "/a/c"
+  "https://example.com//other.example"       => "/.//other.example"
+  ""                                         => none
+  "about.html"                               => none
+  "example.com/about"                        => none
+  "ftp://example.com/a"                      => none
+  "/a\nb"                                    => none
+}
+
+test "a host is the same with or without www, in any case" {
+  expect read("https://WWW.Example.com/a")?.host == "example.com"
+  expect read("/a") is some(location) and location.host is none
+}
+
+fn link_target(link: Str) -> Text? {
+  Address { path: "/shop/tea.php", params: ["id=1"] }.resolve(link)?.address.text()
+}
+
+test link_target {
+  "pots.html"              => "/shop/pots.html"
+  "../about/"              => "/about/"
+  "../../../about/"        => "/about/"
+  "/contact"               => "/contact"
+  "?id=2"                  => "/shop/tea.php?id=2"
+  "#top"                   => "/shop/tea.php?id=1"
+  "mailto:ann@example.com" => none
+}
+
+test "an address that was written out reads back as itself" (text: Text) {
+  location = read("/a{text}") else return
+  expect read(location.address.text()) == location
+}
