@@ -1,0 +1,95 @@
+// Reads the saved listing of a site.
+import json { Json }
+import ./addresses { Address }
+
+pub type Visits = Int where it >= 0, "can't be negative"
+
+// `links` holds the positions in the site of the other pages that this one links to, in order.
+pub data Page { title: Text, text: Text, links: List<Int>, visits: Visits }
+
+// The pages are in order of address, so that no result depends on the order of a listing's lines.
+pub data Site { pages: Map<Address, Page> }
+
+// A mistake in one of the user's files.
+pub data BadLine { line: Int, message: Text }
+
+// A page as a listing gives it.
+pub data Entry is Json {
+  address: Text,
+  title: Text? = none,
+  text: Text? = none,
+  links: List<Text> = [],
+  visits: Visits? = none,
+}
+
+// Collects entries, whose links can't be looked up until all of them are known.
+pub type Builder { host: Text? = none, drafts: Map<Address, Draft> = Map() }
+
+data Draft { title: Text = "", text: Text = "", links: List<Text> = [], visits: Visits = 0 }
+
+// Reads JSON Lines, with an object for each page.
+pub fn read(listing: Str) -> Site {
+  var builder = Builder.new()
+  for index, row in listing.trim_prefix("\u{feff}").lines() {
+    if row.is_blank() { continue }
+    line = index + 1
+    entry = json.decode<Entry>(row) catch e { fail BadLine { line, message: "{e}" } }
+    builder.add(entry, line)
+  }
+
+  builder.finish()
+}
+
+pub fn read_location(text: Str, line: Int) -> addresses.Location {
+  addresses.read(text) else fail BadLine {
+    line,
+    message: "{json.quote(text)} isn't an address that begins with /, http:// or https://",
+  }
+}
+
+pub fn Builder.new() -> Builder { Builder {} }
+
+// Crawlers often list a page twice, as under http and https, so such entries are combined.
+pub fn Builder.add(edit self, entry: Entry, line: Int) {
+  location = read_location(entry.address, line)
+  if location.host is some(host) {
+    if @host is some(earlier) and earlier != host {
+      fail BadLine { line, message: "this page is on {host}, but an earlier one is on {earlier}" }
+    }
+
+    @host = host
+  }
+
+  edit draft = @drafts.get_or_insert(location.address, Draft {})
+  draft.visits = draft.visits.checked_add(entry.visits else 0)
+    else fail BadLine { line, message: "this page has too many visits to count" }
+  keep_longer(edit draft.title, entry.title else "")
+  keep_longer(edit draft.text, entry.text else "")
+  draft.links.extend(entry.links)
+}
+
+fn keep_longer(edit kept: Text, other: Str) {
+  if (other.size, other) > (kept.size, kept[..]) { kept = other }
+}
+
+pub fn Builder.finish(take self) -> Site {
+  var pages = Map<Address, Page>()
+  for address in @drafts.keys().sorted() {
+    pages[address] = Page { title: "", text: "", links: [], visits: 0 }
+  }
+
+  host = @host
+  for (address, draft) in take @drafts.into_list() {
+    var links = draft.links.filter_map(link => {
+      target = try address.resolve(link)
+      is_on_site = target.host is none or target.host == host
+      if is_on_site and target.address != address { pages.position(target.address) } else { none }
+    })
+
+    links.sort()
+    links.dedup()
+    pages[address] = Page { title: draft.title, text: draft.text, links, visits: draft.visits }
+  }
+
+  Site { pages }
+}
