@@ -1,0 +1,43 @@
+// Reads the pairings that the user made by hand.
+import ./addresses { Address, Outcome }
+import ./listings { BadLine, Site }
+
+pub type Pairings = Map<Address, Outcome>
+
+// Each line is `OLD NEW`, or `OLD -` for a page that mustn't be redirected. A pairing that no safe
+// rule could carry out is refused here, since it can't be overruled later.
+pub fn read(text: Str, new_site: Site) -> Pairings {
+  var pairings = Pairings()
+  for index, row in text.trim_prefix("\u{feff}").lines() {
+    if row.is_blank() or row.trim().starts_with("#") { continue }
+    line = index + 1
+    (source, outcome) = read_pairing(row, line)
+    if outcome is :go(target) and not new_site.pages.has(target) {
+      fail BadLine { line, message: "{target.text()} isn't in the new site's listing" }
+    }
+
+    if outcome is :go(_) and new_site.pages.has(source) and outcome != :go(source) {
+      fail BadLine {
+        line,
+        message: "{source.text()} exists on the new site, so it can't be redirected",
+      }
+    }
+
+    choice: Outcome = if outcome == :go(source) { :stay } else { outcome }
+    if pairings.get(source) is some(earlier) and earlier != choice {
+      fail BadLine { line, message: "an earlier line pairs {source.text()} differently" }
+    }
+
+    pairings[source] = choice
+  }
+
+  pairings
+}
+
+fn read_pairing(row: Str, line: Int) -> (Address, Outcome) {
+  [first, second] = row.words().list()
+    else fail BadLine { line, message: "expected an old address, and then a new address or -" }
+
+  source = listings.read_location(first, line).address
+  (source, if second == "-" { :stay } else { :go(listings.read_location(second, line).address) })
+}

@@ -1,0 +1,35 @@
+import ./samples { at, page, site }
+
+fn new_site() -> Site { site([page("/about/"), page("/shop/")]) }
+
+test "several pages may be paired with one, or with none" {
+  pairings = read(
+    "# Checked with Ann\n/team.html\t/about/\n\nhttps://example.com/story  /about/\n/sale -\n/sale -\n/shop/ /shop/\n",
+    new_site(),
+  )
+
+  expect pairings.into_list() == [
+    (at("/team.html"), :go(at("/about/"))),
+    (at("/story"), :go(at("/about/"))),
+    (at("/sale"), :stay),
+    (at("/shop/"), :stay),
+  ]
+}
+
+fn refusal(second_line: Str) -> Text {
+  _ = read("/team.html /about/\n{second_line}", new_site()) catch e {
+    return "{e.line}: {e.message}"
+  }
+
+  "accepted"
+}
+
+test refusal {
+  "/a /abuot/"     => "2: /abuot/ isn't in the new site's listing"
+  "/a /a"          => "2: /a isn't in the new site's listing"
+  "/shop/ /about/" => "2: /shop/ exists on the new site, so it can't be redirected"
+  "/team.html -"   => "2: an earlier line pairs /team.html differently"
+  "/a"             => "2: expected an old address, and then a new address or -"
+  "/a b /about/"   => "2: expected an old address, and then a new address or -"
+  "a /about/"      => `2: "a" isn't an address that begins with /, http:// or https://`
+}

@@ -1,0 +1,28 @@
+// Builds the addresses and sites that tests use.
+import ./addresses { Address }
+import ./listings { Entry, Site }
+
+pub fn at(text: Str) -> Address {
+  location = addresses.read(text) else panic("a test's address is valid")
+  location.address
+}
+
+// `links` is separated by spaces.
+pub fn page(
+  address: Str,
+  title: Str = "",
+  text: Str = "",
+  links: Str = "",
+  visits: Int = 0,
+) -> Entry {
+  Entry { address, title, text, links: links.words().map(link => copy link), visits }
+}
+
+pub fn site(entries: [Entry]) -> Site {
+  var builder = listings.Builder.new()
+  for index, entry in entries {
+    builder.add(entry, index + 1) catch _ { panic("a test's listing is valid") }
+  }
+
+  builder.finish()
+}
