@@ -24,3 +24,5 @@
   that names a host counts only if the listing's own addresses name the same one.
 - A page that's listed twice is one page, with its visits added up, all of its links, and the longer
   title and text.
+- Words are compared without case, accents or a final s. A word on at least three pages and four
+  fifths of either site belongs to its template, and is ignored.

@@ -1,0 +1,120 @@
+// Measures how much distinctive wording an old page shares with a new one. Pages are named by their
+// positions in their sites.
+import parallel
+import ./addresses { Address }
+import ./listings { Page, Site }
+import ./words
+
+// A search stops before it has looked at more pages than this. Its rarest words come first, and
+// the rest say little about where a page went.
+const search_budget = 2000
+
+// Holds one kind of wording, such as the titles, for every page of both sites.
+pub type Index {
+  old_pages: List<Profile>,
+  new_pages: List<Profile>,
+  rarity: List<F64>,  // For each word, from 0 for the template's to 1 for one page's own.
+  postings: List<List<Posting>>,  // For each word, the new pages that have it.
+}
+
+// A page's distinctive words, in order. The squares of their weights add up to 1.
+type Profile = List<Term>
+
+data Term { word: Int, weight: F64 }
+data Posting { page: Int, weight: F64 }
+data Tally { word: Int, count: Int }
+
+// `text_of` chooses the part of a page to compare.
+pub fn Index.new(old_site: Site, new_site: Site, text_of: fn(Address, Page) -> Text) -> Index {
+  var vocabulary = Map<Text, ()>()
+  old_tallies =
+    old_site.pages.map((address, page) => tally(text_of(address, page), edit vocabulary))
+  new_tallies =
+    new_site.pages.map((address, page) => tally(text_of(address, page), edit vocabulary))
+
+  // Each site has a template of its own, so a word has to be rare on both to count.
+  old_rarity = rarities(old_tallies, vocabulary.size)
+  new_rarity = rarities(new_tallies, vocabulary.size)
+  rarity = List.filled_by(vocabulary.size, word => min(old_rarity[word], new_rarity[word]))
+
+  old_pages = parallel.map(old_tallies, tallies => profile(tallies, rarity))
+  new_pages = parallel.map(new_tallies, tallies => profile(tallies, rarity))
+  var postings = List.filled(vocabulary.size, List<Posting>())
+  for page, terms in new_pages {
+    for term in terms {
+      postings[term.word].push(Posting { page, weight: term.weight })
+    }
+  }
+
+  Index { old_pages, new_pages, rarity, postings }
+}
+
+fn tally(text: Str, edit vocabulary: Map<Text, ()>) -> List<Tally> {
+  var ids = words.split(text).map(word => vocabulary.position_or_insert(word, ()))
+  ids.sort()
+  ids.chunks_by(id => id).map(run => Tally { word: run[0], count: run.size })
+}
+
+// Whether something that's on this many of a site's pages is part of its header, menu or footer.
+pub fn is_template(pages_with_it: Int, page_count: Int) -> Bool {
+  pages_with_it >= 3 and pages_with_it * 5 >= page_count * 4
+}
+
+fn rarities(pages: [List<Tally>], word_count: Int) -> List<F64> {
+  var page_counts = List.filled(word_count, 0)
+  for tallies in pages {
+    for entry in tallies { page_counts[entry.word] += 1 }
+  }
+
+  page_counts.map(count => if count <= 1 {
+    1.0
+  } else if is_template(count, pages.size) {
+    0.0
+  } else {
+    1.0 - F64(count).ln() / F64(pages.size + 1).ln()
+  })
+}
+
+fn profile(tallies: [Tally], rarity: [F64]) -> Profile {
+  var terms = tallies.filter(entry => rarity[entry.word] > 0.0).map(entry => Term {
+    word: entry.word,
+    weight: rarity[entry.word] * (1.0 + F64(entry.count).ln()).sqrt(),
+  })
+
+  length = terms.sum(term => term.weight * term.weight).sqrt()
+  for edit term in terms { term.weight /= length }
+  terms
+}
+
+// Returns at most `count` new pages that share the most of this old page's rarest words.
+pub fn Index.search(self, old_page: Int, count: Size) -> List<Int> {
+  var overlaps = Map<Int, F64>(), budget = search_budget
+  for term in @old_pages[old_page].sorted_by(term => @postings[term.word].size) {
+    budget -= @postings[term.word].size
+    if budget < 0 { break }
+    for posting in @postings[term.word] {
+      overlaps.get_or_insert(posting.page, 0.0) += term.weight * (term.weight + posting.weight)
+    }
+  }
+
+  var ranked = overlaps.into_list()
+  ranked.sort_by(((page, overlap)) => (-overlap, page))
+  ranked.first_items(count).map(((page, _)) => page)
+}
+
+// Returns a number from 0 to 1. Half of it is how alike the pages are as wholes. The other half is
+// how much of the old page is in the new one, which stays high when several pages were merged.
+pub fn Index.similarity(self, old_page: Int, new_page: Int) -> F64 {
+  new_terms = @new_pages[new_page]
+  var alike = 0.0, contained = 0.0, shared_words = 0.0, at = 0
+  for term in @old_pages[old_page] {
+    while at < new_terms.size and new_terms[at].word < term.word { at += 1 }
+    if at == new_terms.size or new_terms[at].word != term.word { continue }
+    alike += term.weight * new_terms[at].weight
+    contained += term.weight * term.weight
+    shared_words += @rarity[term.word] * @rarity[term.word]
+  }
+
+  // A long page can contain a word or two by chance.
+  (alike + contained * shared_words / (shared_words + 1.0)) / 2.0
+}
