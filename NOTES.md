@@ -26,3 +26,7 @@
   title and text.
 - Words are compared without case, accents or a final s. A word on at least three pages and four
   fifths of either site belongs to its template, and is ignored.
+- An old address that exists on the new site is never redirected, even if its wording moved elsewhere.
+- An index file, such as /shop/index.html, is paired with its folder if that's on the new site,
+  whatever its wording. Only a manual pairing comes before that.
+- A manual pairing may start from an address that the old listing lacks.

@@ -26,6 +26,15 @@ pub fn Address.text(self) -> Text {
   if @params.is_empty() { path } else { "{path}?{@params.join("&")}" }
 }
 
+// Splits the path before its ending, which is a slash, an extension such as `.html`, or nothing.
+pub fn Address.split_ending(self) -> (Str, Str) {
+  if @path.strip_suffix("/") is some(stem) { return (stem, "/") }
+
+  name = @path.cut_last('/').1 else @path
+  at = @path.size - name.size + (name.find_last('.') else name.size)
+  (@path[..at], @path[at..])
+}
+
 // Reads a whole http or https address, or a path that begins with a slash.
 pub fn read(text: Str) -> Location? {
   escaped = escape_blanks(text)

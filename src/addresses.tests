@@ -43,3 +43,12 @@ test "an address that was written out reads back as itself" (text: Text) {
   location = read("/a{text}") else return
   expect read(location.address.text()) == location
 }
+
+fn ending(text: Str) -> Text? { copy (try read(text)).address.split_ending().1 }
+
+test ending {
+  "/"                => "/"
+  "/v1.2/"           => "/"
+  "/v1.2/notes"      => ""
+  "/v1.2.html?a=b.c" => ".html"
+}

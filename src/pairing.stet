@@ -1,0 +1,63 @@
+// Decides what becomes of each old address.
+import ./addresses { Address, Outcome }
+import ./listings { Site }
+import ./manual
+import ./matching { Doubt, Guess }
+
+pub type Verdict =
+  | stays  // The address exists on the new site.
+  | by_hand(Address)
+  | dismissed  // The user asked for no redirect.
+  | matched(Guess)
+  | index_of(Address)  // The page was the index file of a folder that still exists.
+  | doubted(Guess, Doubt)
+  | nothing_alike
+
+pub type Verdicts = Map<Address, Verdict>
+
+pub fn Verdict.outcome(self) -> Outcome {
+  match self {
+    :by_hand(target) | :index_of(target) => :go(target)
+    :matched(guess) => :go(guess.target)
+    :stays | :dismissed | :doubted(_, _) | :nothing_alike => :stay
+  }
+}
+
+// Gives a verdict on every address in the old listing or the manual pairings, in order of address.
+pub fn pair(old_site: Site, new_site: Site, pairings: manual.Pairings) -> Verdicts {
+  guesses = matching.guesses(old_site, new_site)
+  var verdicts = Verdicts()
+  for address in (old_site.pages.keys() + pairings.keys()).sorted() {
+    verdicts[address] = decide(address, new_site, pairings, guesses)
+  }
+
+  verdicts
+}
+
+fn decide(
+  address: Address,
+  new_site: Site,
+  pairings: manual.Pairings,
+  guesses: Map<Address, Guess>,
+) -> Verdict {
+  if new_site.pages.has(address) { return :stays }
+
+  if pairings.get(address) is some(choice) {
+    return if choice is :go(target) { :by_hand(target) } else { :dismissed }
+  }
+
+  if folder_of_index(address) is some(folder) and new_site.pages.has(folder) {
+    return :index_of(folder)
+  }
+
+  guess = guesses.get(address) else return :nothing_alike
+  if guess.doubt() is some(doubt) { :doubted(guess, doubt) } else { :matched(guess) }
+}
+
+// A server shows the same page for /shop/index.html as for /shop/.
+fn folder_of_index(address: Address) -> Address? {
+  (stem, ending) = address.split_ending()
+  if not address.params.is_empty() { return none }
+  if ending is not ".html" | ".htm" | ".shtml" | ".php" | ".asp" | ".aspx" { return none }
+  Address { path: "{try stem.strip_suffix("/index")}/" }
+}

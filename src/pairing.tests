@@ -1,0 +1,83 @@
+import ./listings { Entry }
+import ./samples { at, page, site }
+
+const lapsang = "A black tea from Fujian that is dried over pinewood fires, and tastes of smoke."
+const kettle = "Cast in iron at Morioka, this kettle keeps water hot for an hour."
+const ann = "Ann founded the business in 1998 after ten years as a buyer in Calcutta."
+const bo = "Bo blends every batch by hand, and runs our Saturday tastings."
+
+// Returns a line for each old address. The new site also has two pages that nothing should match.
+fn paired(old_pages: [Entry], new_pages: [Entry], pairings: Str = "") -> List<Text> {
+  new_site = site(
+    new_pages + [
+      page("/privacy/", "Privacy", "We keep your name for as long as the law requires."),
+      page("/jobs/", "Jobs", "There are no vacancies at the moment."),
+    ]
+  )
+
+  pair(site(old_pages), new_site, manual.read(pairings, new_site)).map((address, verdict) => {
+    if verdict.outcome() is :go(target) { return "{address.text()} {target.text()}" }
+    if verdict is :doubted(_, :ambiguous) { return "{address.text()} ambiguous" }
+    "{address.text()} {if verdict is :stays { "stays" } else { "-" }}"
+  })
+}
+
+test "pages are paired by wording, whatever their addresses" {
+  expect paired(
+    [page("/item.php?id=1", "Lapsang", lapsang), page("/item.php?id=2", "Kettle", kettle)],
+    [
+      page("/shop/1/", "Iron kettle", kettle),
+      page(
+        "/shop/2/",
+        "Lapsang souchong",
+        "Dried over pinewood, this Fujian black tea tastes of smoke.",
+      ),
+    ],
+  ) == ["/item.php?id=1 /shop/2/", "/item.php?id=2 /shop/1/"]
+}
+
+test "several old pages merge into one" {
+  expect paired(
+    [page("/ann", "Ann", ann), page("/bo", "Bo", bo), page("/kettle", "Kettle", kettle)],
+    [page("/about/", "About us", "{ann} {bo}")],
+  ) == ["/ann /about/", "/bo /about/", "/kettle -"]
+}
+
+test "a page that fits two successors equally stays unmatched" {
+  expect paired(
+    [page("/a", "Kettle", kettle)],
+    [page("/b", "Kettle", kettle), page("/c", "Kettle", kettle)],
+  ) == ["/a ambiguous"]
+}
+
+test "a reused title or address isn't convincing by itself" {
+  expect paired([page("/offer.html", "Offer", kettle)], [page("/offer/", "Offer", lapsang)])
+    == ["/offer.html -"]
+}
+
+test "an address that still exists stays, even if its wording moved" {
+  expect paired(
+    [page("/a", "Kettle", kettle)],
+    [page("/a", "Ann", ann), page("/b", "Kettle", kettle)],
+  ) == ["/a stays"]
+}
+
+test "manual pairings beat a perfect match, and needn't be in the old listing" {
+  expect paired(
+    [page("/a", "Kettle", kettle), page("/b", "Ann", ann)],
+    [page("/kettle", "Kettle", kettle), page("/ann", "Ann", ann)],
+    "/a /jobs/\n/b -\n/flyer /ann",
+  ) == ["/a /jobs/", "/b -", "/flyer /ann"]
+}
+
+test "an index file goes to its folder" {
+  expect paired([page("/index.html", "Ann", ann), page("/index.php?id=2", "Bo", bo)], [page("/")])
+    == ["/index.html /", "/index.php?id=2 -"]
+}
+
+test "a file without text is paired by its name" {
+  expect paired(
+    [page("/files/price-list.pdf"), page("/files/map.pdf")],
+    [page("/media/price_list.pdf")],
+  ) == ["/files/map.pdf -", "/files/price-list.pdf /media/price_list.pdf"]
+}
