@@ -1,0 +1,2 @@
+# The trade page was written afresh.
+/wholesale.html /trade/
