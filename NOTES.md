@@ -30,3 +30,4 @@
 - An index file, such as /shop/index.html, is paired with its folder if that's on the new site,
   whatever its wording. Only a manual pairing comes before that.
 - A manual pairing may start from an address that the old listing lacks.
+- Links to a page that four fifths of a site links to are its menu, and make no neighbors.

@@ -2,10 +2,13 @@
 import parallel
 import ./addresses { Address }
 import ./listings { Page, Site }
+import ./neighbors
 import ./wording
 
 const shortlist_size = 10  // From each of the two searches.
+const neighbor_rounds = 3  // How many links away a pair can help to make another.
 const name_points = 30
+const neighbor_points = 30
 const convincing_score = 50
 const convincing_wording = 10
 const convincing_lead = 8
@@ -13,7 +16,7 @@ const convincing_lead = 8
 pub type Points = Int where 0 <= it <= 100
 
 // `name` is for the title and the words in the address.
-pub data Evidence { wording: Points, name: Points }
+pub data Evidence { wording: Points, name: Points, neighbors: Points = 0 }
 
 // `runner_up` is the score of the next best page.
 pub data Guess { target: Address, evidence: Evidence, runner_up: Int }
@@ -25,7 +28,7 @@ pub table Doubt | reason: Str {
 
 data Candidate { page: Int, evidence: Evidence }
 
-pub fn Evidence.score(self) -> Int { @wording + @name }
+pub fn Evidence.score(self) -> Int { @wording + @name + @neighbors }
 
 // Returns none if the guess is convincing.
 pub fn Guess.doubt(self) -> Doubt? {
@@ -35,11 +38,33 @@ pub fn Guess.doubt(self) -> Doubt? {
   none
 }
 
-// Has an entry for each old page that shares any distinctive wording with a new one.
-pub fn guesses(old_site: Site, new_site: Site) -> Map<Address, Guess> {
+// Has an entry for each old page that shares any distinctive wording with a new one. `settled` has
+// the old addresses whose successor, or lack of one, doesn't depend on a guess.
+pub fn guesses(
+  old_site: Site,
+  new_site: Site,
+  settled: Map<Address, Address?>,
+) -> Map<Address, Guess> {
   bodies = wording.Index(old_site, new_site, body_of)
   names = wording.Index(old_site, new_site, name_of)
-  shortlists = parallel.filled_by(old_site.pages.size, page => shortlist(page, bodies, names))
+  var shortlists = parallel.filled_by(old_site.pages.size, page => shortlist(page, bodies, names))
+
+  graphs = neighbors.Graphs(old_site, new_site)
+  for _ in 0..neighbor_rounds {
+    successors = List.filled_by(old_site.pages.size, page => {
+      target =
+        settled.get(old_site.pages.key_at(page)) else convincing_target(shortlists[page], new_site)
+      new_site.pages.position(try target)
+    })
+
+    comparison = graphs.compare(successors)
+    shortlists.parallel_each((page, edit candidates) => {
+      for edit candidate in candidates {
+        candidate.evidence.neighbors =
+          points(comparison.similarity(page, candidate.page), neighbor_points)
+      }
+    })
+  }
 
   var found = Map<Address, Guess>()
   for page, candidates in shortlists {
@@ -47,6 +72,11 @@ pub fn guesses(old_site: Site, new_site: Site) -> Map<Address, Guess> {
   }
 
   found
+}
+
+fn convincing_target(candidates: [Candidate], new_site: Site) -> Address? {
+  guess = try best_guess(candidates, new_site)
+  if guess.doubt() is none { guess.target } else { none }
 }
 
 // A file such as a PDF is often listed without its text, and then its name is all that it has.

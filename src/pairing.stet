@@ -25,32 +25,41 @@ pub fn Verdict.outcome(self) -> Outcome {
 
 // Gives a verdict on every address in the old listing or the manual pairings, in order of address.
 pub fn pair(old_site: Site, new_site: Site, pairings: manual.Pairings) -> Verdicts {
-  guesses = matching.guesses(old_site, new_site)
+  var settled = Map<Address, Address?>()
+  for address, _ in old_site.pages {
+    verdict = settle(address, new_site, pairings) else continue
+    settled[address] = if verdict.outcome() is :go(target) {
+      target
+    } else if verdict is :stays {
+      address
+    } else {
+      none
+    }
+  }
+
+  guesses = matching.guesses(old_site, new_site, settled)
   var verdicts = Verdicts()
   for address in (old_site.pages.keys() + pairings.keys()).sorted() {
-    verdicts[address] = decide(address, new_site, pairings, guesses)
+    verdicts[address] = settle(address, new_site, pairings) else judge(guesses.get(address))
   }
 
   verdicts
 }
 
-fn decide(
-  address: Address,
-  new_site: Site,
-  pairings: manual.Pairings,
-  guesses: Map<Address, Guess>,
-) -> Verdict {
+// Returns the verdict on an address if it doesn't depend on the page's wording.
+fn settle(address: Address, new_site: Site, pairings: manual.Pairings) -> Verdict? {
   if new_site.pages.has(address) { return :stays }
 
   if pairings.get(address) is some(choice) {
     return if choice is :go(target) { :by_hand(target) } else { :dismissed }
   }
 
-  if folder_of_index(address) is some(folder) and new_site.pages.has(folder) {
-    return :index_of(folder)
-  }
+  folder = try folder_of_index(address)
+  if new_site.pages.has(folder) { :index_of(folder) } else { none }
+}
 
-  guess = guesses.get(address) else return :nothing_alike
+fn judge(best: Guess?) -> Verdict {
+  guess = best else return :nothing_alike
   if guess.doubt() is some(doubt) { :doubted(guess, doubt) } else { :matched(guess) }
 }
 

@@ -81,3 +81,47 @@ test "a file without text is paired by its name" {
     [page("/media/price_list.pdf")],
   ) == ["/files/map.pdf -", "/files/price-list.pdf /media/price_list.pdf"]
 }
+
+test "neighbors tell identical pages apart, one link after another" {
+  care = "Rinse it in warm water and never use soap."
+  delivery = "Posted within two days, in a padded box."
+  expect paired(
+    [
+      page("/1", "Lapsang", lapsang, links: "/3"),
+      page("/2", "Kettle", kettle, links: "/4"),
+      page("/3", "Care", care, links: "/5"),
+      page("/4", "Care", care, links: "/6"),
+      page("/5", "Delivery", delivery),
+      page("/6", "Delivery", delivery),
+    ],
+    [
+      page("/a", "Lapsang", lapsang, links: "/d"),
+      page("/b", "Kettle", kettle, links: "/c"),
+      page("/c", "Care", care, links: "/f"),
+      page("/d", "Care", care, links: "/e"),
+      page("/e", "Delivery", delivery),
+      page("/f", "Delivery", delivery),
+    ],
+  ) == ["/1 /a", "/2 /b", "/3 /d", "/4 /c", "/5 /e", "/6 /f"]
+}
+
+test "a rewritten page is matched only if its neighbors agree, even ones paired by hand" {
+  links = each("", "/people")
+  verdicts = paired(
+    [page("/ann", "Founder", ann, links: "/staff"), page("/staff", "Staff", bo)],
+    [
+      page("/story", "Founder", "Since 1998 we have been run by Ann, who loves Calcutta.", links),
+      page("/people", "People", "Meet everyone."),
+    ],
+    "/staff /people",
+  )
+
+  expect verdicts[0] == if links.is_empty() { "/ann -" } else { "/ann /story" }
+}
+
+test "neighbors never match pages that share no wording" {
+  expect paired(
+    [page("/list", links: "/offer.html"), page("/offer.html", "", kettle)],
+    [page("/list", links: "/offer/"), page("/offer/", "", "Bo blends every batch.")],
+  ) == ["/list stays", "/offer.html -"]
+}

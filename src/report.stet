@@ -7,7 +7,9 @@ import ./pairing { Verdict, Verdicts }
 // A spreadsheet with a row for each old address, to review the pairs by.
 pub fn pairs(old_site: Site, verdicts: Verdicts) -> Text {
   var sheet = csv.Writer.for_people(',', line_ending: :lf)
-  sheet.write_row(["old", "new", "verdict", "visits", "closest", "wording", "name", "runner_up"])
+  sheet.write_row([
+    "old", "new", "verdict", "visits", "closest", "wording", "name", "neighbors", "runner_up",
+  ])
   for address, verdict in verdicts {
     target = if verdict.outcome() is :go(chosen) { chosen.text() } else { "" }
     evidence = match verdict {
@@ -15,9 +17,10 @@ pub fn pairs(old_site: Site, verdicts: Verdicts) -> Text {
         guess.target.text(),
         "{guess.evidence.wording}",
         "{guess.evidence.name}",
+        "{guess.evidence.neighbors}",
         "{guess.runner_up}",
       ]
-      else => ["", "", "", ""]
+      else => ["", "", "", "", ""]
     }
 
     sheet.write_row(
