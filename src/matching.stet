@@ -19,14 +19,19 @@ pub type Points = Int where 0 <= it <= 100
 pub data Evidence { wording: Points, name: Points, neighbors: Points = 0 }
 
 // `runner_up` is the score of the next best page.
-pub data Guess { target: Address, evidence: Evidence, runner_up: Int }
+pub data Guess { target: Address, evidence: Evidence, runner_up: Int, is_lookalike: Bool }
 
 pub table Doubt | reason: Str {
   weak          | "too little in common"
   ambiguous     | "another page fits as well"
+  lookalike     | "only resembles another old page"
 }
 
+// A new page that an old one might be paired with.
 data Candidate { page: Int, evidence: Evidence }
+
+// An old page whose best candidate is a certain new one.
+data Claimant { page: Int, evidence: Evidence, runner_up: Int }
 
 pub fn Evidence.score(self) -> Int { @wording + @name + @neighbors }
 
@@ -35,6 +40,7 @@ pub fn Guess.doubt(self) -> Doubt? {
   score = @evidence.score()
   if score < convincing_score or @evidence.wording < convincing_wording { return :weak }
   if @runner_up > score - convincing_lead { return :ambiguous }
+  if @is_lookalike { return :lookalike }
   none
 }
 
@@ -50,32 +56,27 @@ pub fn guesses(
   var shortlists = parallel.filled_by(old_site.pages.size, page => shortlist(page, bodies, names))
 
   graphs = neighbors.Graphs(old_site, new_site)
+  var found = choose(shortlists, bodies, old_site, new_site)
   for _ in 0..neighbor_rounds {
-    successors = List.filled_by(old_site.pages.size, page => {
-      target =
-        settled.get(old_site.pages.key_at(page)) else convincing_target(shortlists[page], new_site)
+    comparison = graphs.compare(old_site.pages.map((address, _) => {
+      target = settled.get(address) else convincing_target(try found.get(address))
       new_site.pages.position(try target)
-    })
+    }))
 
-    comparison = graphs.compare(successors)
     shortlists.parallel_each((page, edit candidates) => {
       for edit candidate in candidates {
-        candidate.evidence.neighbors =
-          points(comparison.similarity(page, candidate.page), neighbor_points)
+        similarity = comparison.similarity(page, candidate.page)
+        candidate.evidence.neighbors = points(similarity, neighbor_points)
       }
     })
-  }
 
-  var found = Map<Address, Guess>()
-  for page, candidates in shortlists {
-    found[old_site.pages.key_at(page)] = best_guess(candidates, new_site) else continue
+    found = choose(shortlists, bodies, old_site, new_site)
   }
 
   found
 }
 
-fn convincing_target(candidates: [Candidate], new_site: Site) -> Address? {
-  guess = try best_guess(candidates, new_site)
+fn convincing_target(guess: Guess) -> Address? {
   if guess.doubt() is none { guess.target } else { none }
 }
 
@@ -106,12 +107,36 @@ fn points(share: F64, most: Points) -> Points {
   (share * F64(most)).round().to_int(0, 100) else panic("a share is from 0 to 1")
 }
 
-fn best_guess(candidates: [Candidate], new_site: Site) -> Guess? {
-  ranked = candidates.sorted_by(candidate => -candidate.evidence.score())
-  best = try ranked.first()
-  Guess {
-    target: new_site.pages.key_at(best.page),
-    evidence: best.evidence,
-    runner_up: ranked.get(1)?.evidence.score() else 0,
+// Takes each old page's best candidate. Where several choose the same new page, each is compared
+// with the one that fits it best.
+fn choose(
+  shortlists: [List<Candidate>],
+  bodies: wording.Index,
+  old_site: Site,
+  new_site: Site,
+) -> Map<Address, Guess> {
+  var claimants = Map<Int, List<Claimant>>()
+  for page, candidates in shortlists {
+    ranked = candidates.sorted_by(candidate => -candidate.evidence.score())
+    best = ranked.first() else continue
+    runner_up = ranked.get(1)?.evidence.score() else 0
+    claimants.get_or_insert(best.page, [])
+      .push(Claimant { page, evidence: best.evidence, runner_up })
   }
+
+  var found = Map<Address, Guess>()
+  for target, group in claimants {
+    rival = group.max_by(claimant => claimant.evidence.score()) else panic("no group is empty")
+    for claimant in group {
+      found[old_site.pages.key_at(claimant.page)] = Guess {
+        target: new_site.pages.key_at(target),
+        evidence: claimant.evidence,
+        runner_up: claimant.runner_up,
+        is_lookalike: claimant.page != rival.page
+          and bodies.is_lookalike(claimant.page, rival.page, target),
+      }
+    }
+  }
+
+  found
 }

@@ -125,3 +125,20 @@ test "neighbors never match pages that share no wording" {
     [page("/list", links: "/offer/"), page("/offer/", "", "Bo blends every batch.")],
   ) == ["/list stays", "/offer.html -"]
 }
+
+test "a withdrawn product isn't sent to the one that it resembles" {
+  terms = "Hand thrown stoneware, glazed twice, safe in a dishwasher, boxed and posted for free."
+  teapot = page("/teapot", "Teapot", "Six cups, with a cane handle. {terms}")
+  mug = page("/mug", "Mug", "Tall, speckled oatmeal finish. {terms}")
+  expect paired(
+    [teapot, mug, page("/ann", "Ann", ann), page("/bo", "Bo", bo)],
+    [Entry { ..teapot, address: "/p/1" }],
+  ) == ["/ann -", "/bo -", "/mug -", "/teapot /p/1"]
+}
+
+test "a page and its printable copy have the same successor" {
+  expect paired(
+    [page("/kettle", "Kettle", kettle), page("/kettle?print=1", "Kettle", "Print. {kettle}")],
+    [page("/p/1", "Kettle", kettle)],
+  ) == ["/kettle /p/1", "/kettle?print=1 /p/1"]
+}

@@ -118,3 +118,32 @@ pub fn Index.similarity(self, old_page: Int, new_page: Int) -> F64 {
   // A long page can contain a word or two by chance.
   (alike + contained * shared_words / (shared_words + 1.0)) / 2.0
 }
+
+// Whether an old page resembles a new one only through what it has in common with another old page,
+// the `rival`: where the two differ, the new page sides with the rival. A page that was merged
+// brings wording of its own, and a copy gives the new page no side to take.
+pub fn Index.is_lookalike(self, old_page: Int, rival: Int, new_page: Int) -> Bool {
+  terms = @old_pages[old_page]
+  rival_terms = @old_pages[rival]
+  new_terms = @new_pages[new_page]
+  all_kept = share_kept(terms, new_terms, apart_from: []) else return false
+  own_kept = share_kept(terms, new_terms, apart_from: rival_terms) else return false
+  rival_kept = share_kept(rival_terms, new_terms, apart_from: terms) else return false
+  own_kept < min(all_kept, rival_kept) / 2.0
+}
+
+// How much of a page's wording is in the new page. Returns none if it has no words to count.
+fn share_kept(terms: [Term], new_terms: [Term], apart_from: [Term]) -> F64? {
+  var total = 0.0, kept = 0.0
+  for term in terms {
+    if has_word(apart_from, term.word) { continue }
+    total += term.weight * term.weight
+    if has_word(new_terms, term.word) { kept += term.weight * term.weight }
+  }
+
+  if total > 0.0 { kept / total } else { none }
+}
+
+fn has_word(terms: [Term], word: Int) -> Bool {
+  terms.get(terms.partition_point(term => term.word < word))?.word == word
+}
