@@ -31,3 +31,5 @@
   whatever its wording. Only a manual pairing comes before that.
 - A manual pairing may start from an address that the old listing lacks.
 - Links to a page that four fifths of a site links to are its menu, and make no neighbors.
+- A rule without a query matches its path with any query, and carries that along unless the new
+  address has its own. A rule with a query also matches when more parameters follow, and drops them.

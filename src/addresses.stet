@@ -26,6 +26,11 @@ pub fn Address.text(self) -> Text {
   if @params.is_empty() { path } else { "{path}?{@params.join("&")}" }
 }
 
+// Carries a visitor's query, such as a campaign's tags, to this address unless it has its own.
+pub fn Address.with_query_of(self, visited: Address) -> Address {
+  if @params.is_empty() { Address { path: @path, params: visited.params } } else { self }
+}
+
 // Splits the path before its ending, which is a slash, an extension such as `.html`, or nothing.
 pub fn Address.split_ending(self) -> (Str, Str) {
   if @path.strip_suffix("/") is some(stem) { return (stem, "/") }

@@ -1,5 +1,5 @@
 // Builds the addresses and sites that tests use.
-import ./addresses { Address }
+import ./addresses { Address, Outcome }
 import ./listings { Entry, Site }
 
 pub fn at(text: Str) -> Address {
@@ -25,4 +25,12 @@ pub fn site(entries: [Entry]) -> Site {
   }
 
   builder.finish()
+}
+
+// Each line is `OLD NEW`, or `OLD -` for an address that has to stay.
+pub fn outcomes(lines: [Str]) -> Map<Address, Outcome> {
+  Map.of(lines, line => {
+    (source, some(target)) = line.cut(' ') else panic("a line has two words")
+    (at(source), if target == "-" { Outcome.stay } else { Outcome.go(at(target)) })
+  })
 }

@@ -1,0 +1,79 @@
+// What a prefix rule does.
+import ./addresses { Address }
+
+// The paths below a folder that have one ending, as in /blog/*.html. `*` stands for one or more
+// names. The ending is always explicit, so a rule for pages leaves a folder's pictures alone.
+pub data Shape { folder: Text, ending: Text }
+
+pub type Destination =
+  | moved(Shape)  // Each page keeps the names that `*` stood for.
+  | merged(Address)
+
+pub type Prefixes = Map<Shape, Destination>
+
+pub fn Shape.text(self) -> Text { "{@folder}*{@ending}" }
+
+pub fn Destination.text(self) -> Text {
+  match self {
+    :moved(shape) => shape.text()
+    :merged(address) => address.text()
+  }
+}
+
+// Whether every path of the other shape has this one too.
+pub fn Shape.covers(self, other: Shape) -> Bool {
+  @ending == other.ending and other.folder.starts_with(@folder)
+}
+
+// One way to see a path: as a shape, and the names that its `*` stands for.
+pub data Reading { shape: Shape, names: Text }
+
+// Returns every shape that the address has, from the deepest folder up.
+pub fn readings(address: Address) -> List<Reading> {
+  (stem, ending) = address.split_ending()
+  var found = List<Reading>()
+  for at in reverse 0..stem.size {
+    if stem[at] != '/' { continue }
+
+    // A name can't be empty, or /blog//other.example could be sent to //other.example.
+    if at + 1 == stem.size or stem[at + 1] == '/' { break }
+    found.push(Reading { shape: Shape { folder: stem[..at + 1], ending }, names: stem[at + 1..] })
+  }
+
+  found
+}
+
+// A rule that moves pages into a subfolder of their own folder leaves that subfolder alone.
+pub fn spared(source: Shape, destination: Destination) -> Shape? {
+  if destination is :moved(target) and source.covers(target) { target } else { none }
+}
+
+// Where the rule for `reading.shape` sends the address. Returns none if it passes the address by.
+pub fn Destination.apply(self, address: Address, reading: Reading) -> Address? {
+  if spared(reading.shape, self) is some(shape) and address.path.starts_with(shape.folder) {
+    return none
+  }
+
+  match self {
+    :merged(target) => target.with_query_of(address)
+    :moved(target) => {
+      moved = Address {
+        path: "{target.folder}{reading.names}{target.ending}",
+        params: address.params,
+      }
+
+      // Without its .html, v1.2.html would have an ending that the rule doesn't show.
+      if moved.split_ending().1 == target.ending { moved } else { none }
+    }
+  }
+}
+
+// The rule for the deepest folder decides.
+pub fn follow(prefixes: Prefixes, address: Address) -> Address? {
+  for reading in readings(address) {
+    destination = prefixes.get(reading.shape) else continue
+    if destination.apply(address, reading) is some(target) { return target }
+  }
+
+  none
+}
