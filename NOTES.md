@@ -33,3 +33,7 @@
 - Links to a page that four fifths of a site links to are its menu, and make no neighbors.
 - A rule without a query matches its path with any query, and carries that along unless the new
   address has its own. A rule with a query also matches when more parameters follow, and drops them.
+- A prefix rule is made only if it shortens the list, counting its exceptions, and for the deepest
+  folder that saves as much. A folder may be merged into one page, but the whole site may not.
+- The list is short, but not always the shortest. A prefix rule is passed over if it would move
+  everything that another one leads to, or the reverse, since that could make a loop.

@@ -1,0 +1,169 @@
+// Finds the prefix rules that make the list of redirects short. A poor choice here costs lines, but
+// can't send a listed address astray, since the rules module adds an exception for each.
+import ./addresses { Address, Outcome }
+import ./prefixes { Destination, Prefixes, Reading, Shape }
+
+// A prefix rule is a line itself, so it has to replace two.
+const min_saving = 2
+
+// A listed address, and how the rules that have been chosen so far treat it.
+data Listed {
+  address: Address,
+  wanted: Outcome,
+  is_right: Bool,
+  depth: Int = 0,  // The size of the folder of the rule that applies, if any does.
+}
+
+// A listed address that has a certain shape. `position` is in `Search.listed`.
+data Member { position: Int, reading: Reading }
+
+data Change { source: Shape, destination: Destination }
+
+// `supporters` are the positions of the addresses that this change would get right.
+data Proposal { change: Change, supporters: List<Int> }
+
+type Search {
+  listed: List<Listed>,
+  members: Map<Shape, List<Member>>,
+  chosen: Prefixes = Map(),
+  landings: Map<Shape, List<Shape>> = Map(),  // The chosen rules' targets within each shape.
+}
+
+// Takes the changes that save the most lines first. Of equal ones it takes the deepest, which
+// catches the fewest addresses that nobody listed.
+pub fn find_prefixes(wanted: Map<Address, Outcome>) -> Prefixes {
+  var search = Search(wanted)
+  var ranked = propose(search.listed).map(proposal => (search.saving(proposal), proposal))
+  ranked.sort_by(((saving, proposal)) => (-saving, -proposal.change.source.folder.size))
+  for (_, proposal) in ranked {
+    if search.allows(proposal.change) and search.saving(proposal) >= min_saving {
+      search.choose(proposal.change)
+    }
+  }
+
+  search.chosen
+}
+
+fn propose(listed: [Listed]) -> List<Proposal> {
+  var supporters = Map<Change, List<Int>>()
+  for position, entry in listed {
+    :go(target) = entry.wanted else continue
+    for change in changes_between(entry.address, target) {
+      supporters.get_or_insert(change, []).push(position)
+    }
+  }
+
+  supporters.filter_map((change, positions) => {
+    if positions.size >= min_saving { Proposal { change, supporters: positions } } else { none }
+  })
+}
+
+// Returns each prefix rule that would send this address to the target.
+fn changes_between(address: Address, target: Address) -> List<Change> {
+  target_readings = prefixes.readings(target)
+  var changes = List<Change>()
+  for level, reading in prefixes.readings(address) {
+    var destinations = List<Destination>()
+    if target_readings.get(level) is some(other) { destinations.push(:moved(other.shape)) }
+
+    // Merging a whole site would turn every mistyped address into a redirect.
+    if reading.shape.folder != "/" { destinations.push(:merged(target)) }
+
+    for destination in destinations {
+      if destination.apply(address, reading) == target {
+        changes.push(Change { source: reading.shape, destination })
+      }
+    }
+  }
+
+  changes
+}
+
+fn Search.new(wanted: Map<Address, Outcome>) -> Search {
+  listed = wanted.map((address, outcome) => Listed {
+    address,
+    wanted: outcome,
+    is_right: outcome is :stay,
+  })
+
+  var members = Map<Shape, List<Member>>()
+  for position, entry in listed {
+    for reading in prefixes.readings(entry.address) {
+      members.get_or_insert(reading.shape, []).push(Member { position, reading })
+    }
+  }
+
+  Search { listed, members }
+}
+
+// The page rules that a proposal would replace, less the exceptions that it would need. It stops
+// counting once that's too few.
+fn Search.saving(self, proposal: Proposal) -> Int {
+  change = proposal.change
+  var saving = proposal.supporters.count(position => {
+    not @listed[position].is_right and @listed[position].depth < change.source.folder.size
+  })
+
+  for member in @members[change.source] {
+    if saving < min_saving { break }
+    entry = @listed[member.position]
+    if entry.is_right and entry.target_under(change, member.reading) is some(target) {
+      if entry.wanted != :go(target) { saving -= 1 }
+    }
+  }
+
+  saving
+}
+
+// Returns none if the change would make no difference to this address.
+fn Listed.target_under(self, change: Change, reading: Reading) -> Address? {
+  if @depth >= change.source.folder.size { return none }
+  change.destination.apply(@address, reading)
+}
+
+// No move may take in all of the addresses that another leads to. An unlisted address can then only
+// be passed on to a rule for a deeper folder, whose `*` stands for less, so it can't go in circles.
+fn Search.allows(self, change: Change) -> Bool {
+  if @chosen.has(change.source) { return false }
+  :moved(target) = change.destination else return true
+
+  if @landings.get(change.source) is some(landings)
+      and landings.any(shape => change.moves_all(shape)) {
+    return false
+  }
+
+  not enclosing(target).any(source => {
+    @chosen.get(source) is some(destination) and Change { source, destination }.moves_all(target)
+  })
+}
+
+fn Change.moves_all(self, shape: Shape) -> Bool {
+  is_spared = prefixes.spared(@source, @destination) is some(spared) and spared.covers(shape)
+  @destination is :moved(_) and @source.covers(shape) and not is_spared
+}
+
+// Returns every shape that covers this one.
+fn enclosing(shape: Shape) -> List<Shape> {
+  var found = List<Shape>()
+  for at, byte in shape.folder.bytes {
+    if byte == '/' {
+      found.push(Shape { folder: shape.folder[..=at], ending: shape.ending })
+    }
+  }
+
+  found
+}
+
+fn Search.choose(edit self, change: Change) {
+  for member in @members[change.source] {
+    edit entry = @listed[member.position]
+    target = entry.target_under(change, member.reading) else continue
+    entry.is_right = entry.wanted == :go(target)
+    entry.depth = change.source.folder.size
+  }
+
+  @chosen[change.source] = change.destination
+  if change.destination is :moved(target) {
+    for shape in enclosing(target) { @landings.get_or_insert(shape, []).push(target) }
+  }
+}

@@ -1,0 +1,124 @@
+import ./rules
+import ./samples { outcomes }
+
+// Every target is a page of the new site, so it has to stay.
+fn with_targets(take wanted: Map<Address, Outcome>) -> Map<Address, Outcome> {
+  for outcome in wanted.values() {
+    if outcome is :go(target) { wanted[target] = :stay }
+  }
+
+  wanted
+}
+
+// Each line stands for three, with a, b and c in place of its #.
+fn found(lines: [Str]) -> List<Text> {
+  expanded = lines.flat_map(line => ["a", "b", "c"].map(name => line.replace("#", name)))
+  find_prefixes(with_targets(outcomes(expanded.map(line => line[..]))))
+    .map((source, destination) => "{source.text()} {destination.text()}")
+}
+
+test "a shared change of folder or ending becomes one rule" {
+  expect found(["/blog/#.html /news/#/"]) == ["/blog/*.html /news/*/"]
+  expect found(["/#.html /#", "/shop/#.html /shop/#"]) == ["/*.html /*"]
+  expect found(["/blog/2019/# /news/2019/#", "/blog/2020/# /news/2020/#"]) == ["/blog/* /news/*"]
+  expect found(["/docs/# /docs/v1/#"]) == ["/docs/* /docs/v1/*"]
+}
+
+test "a rule is no wider than its pages need" {
+  expect found(["/blog/2019/# /news/2019/#"]) == ["/blog/2019/* /news/2019/*"]
+}
+
+test "a folder may be merged into a page, but a whole site may not" {
+  expect found(["/team/# /about/"]) == ["/team/* /about/"]
+  expect found(["/# /about/"]) == []
+}
+
+test "a subfolder that went elsewhere gets its own rule" {
+  expect found(["/#/ /en/#/", "/shop/#/ /en/shop/#/", "/blog/#/ /en/news/#/"])
+    == ["/*/ /en/*/", "/blog/*/ /en/news/*/"]
+}
+
+test "a rule is only made if it saves more lines than its exceptions take" {
+  expect found(["/blog/# /news/#", "/blog/gone -"]) == ["/blog/* /news/*"]
+  expect found(["/blog/# /news/#", "/blog/gone -", "/blog/kept -"]) == []
+}
+
+// The first rule pays for the exceptions of the swapped pages, so a pair of rules would save lines.
+test "two folders that swapped names don't get rules that undo each other" {
+  expect found(["/1# /c/1#", "/2# /c/2#", "/3# /c/3#", "/a/4# /b/4#", "/b/5# /a/5#"]) == ["/* /c/*"]
+}
+
+// With so few folders and endings, generated moves often overlap.
+table Folder | path: Str {
+  root       | "/"
+  a          | "/a/"
+  b          | "/b/"
+  a_a        | "/a/a/"
+  a_b        | "/a/b/"
+  b_a        | "/b/a/"
+}
+
+table Ending | text: Str {
+  bare       | ""
+  slash      | "/"
+  html       | ".html"
+}
+
+data Move { from: (Folder, Ending), to: (Folder, Ending), is_merge: Bool }
+type Moves = List<Move> where it.size <= 6
+
+fn address_in(place: (Folder, Ending), name: Str) -> Address {
+  Address { path: "{place.0.path}{name}{place.1.text}" }
+}
+
+// Each move has fewer pages than the one before, so that it can be worth a rule of its own.
+fn wanted_for(moves: [Move]) -> Map<Address, Outcome> {
+  var wanted = Map<Address, Outcome>()
+  for index, move in moves {
+    for page in 0..2 * (moves.size - index) {
+      name = "{index}-{page}"
+      wanted[address_in(move.from, name)] =
+        :go(address_in(move.to, if move.is_merge { "all" } else { name }))
+    }
+  }
+
+  with_targets(wanted)
+}
+
+test "prefix rules never lengthen the list" (moves: Moves) {
+  wanted = wanted_for(moves)
+  list = rules.Rules(wanted, find_prefixes(wanted))
+  expect list.pages.size + list.prefixes.size <= wanted.count((_, outcome) => outcome is :go(_))
+}
+
+fn shape_of(place: (Folder, Ending)) -> Shape {
+  Shape { folder: place.0.path, ending: place.1.text }
+}
+
+// Chooses each move that's allowed, whether or not it would save anything.
+fn allowed_rules(moves: [(Shape, Shape)]) -> Prefixes {
+  var search = Search { listed: [], members: Map() }
+  for (source, target) in moves {
+    change = Change { source, destination: :moved(target) }
+    search.members[source] = []
+    if search.allows(change) { search.choose(change) }
+  }
+
+  search.chosen
+}
+
+test "no address goes in circles" (moves: List<((Folder, Ending), (Folder, Ending))>) {
+  chosen = allowed_rules(moves.map(((from, to)) => (shape_of(from), shape_of(to))))
+  for folder in Folder.all {
+    for ending in Ending.all {
+      for name in ["x", "a/x", "b/a/x", "x.html"] {
+        var address = address_in((folder, ending), name), steps = 0
+        while prefixes.follow(chosen, address) is some(next) {
+          address = next
+          steps += 1
+          expect steps < 10
+        }
+      }
+    }
+  }
+}
