@@ -27,6 +27,9 @@ pub type Builder { host: Text? = none, drafts: Map<Address, Draft> = Map() }
 
 data Draft { title: Text = "", text: Text = "", links: List<Text> = [], visits: Visits = 0 }
 
+// An address that isn't listed has no recorded visits.
+pub fn Site.visits(self, address: Address) -> Visits { @pages.get(address)?.visits else 0 }
+
 // Reads JSON Lines, with an object for each page.
 pub fn read(listing: Str) -> Site {
   var builder = Builder.new()

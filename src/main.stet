@@ -4,18 +4,24 @@ import io
 import system
 import ./listings
 import ./manual
-import ./pairing
 import ./report
+import ./plan { Plan }
 
 // Pairs the pages of an old site with its redesign, and prints redirects for them.
 data Options {
-  old_listing: cli.File,  // the old site's pages
-  new_listing: cli.File,  // the new site's pages
-  pairings: cli.File?,    // pairings of your own: OLD NEW or OLD - on each line
+  old_listing: cli.File,     // the old site's pages
+  new_listing: cli.File,     // the new site's pages
+  pairings: cli.File?,       // pairings of your own: OLD NEW or OLD - on each line
+  format: Format = :report,  // what to print
 }
 
+type Format = report | pairs
+
 Options is cli.Cli {
-  old_listing as "OLD", new_listing as "NEW", pairings as "-m --manual FILE"
+  old_listing as "OLD"
+  new_listing as "NEW"
+  pairings as "-m --manual FILE"
+  format as "-f --format"
 }
 
 data Failure { exit_code: u8, message: Text }
@@ -46,7 +52,12 @@ fn run(options: Options) {
     manual.Pairings()
   }
 
-  output = report.pairs(old_site, pairing.pair(old_site, new_site, pairings))
+  plan = Plan(old_site, new_site, pairings)
+  output = match options.format {
+    :report => report.full(old_site, plan)
+    :pairs => report.pairs(old_site, plan.verdicts)
+  }
+
   io.with_stdout(add => add(output)) catch e {
     fail Failure { exit_code: 2, message: "the output is incomplete: {e.text()}" }
   }

@@ -5,6 +5,7 @@ import server/scenarios { CommandResult, run_command, start_command, write_file 
 const old_listing: [u8] = embed "../example/old.jsonl"
 const new_listing: [u8] = embed "../example/new.jsonl"
 const pairings: [u8] = embed "../example/manual.txt"
+const example_report: Str = embed "../example/report.txt"
 
 fn with_example(scene: fn()) {
   scenarios.run(main, autostart: false, () => {
@@ -19,9 +20,28 @@ fn refused(exit_code: u8, message: Str) -> CommandResult {
   CommandResult { exit_code, stderr: "redirects: {message}\n" }
 }
 
+test "the example's report" with scenarios {
+  with_example(() => {
+    expect run_command("old new --manual manual") == CommandResult { stdout: example_report }
+  })
+}
+
+test "a rule for the whole site comes with a note, and a title can't disturb the terminal"
+    with scenarios {
+  with_example(() => {
+    write_file("old", `{"address": "/gone", "title": "Sale\n\u001b[2J", "visits": 1200}`)
+    write_file("manual", "/about.html /about/\n/contact.html /contact/\n/trade.html /trade/\n")
+    lines = run_command("old new --manual manual").stdout.lines().map(line => copy line)
+    expect lines[0] == "4 old pages: 0 at the same address, 3 redirected by 2 rules, 1 unmatched."
+    expect lines[1].starts_with("Note: /*.html spans the whole site.")
+    expect lines[8].starts_with("  1,200  /gone  Sale ") and not lines[8].contains("\u{1b}")
+  })
+}
+
 test "the pairs are a spreadsheet with a row for each old page" with scenarios {
   with_example(() => {
-    rows = csv.rows(run_command("old new --manual manual").stdout, ',').map(row => row.join(","))
+    rows = csv.rows(run_command("old new --manual manual --format pairs").stdout, ',')
+      .map(row => row.join(","))
     expect rows.size == 18
     expect rows[0].starts_with("old,new,verdict,visits,closest,")
     expect rows[1].starts_with("/,,same address,9100,")

@@ -23,6 +23,8 @@ pub fn Verdict.outcome(self) -> Outcome {
   }
 }
 
+pub fn Verdict.is_unmatched(self) -> Bool { @outcome() is :stay and self is not :stays }
+
 // Gives a verdict on every address in the old listing or the manual pairings, in order of address.
 pub fn pair(old_site: Site, new_site: Site, pairings: manual.Pairings) -> Verdicts {
   var settled = Map<Address, Address?>()

@@ -1,8 +1,108 @@
 // Writes what the user reads.
 import csv
-import ./addresses { Address }
+import printf
+import unicode
 import ./listings { Site }
 import ./pairing { Verdict, Verdicts }
+import ./plan { Plan, Unmatched }
+import ./prefixes
+import ./rules { Rule }
+
+const max_title_columns = 36
+const max_padded_columns = 48  // A longer cell only pushes its own row along.
+const score_worth_a_look = 25
+
+// The summary, the rules and the unmatched pages.
+pub fn full(old_site: Site, plan: Plan) -> Text {
+  var text = summary(plan) + "\n"
+  listed = plan.rules.in_order()
+  if not listed.is_empty() {
+    text += "\nRules (the first that fits applies):\n"
+    text += columns(listed.map(rule => rule_row(rule, plan.verdicts)))
+  }
+
+  unmatched = plan.unmatched(old_site)
+  if unmatched.first() is some(busiest) {
+    text += "\nUnmatched pages, by past visits:\n"
+    width = busiest.visits.with_commas().size
+    text += columns(unmatched.map(page => unmatched_row(page, old_site, width)))
+  }
+
+  text
+}
+
+pub fn summary(plan: Plan) -> Text {
+  kept = plan.verdicts.count((_, verdict) => verdict is :stays)
+  unmatched = plan.verdicts.count((_, verdict) => verdict.is_unmatched())
+  redirected = plan.verdicts.size - kept - unmatched
+  rule_count = plan.rules.pages.size + plan.rules.prefixes.size
+  var text = "{plan.verdicts.size.with_noun("old page", "old pages")}: "
+  text += "{kept.with_commas()} at the same address, {redirected.with_commas()} redirected by "
+  text += "{rule_count.with_noun("rule", "rules")}, {unmatched.with_commas()} unmatched."
+  for shape, _ in plan.rules.prefixes {
+    if shape.folder != "/" { continue }
+    text += "\nNote: {shape.text()} spans the whole site. Check that the new listing has every such "
+    text += "address, even those that no page links to."
+  }
+
+  text
+}
+
+fn rule_row(rule: Rule, verdicts: Verdicts) -> List<Text> {
+  match rule {
+    :page(source, :go(target)) => [source.text(), "-> {target.text()}"]
+    :page(source, :stay) => {
+      is_unmatched = verdicts.get(source) is some(verdict) and verdict.is_unmatched()
+      [source.text(), "no redirect: {if is_unmatched { "unmatched" } else { "on the new site" }}"]
+    }
+    :prefix(shape, destination) => {
+      exception =
+        prefixes.spared(shape, destination).map(spared => ", except {spared.text()}") else ""
+      [shape.text(), "-> {destination.text()}{exception}"]
+    }
+  }
+}
+
+fn unmatched_row(page: Unmatched, old_site: Site, visits_width: Int) -> List<Text> {
+  title = if old_site.pages.get(page.address) is some(listed) {
+    unicode.words(listed.title).join(" ")
+  } else {
+    ""
+  }
+
+  var reason = describe(page.verdict)
+  if page.verdict is :doubted(guess, _) and guess.evidence.score() >= score_worth_a_look {
+    reason += " (closest: {guess.target.text()})"
+  }
+
+  [
+    page.visits.with_commas().pad_start(visits_width),
+    page.address.text(),
+    unicode.truncate(printf.replace_control_chars(title), max_title_columns),
+    reason,
+  ]
+}
+
+// Lines up rows that all have the same number of cells.
+fn columns(rows: [List<Text>]) -> Text {
+  var widths = List.filled(rows.first()?.size else 0, 0)
+  for row in rows {
+    for at, cell in row {
+      widths[at] = max(widths[at], min(unicode.display_width(cell), max_padded_columns))
+    }
+  }
+
+  var text = ""
+  for row in rows {
+    for at, cell in row {
+      text += "  {if at + 1 < row.size { unicode.pad_end(cell, widths[at]) } else { cell }}"
+    }
+
+    text += "\n"
+  }
+
+  text
+}
 
 // A spreadsheet with a row for each old address, to review the pairs by.
 pub fn pairs(old_site: Site, verdicts: Verdicts) -> Text {
@@ -24,15 +124,12 @@ pub fn pairs(old_site: Site, verdicts: Verdicts) -> Text {
     }
 
     sheet.write_row(
-      [address.text(), target, describe(verdict), "{visits(old_site, address)}"] + evidence
+      [address.text(), target, describe(verdict), "{old_site.visits(address)}"] + evidence
     )
   }
 
   sheet.take_text()
 }
-
-// An address that's only in the manual pairings has no recorded visits.
-fn visits(old_site: Site, address: Address) -> Int { old_site.pages.get(address)?.visits else 0 }
 
 fn describe(verdict: Verdict) -> Text {
   match verdict {

@@ -4,4 +4,4 @@ set -eu
 example=$(dirname "$0")/../example
 
 "$PROGRAM" "$example/old.jsonl" "$example/new.jsonl" --manual "$example/manual.txt" > out
-grep -q '^"/team/ann.html","/about/","matched",' out
+diff "$example/report.txt" out

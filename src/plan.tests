@@ -1,0 +1,121 @@
+import ./prefixes { Shape }
+import ./rules { Rule }
+import ./samples { at, page, site }
+
+// With so few choices, generated sections often share a folder and get in each other's way.
+table Folder | path: Str {
+  root       | "/"
+  a          | "/a/"
+  b          | "/b/"
+  a_b        | "/a/b/"
+}
+
+table Tail     | text: Str {
+  bare         | ""
+  slash        | "/"
+  html         | ".html"
+  query        | "?p=1"
+  longer_query | "?p=1&q"
+}
+
+data Place { folder: Folder, tail: Tail }
+type Fate = moved(Place) | merged(Place) | kept | deleted
+data Section { place: Place, fate: Fate, last_page: u8 } where last_page <= 5
+type Sections = List<Section> where it.size <= 8
+
+fn Place.address(self, name: Str) -> Text { "{@folder.path}{name}{@tail.text}" }
+
+// Runs the printed list as README.md describes it, calling nothing of the rules module's.
+fn first_match(listed: [Rule], address: Address) -> Outcome {
+  for rule in listed {
+    match rule {
+      :page(source, outcome) => {
+        if source.path != address.path
+            or address.params.first_items(source.params.size) != source.params {
+          continue
+        }
+
+        :go(target) = outcome else return :stay
+        return :go(if source.params.is_empty() { carried(target, address) } else { target })
+      }
+      :prefix(source, destination) => {
+        names = star(source, address.path) else continue
+        match destination {
+          :merged(target) => return :go(carried(target, address))
+          :moved(target) => {
+            is_subfolder =
+              target.folder.starts_with(source.folder) and target.ending == source.ending
+            if is_subfolder and star(target, address.path) is not none { continue }
+            return :go(Address {
+              path: target.folder + names + target.ending,
+              params: address.params,
+            })
+          }
+        }
+      }
+    }
+  }
+
+  :stay
+}
+
+// No generated name has a dot of its own.
+fn star(shape: Shape, path: Str) -> Text? {
+  names = try (try path.strip_prefix(shape.folder)).strip_suffix(shape.ending)
+  if names.has('.') or names.split('/').has("") { none } else { names }
+}
+
+fn carried(target: Address, visited: Address) -> Address {
+  Address {
+    path: target.path,
+    params: if target.params.is_empty() { visited.params } else { target.params },
+  }
+}
+
+test "the printed list takes each page where it belongs, and leaves the rest alone" (
+  sections: Sections,
+) {
+  var fates = Map<Text, Text?>(), new_addresses = Set.of(["/"].map(text => copy text))
+  for section in sections {
+    for number in 0..=section.last_page {
+      source = section.place.address("{number}")
+      target: Text? = match section.fate {
+        :moved(place) => place.address("{number}")
+        :merged(place) => place.address("all")
+        :kept => source
+        :deleted => none
+      }
+
+      if target is some(address) { new_addresses.add(address) }
+      fates[source] = target
+    }
+  }
+
+  fates.retain((source, _) => not new_addresses.has(source))
+  new_site = site(new_addresses.keys().map(address => page(address)))
+  pairings =
+    manual.read(fates.map((source, target) => "{source} {target else "-"}").join("\n"), new_site)
+  listed =
+    Plan(site(fates.keys().map(address => page(address))), new_site, pairings).rules.in_order()
+
+  for address in new_addresses { expect first_match(listed, at(address)) == :stay }
+  for source, target in fates {
+    expect first_match(listed, at(source))
+      == if target is some(address) { Outcome.go(at(address)) } else { :stay }
+  }
+}
+
+test "unmatched pages come by visits, and then by address" {
+  old_site = site([
+    page("/c", visits: 5),
+    page("/b", visits: 5),
+    page("/a"),
+    page("/d", visits: 9),
+    page("/kept", visits: 99),
+    page("/paired", visits: 99),
+  ])
+
+  new_site = site([page("/kept")])
+  plan = Plan(old_site, new_site, manual.read("/paired /kept\n/d -", new_site))
+  expect plan.unmatched(old_site).map(page => page.address.text()) == ["/d", "/b", "/c", "/a"]
+}
