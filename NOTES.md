@@ -37,3 +37,6 @@
   folder that saves as much. A folder may be merged into one page, but the whole site may not.
 - The list is short, but not always the shortest. A prefix rule is passed over if it would move
   everything that another one leads to, or the reverse, since that could make a loop.
+- Redirects are permanent (301), and stay on the visitor's host.
+- A server's rules accept each spelling of punctuation and either case in an escape. They don't
+  recognize a request that needlessly escapes a letter, a digit or one of `-._`.

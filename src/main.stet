@@ -5,6 +5,7 @@ import system
 import ./listings
 import ./manual
 import ./report
+import ./servers
 import ./plan { Plan }
 
 // Pairs the pages of an old site with its redesign, and prints redirects for them.
@@ -15,7 +16,7 @@ data Options {
   format: Format = :report,  // what to print
 }
 
-type Format = report | pairs
+type Format = report | pairs | apache | nginx
 
 Options is cli.Cli {
   old_listing as "OLD"
@@ -56,11 +57,15 @@ fn run(options: Options) {
   output = match options.format {
     :report => report.full(old_site, plan)
     :pairs => report.pairs(old_site, plan.verdicts)
+    :apache => servers.apache(plan.rules.in_order())
+    :nginx => servers.nginx(plan.rules.in_order())
   }
 
   io.with_stdout(add => add(output)) catch e {
     fail Failure { exit_code: 2, message: "the output is incomplete: {e.text()}" }
   }
+
+  if options.format is not :report { io.print_error(report.summary(plan)) }
 }
 
 fn main() -> u8 {

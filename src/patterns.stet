@@ -1,0 +1,58 @@
+// Writes the regular expression that picks out a rule's requests. It's matched against the path and
+// query as the visitor sent them, so a server's own rewriting, such as from / to /index.html, can't
+// set a rule off.
+import ./addresses { Address, Part }
+import ./prefixes { Destination, Shape }
+
+const any_query = `(?:\?\S*)?`
+const name = `[^/?\s\x5c]+`  // Browsers read a backslash, \x5c, as a slash.
+const name_without_dot = `[^./?\s\x5c]+`
+
+pub fn for_page(source: Address) -> Text {
+  path = literal(source.path, :path)
+  if source.params.is_empty() { return path + any_query }
+  path + `\?` + literal(source.params.join("&"), :query) + `(?:&\S*)?`
+}
+
+// The first group is what `*` stands for.
+pub fn for_prefix(source: Shape, destination: Destination) -> Text {
+  exception =
+    prefixes.spared(source, destination).map(shape => "(?!{literal(shape.folder, :path)})") else ""
+  is_bare = source.ending.is_empty() or (destination is :moved(target) and target.ending.is_empty())
+  names = "((?:{name}/)*{if is_bare { name_without_dot } else { name }})"
+  "{exception}{literal(source.folder, :path)}{names}{literal(source.ending, :path)}{any_query}"
+}
+
+// Matches each way that a browser may spell this part of an address.
+fn literal(text: Str, part: Part) -> Text {
+  var pattern = "", at = 0
+  while at < text.size {
+    escaped = addresses.escape_at(text, at)
+    byte = escaped else text.bytes[at]
+    pattern += if escaped is none { plain(byte, part) } else { escape(byte, part) }
+    at += if escaped is none { 1 } else { 3 }
+  }
+
+  pattern
+}
+
+fn plain(byte: u8, part: Part) -> Text {
+  has_one_spelling =
+    byte.is_letter() or byte.is_digit() or byte is '-' | '.' | '_' or part.delimiters.has(byte)
+  if has_one_spelling { quote(byte) } else { either_way(byte) }
+}
+
+fn escape(byte: u8, part: Part) -> Text {
+  may_be_plain = byte is '!'..='~' and byte is not '%' | '#' | '?' and not part.delimiters.has(byte)
+  if may_be_plain { either_way(byte) } else { "(?i:{addresses.escape(byte)})" }
+}
+
+fn either_way(byte: u8) -> Text { "(?i:{quote(byte)}|{addresses.escape(byte)})" }
+
+fn quote(byte: u8) -> Text {
+  match byte {
+    '"' | '\'' | '\\' => "\\x{Int(byte).hex(2)}"  // These mean something to a configuration file.
+    '$' | '(' | ')' | '*' | '+' | '.' | '?' | '[' | ']' | '^' | '{' | '|' | '}' => "\\{Char(byte)}"
+    else => "{Char(byte)}"
+  }
+}

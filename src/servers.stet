@@ -1,0 +1,85 @@
+// Writes the rules as a web server's configuration.
+import ./addresses { Address }
+import ./patterns
+import ./rules { Rule }
+
+// A rule as both servers need it. `target` is none for an exception.
+data Directive { pattern: Text, target: Target? }
+
+// `after_names` is none unless what `*` stood for goes after `start`.
+data Target { start: Text, after_names: Text? = none, keeps_query: Bool }
+
+pub fn apache(listed: [Rule]) -> Text {
+  var text = "# For Apache 2.4. Put these at the top of the site's .htaccess.\nRewriteEngine On\n"
+  for index, rule in listed {
+    directive = directive_for(rule)
+    text += "\nRewriteCond %\{THE_REQUEST} ^\\S+\\s{directive.pattern}\\s\n"
+    text += if directive.target is some(target) {
+      // A plain % before a digit would be taken for a group.
+      location = target.write("%1", part => part.replace("%", "\\%"))
+
+      // Apache keeps the visitor's query unless there's a new one, which may be empty.
+      needs_empty_query = not target.keeps_query and not location.has('?')
+      "RewriteRule ^ {location}{if needs_empty_query { "?" } else { "" }} [R=301,L,NE]\n"
+    } else {
+      // This skips only our rules. L would skip the site's own too, which may serve the page.
+      "RewriteRule ^ - [S={listed.size - index - 1}]\n"
+    }
+  }
+
+  text
+}
+
+pub fn nginx(listed: [Rule]) -> Text {
+  var text = "# For nginx. Include this in the server block, after its own rewrite and set lines.\n"
+  for rule in listed {
+    directive = directive_for(rule)
+    action = if directive.target is some(target) {
+      location = target.write("$1", part => copy part)
+      "return 301 \"{location}{if target.keeps_query { "$is_args$args" } else { "" }}\""
+    } else {
+      "break"
+    }
+
+    text += "if ($request_uri ~ \"^{directive.pattern}$\") \{ {action}; }\n"
+  }
+
+  text
+}
+
+fn directive_for(rule: Rule) -> Directive {
+  match rule {
+    :page(source, outcome) => Directive {
+      pattern: patterns.for_page(source),
+      target: if outcome is :go(target) {
+        fixed(target, may_keep_query: source.params.is_empty())
+      } else {
+        none
+      },
+    }
+    :prefix(source, destination) => Directive {
+      pattern: patterns.for_prefix(source, destination),
+      target: match destination {
+        :moved(shape) => Target {
+          start: shape.folder,
+          after_names: shape.ending,
+          keeps_query: true,
+        }
+        :merged(target) => fixed(target, may_keep_query: true)
+      },
+    }
+  }
+}
+
+fn fixed(target: Address, may_keep_query: Bool) -> Target {
+  Target { start: target.text(), keeps_query: may_keep_query and target.params.is_empty() }
+}
+
+// `group` is the server's name for the pattern's first group.
+fn Target.write(self, group: Str, escape: fn(Str) -> Text) -> Text {
+  if @after_names is some(ending) {
+    escape(@start) + group + escape(ending)
+  } else {
+    escape(@start)
+  }
+}
