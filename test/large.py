@@ -1,0 +1,94 @@
+#!/usr/bin/env python3
+"""Redesigns a made-up site whose right answers are known, and scores the built program, $PROGRAM.
+
+An argument sets the number of pages.
+"""
+import collections
+import csv
+import itertools
+import json
+import os
+import random
+import subprocess
+import sys
+import time
+
+import emulators
+
+PAGE_COUNT = int(sys.argv[1]) if len(sys.argv) > 1 else 5000
+rng = random.Random(1)
+VOCABULARY = [f"w{n}" for n in range(50_000)]
+ZIPF = list(itertools.accumulate(1 / rank for rank in range(1, len(VOCABULARY) + 1)))
+FATES = {"moved": 70, "renamed": 6, "rewritten": 6, "merged": 6, "kept": 4, "deleted": 8}
+
+
+def prose(count):
+    return rng.choices(VOCABULARY, cum_weights=ZIPF, k=count)
+
+
+def edited(words, share):
+    return [new if rng.random() < share else old for old, new in zip(words, prose(len(words)))]
+
+
+sidebars = [prose(60) for _ in range(20)]
+old, new, truth, fates = {}, {}, {}, {}
+for n in range(PAGE_COUNT):
+    section = n % len(sidebars)
+    address = f"/s{section}/p{n}.html"
+    title, body = rng.sample(VOCABULARY, 3), prose(rng.randint(30, 500))
+    old[address] = (title, sidebars[section] + body)
+    fate = fates[address] = rng.choices(list(FATES), FATES.values())[0]
+    target = truth[address] = {
+        "moved": f"/section{section}/p{n}/",
+        "renamed": f"/other/r{n}/",
+        "rewritten": f"/other/r{n}/",
+        "merged": f"/guides/g{n // 60}/",
+        "kept": address,
+        "deleted": None,
+    }[fate]
+    if fate == "deleted":
+        new[f"/section{section}/fresh{n}/"] = (prose(3), sidebars[section] + prose(200))
+    elif fate == "merged":
+        new.setdefault(target, (prose(3), []))[1].extend(edited(body, 0.1))
+    else:
+        share = 0.4 if fate == "rewritten" else 0.05
+        new[target] = (edited(title, share), sidebars[section] + edited(body, share))
+
+addresses = list(old)
+old_links = {address: rng.sample(addresses, 4) for address in addresses}
+new_links = collections.defaultdict(list)
+for address, links in old_links.items():
+    new_links[truth[address]] += [truth[link] for link in links[:3] if truth[link]]
+
+for name, pages, links in [("old", old, old_links), ("new", new, new_links)]:
+    footer, menu = prose(40), list(pages)[:8]
+    with open(name, "w") as listing:
+        for address, (title, body) in pages.items():
+            page = {"address": address, "title": " ".join(title), "text": " ".join(body + footer)}
+            listing.write(json.dumps({**page, "links": menu + links[address]}) + "\n")
+
+
+def run(output_format):
+    started = time.monotonic()
+    command = [os.environ["PROGRAM"], "old", "new", "--format", output_format]
+    output = subprocess.run(command, check=True, stdout=subprocess.PIPE, text=True).stdout
+    print(f"{output_format}: {time.monotonic() - started:.1f} s")
+    return output
+
+
+rows = list(csv.DictReader(run("pairs").splitlines()))
+chosen = {row["old"]: row["new"] or None for row in rows}
+assert chosen.keys() == old.keys()
+wrong = [address for address, target in chosen.items() if target and target != truth[address]]
+missed = [address for address in old if not chosen[address] and truth[address] not in (None, address)]
+print(f"wrong: {wrong}, missed: {collections.Counter(fates[address] for address in missed)}")
+assert not wrong
+assert len(missed) <= PAGE_COUNT // 100
+
+config = run("nginx")
+assert config.count("$1") == len(sidebars), "each section has one prefix rule"
+follow = emulators.nginx(config)
+for address in rng.sample(addresses, 200):
+    assert follow(address) == chosen[address], address
+for address in rng.sample(list(new), 200):
+    assert follow(address) is None, address
