@@ -6,11 +6,12 @@ import ./listings
 import ./manual
 import ./report
 import ./servers
+import ./sheets
 import ./plan { Plan }
 
 // Pairs the pages of an old site with its redesign, and prints redirects for them.
 data Options {
-  old_listing: cli.File,     // the old site's pages
+  old_listing: cli.File,     // the old site's pages, as JSON Lines or a .csv file
   new_listing: cli.File,     // the new site's pages
   pairings: cli.File?,       // pairings of your own: OLD NEW or OLD - on each line
   format: Format = :report,  // what to print
@@ -36,7 +37,8 @@ fn load<T: Owned>(file: cli.File, parse: fn(Str) -> T fails listings.BadLine) ->
 
 // An empty listing is what a failed crawl leaves, and would make every page look unmatched.
 fn load_site(file: cli.File) -> listings.Site {
-  site = load(file, text => listings.read(text))
+  is_sheet = file.text().lower_ascii().ends_with(".csv")
+  site = load(file, text => if is_sheet { sheets.read(text) } else { listings.read(text) })
   if site.pages.is_empty() {
     fail Failure { exit_code: 1, message: "{file.text()} lists no pages" }
   }

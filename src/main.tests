@@ -50,6 +50,14 @@ test "the pairs are a spreadsheet with a row for each old page" with scenarios {
   })
 }
 
+test "a listing whose name ends in .csv is a spreadsheet" with scenarios {
+  with_example(() => {
+    write_file("old.CSV", "address,visits\n/,5\n")
+    expect run_command("old.CSV new").stdout
+      == "1 old page: 1 at the same address, 0 redirected by 0 rules, 0 unmatched.\n"
+  })
+}
+
 test "a mistake in a file exits with 1, and prints no rules" with scenarios {
   with_example(() => {
     write_file("empty", "\n")
