@@ -4,9 +4,20 @@ import ./listings { BadLine, Site }
 
 pub type Pairings = Map<Address, Outcome>
 
+// Whether each redirect leads from an address that's gone to one that exists.
+pub spec fn are_safe(pairings: Pairings, new_site: Site) -> Bool {
+  every source, choice in pairings {
+    if choice is :go(target) {
+      new_site.pages.has(target) and not new_site.pages.has(source)
+    }
+  }
+}
+
 // Each line is `OLD NEW`, or `OLD -` for a page that mustn't be redirected. A pairing that no safe
 // rule could carry out is refused here, since it can't be overruled later.
 pub fn read(text: Str, new_site: Site) -> Pairings {
+  claim if succeeds { are_safe(result, new_site) }
+
   var pairings = Pairings()
   for index, row in text.trim_prefix("\u{feff}").lines() {
     if row.is_blank() or row.trim().starts_with("#") { continue }

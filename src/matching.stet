@@ -37,6 +37,11 @@ pub fn Evidence.score(self) -> Int { @wording + @name + @neighbors }
 
 // Returns none if the guess is convincing.
 pub fn Guess.doubt(self) -> Doubt? {
+  // These are the numbers that README.md promises.
+  spec total = @evidence.wording + @evidence.name + @evidence.neighbors
+  claim (result is none)
+    == (total >= 50 and @evidence.wording >= 10 and total - @runner_up >= 8 and not @is_lookalike)
+
   score = @evidence.score()
   if score < convincing_score or @evidence.wording < convincing_wording { return :weak }
   if @runner_up > score - convincing_lead { return :ambiguous }
@@ -51,6 +56,8 @@ pub fn guesses(
   new_site: Site,
   settled: Map<Address, Address?>,
 ) -> Map<Address, Guess> {
+  claim every _, guess in result { new_site.pages.has(guess.target) }
+
   bodies = wording.Index(old_site, new_site, body_of)
   names = wording.Index(old_site, new_site, name_of)
   var shortlists = parallel.filled_by(old_site.pages.size, page => shortlist(page, bodies, names))
@@ -115,6 +122,8 @@ fn choose(
   old_site: Site,
   new_site: Site,
 ) -> Map<Address, Guess> {
+  claim every _, guess in result { new_site.pages.has(guess.target) }
+
   var claimants = Map<Int, List<Claimant>>()
   for page, candidates in shortlists {
     ranked = candidates.sorted_by(candidate => -candidate.evidence.score())

@@ -25,8 +25,33 @@ pub fn Verdict.outcome(self) -> Outcome {
 
 pub fn Verdict.is_unmatched(self) -> Bool { @outcome() is :stay and self is not :stays }
 
+// Whether the spec allows this verdict on the address.
+pub spec fn Verdict.is_justified(
+  self,
+  address: Address,
+  new_site: Site,
+  pairings: manual.Pairings,
+) -> Bool {
+  if new_site.pages.has(address) { return self is :stays }
+  if pairings.get(address) is some(choice) { return self is not :stays and @outcome() == choice }
+
+  match (self, @outcome()) {
+    (:matched(guess), :go(target)) => {
+      guess.doubt() is none and target == guess.target and new_site.pages.has(target)
+    }
+    (:index_of(_), :go(target)) => folder_of_index(address) == target and new_site.pages.has(target)
+    (:doubted(guess, _), :stay) => guess.doubt() is not none
+    (:nothing_alike, :stay) => true
+    else => false
+  }
+}
+
 // Gives a verdict on every address in the old listing or the manual pairings, in order of address.
 pub fn pair(old_site: Site, new_site: Site, pairings: manual.Pairings) -> Verdicts {
+  claim every address, _ in old_site.pages { result.has(address) }
+  claim every address, _ in pairings { result.has(address) }
+  claim every address, verdict in result { verdict.is_justified(address, new_site, pairings) }
+
   var settled = Map<Address, Address?>()
   for address, _ in old_site.pages {
     verdict = settle(address, new_site, pairings) else continue

@@ -11,16 +11,71 @@ pub type Plan { pub readonly verdicts: Verdicts, pub readonly rules: Rules }
 pub data Unmatched { address: Address, visits: Visits, verdict: Verdict }
 
 pub fn Plan.new(old_site: Site, new_site: Site, pairings: manual.Pairings) -> Plan {
-  verdicts = pairing.pair(old_site, new_site, pairings)
-  var wanted = Map<Address, Outcome>()
-  for address, verdict in verdicts { wanted[address] = verdict.outcome() }
-  for address, _ in new_site.pages { wanted[address] = :stay }
+  proved require manual.are_safe(pairings, new_site)
 
+  // Every old page gets a verdict that the spec allows, and the rules carry it out.
+  claim every address, _ in old_site.pages { result.verdicts.has(address) }
+  claim every address, verdict in result.verdicts {
+    verdict.is_justified(address, new_site, pairings)
+      and result.rules.outcome_of(address) == verdict.outcome()
+  }
+
+  // No rule captures an address that exists on the new site.
+  claim every address, _ in new_site.pages { result.rules.outcome_of(address) is :stay }
+
+  // Nobody who follows an old link is redirected to a missing page, or redirected twice.
+  claim every address, _ in result.verdicts {
+    if result.rules.outcome_of(address) is :go(target) {
+      new_site.pages.has(target) and result.rules.outcome_of(target) is :stay
+    }
+  }
+
+  // Manual pairings always win.
+  claim every address, choice in pairings { result.rules.outcome_of(address) == choice }
+
+  verdicts = pairing.pair(old_site, new_site, pairings)
+  wanted = wanted_outcomes(verdicts, new_site)
   Plan { verdicts, rules: Rules(wanted, compression.find_prefixes(wanted)) }
+}
+
+fn wanted_outcomes(verdicts: Verdicts, new_site: Site) -> Map<Address, Outcome> {
+  claim every address, _ in new_site.pages { result.get(address) == :stay }
+  claim every address, verdict in verdicts {
+    new_site.pages.has(address) or result.get(address) == verdict.outcome()
+  }
+
+  var wanted = Map<Address, Outcome>()
+  for address, verdict in verdicts {
+    invariant every done, given in verdicts {
+      _rest.has(done) or wanted.get(done) == given.outcome()
+    }
+
+    wanted[address] = verdict.outcome()
+  }
+
+  for address, _ in new_site.pages {
+    invariant every done, _ in new_site.pages { _rest.has(done) or wanted.get(done) == :stay }
+    invariant every done, given in verdicts {
+      new_site.pages.has(done) or wanted.get(done) == given.outcome()
+    }
+
+    wanted[address] = :stay
+  }
+
+  wanted
 }
 
 // The most visited come first, and ties are in order of address.
 pub fn Plan.unmatched(self, old_site: Site) -> List<Unmatched> {
+  claim every address, verdict in @verdicts {
+    if verdict.outcome() is :stay and verdict is not :stays {
+      any page in result { page.address == address }
+    }
+  }
+
+  claim every page in result { page.visits == old_site.visits(page.address) }
+  claim every at in 1..result.size { result[at - 1].visits >= result[at].visits }
+
   var pages = List<Unmatched>()
   for address, verdict in @verdicts {
     if verdict.is_unmatched() {

@@ -10,30 +10,99 @@ pub type Rule = page(Address, Outcome) | prefix(Shape, Destination)
 
 // Adds a page rule for each address that these prefix rules don't already get right.
 pub fn Rules.new(wanted: Map<Address, Outcome>, take prefixes: Prefixes) -> Rules {
+  claim every address, outcome in wanted { result.outcome_of(address) == outcome }
+
   var rules = Rules { pages: Map(), prefixes }
 
   // A page rule also covers longer queries, so those are looked at after it.
-  for address in wanted.keys().sorted_by(address => address.params.size) {
-    if rules.follow(address) != wanted[address] { rules.pages[address] = wanted[address] }
+  sources = wanted.keys().sorted_by(address => address.params.size)
+  for at, source in sources {
+    invariant every done in sources[..at] { rules.outcome_of(done) == wanted[done] }
+
+    if rules.follow(source) != wanted[source] { rules.add(source, wanted[source]) }
   }
 
   rules
 }
 
-// A page rule matches its address with any further parameters, since sites such as Facebook add
-// their own to a link. The rule with the longest query decides.
-pub fn Rules.follow(self, address: Address) -> Outcome {
-  for count in reverse 0..=address.params.size {
-    outcome =
-      @pages.get(Address { path: address.path, params: copy address.params[..count] }) else continue
-    return if count == 0 and outcome is :go(target) {
-      :go(target.with_query_of(address))
-    } else {
-      outcome
+fn Rules.add(edit self, source: Address, outcome: Outcome) {
+  claim @outcome_of(source) == outcome
+  claim every other: Address {
+    if other != source and other.params.size <= source.params.size {
+      @outcome_of(other) == (old self).outcome_of(other)
     }
+  } by {
+    ignores_longer_query(old @pages, @pages, source, other, other.params.size)
+    prove identical(prefix_outcome(@prefixes, other), prefix_outcome(old @prefixes, other))
   }
 
+  @pages[source] = outcome
+}
+
+// What `follow` returns, in a form that a proof can apply to every address.
+pub spec fn Rules.outcome_of(self, address: Address) -> Outcome {
+  if page_outcome_within(@pages, address, address.params.size) is some(outcome) { return outcome }
+  prefix_outcome(@prefixes, address)
+}
+
+spec fn prefix_outcome(rules: Prefixes, address: Address) -> Outcome {
+  opaque
+  if prefixes.follow(rules, address) is some(target) { :go(target) } else { :stay }
+}
+
+pub fn Rules.follow(self, address: Address) -> Outcome {
+  claim result == @outcome_of(address)
+
+  if page_outcome(@pages, address) is some(outcome) { return outcome }
   if prefixes.follow(@prefixes, address) is some(target) { :go(target) } else { :stay }
+}
+
+// A page rule matches its address with any further parameters, since sites such as Facebook add
+// their own to a link. The rule with the longest query decides.
+fn page_outcome(pages: Map<Address, Outcome>, address: Address) -> Outcome? {
+  claim result == page_outcome_within(pages, address, address.params.size)
+
+  for count in reverse 0..address.params.size + 1 {
+    invariant page_outcome_within(pages, address, address.params.size)
+      == page_outcome_within(pages, address, count - 1)
+
+    if outcome_at(pages, address, count) is some(outcome) { return outcome }
+  }
+
+  none
+}
+
+// What the rule for the address's path and its first `count` parameters does, if there is one.
+fn outcome_at(pages: Map<Address, Outcome>, address: Address, count: Size) -> Outcome? {
+  outcome =
+    try pages.get(Address { path: address.path, params: copy address.params.first_items(count) })
+  if count == 0 and outcome is :go(target) { :go(target.with_query_of(address)) } else { outcome }
+}
+
+// The outcome under just the rules that have at most `count` parameters.
+spec fn page_outcome_within(
+  pages: Map<Address, Outcome>,
+  address: Address,
+  count: Int,
+) -> Outcome? {
+  if not 0 <= count <= address.params.size { return none }
+  outcome_at(pages, address, count) else page_outcome_within(pages, address, count - 1)
+}
+
+proof fn ignores_longer_query(
+  before: Map<Address, Outcome>,
+  after: Map<Address, Outcome>,
+  source: Address,
+  other: Address,
+  count: Int,
+) {
+  require other != source, other.params.size <= source.params.size
+  require every key: Address { key == source or after.get(key) == before.get(key) }
+  claim page_outcome_within(after, other, count) == page_outcome_within(before, other, count)
+
+  if count >= 0 {
+    ignores_longer_query(before, after, source, other, count - 1)
+  }
 }
 
 // Lists the rules so that taking the first one that applies gives the same answer as `follow`.
