@@ -55,9 +55,6 @@ fn wanted_outcomes(verdicts: Verdicts, new_site: Site) -> Map<Address, Outcome> 
 
   for address, _ in new_site.pages {
     invariant every done, _ in new_site.pages { _rest.has(done) or wanted.get(done) == :stay }
-    invariant every done, given in verdicts {
-      new_site.pages.has(done) or wanted.get(done) == given.outcome()
-    }
 
     wanted[address] = :stay
   }

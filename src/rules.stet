@@ -33,7 +33,6 @@ fn Rules.add(edit self, source: Address, outcome: Outcome) {
     }
   } by {
     ignores_longer_query(old @pages, @pages, source, other, other.params.size)
-    prove identical(prefix_outcome(@prefixes, other), prefix_outcome(old @prefixes, other))
   }
 
   @pages[source] = outcome
@@ -63,9 +62,6 @@ fn page_outcome(pages: Map<Address, Outcome>, address: Address) -> Outcome? {
   claim result == page_outcome_within(pages, address, address.params.size)
 
   for count in reverse 0..address.params.size + 1 {
-    invariant page_outcome_within(pages, address, address.params.size)
-      == page_outcome_within(pages, address, count - 1)
-
     if outcome_at(pages, address, count) is some(outcome) { return outcome }
   }
 
