@@ -8,7 +8,8 @@ pub type Visits = Int where it >= 0, "can't be negative"
 pub data Page { title: Text, text: Text, links: List<Int>, visits: Visits }
 
 // The pages are in order of address, so that no result depends on the order of a listing's lines.
-pub data Site { pages: Map<Address, Page> }
+// `host` is none if the listing only has paths.
+pub data Site { host: Text?, pages: Map<Address, Page> }
 
 // A mistake in one of the user's files.
 pub data BadLine { line: Int, message: Text }
@@ -94,5 +95,5 @@ pub fn Builder.finish(take self) -> Site {
     pages[address] = Page { title: draft.title, text: draft.text, links, visits: draft.visits }
   }
 
-  Site { pages }
+  Site { host, pages }
 }

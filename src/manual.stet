@@ -22,7 +22,7 @@ pub fn read(text: Str, new_site: Site) -> Pairings {
   for index, row in text.trim_prefix("\u{feff}").lines() {
     if row.is_blank() or row.trim().starts_with("#") { continue }
     line = index + 1
-    (source, outcome) = read_pairing(row, line)
+    (source, outcome) = read_pairing(row, line, new_site)
     if outcome is :go(target) and not new_site.pages.has(target) {
       fail BadLine { line, message: "{target.text()} isn't in the new site's listing" }
     }
@@ -45,10 +45,18 @@ pub fn read(text: Str, new_site: Site) -> Pairings {
   pairings
 }
 
-fn read_pairing(row: Str, line: Int) -> (Address, Outcome) {
+fn read_pairing(row: Str, line: Int, new_site: Site) -> (Address, Outcome) {
   [first, second] = row.words().list()
     else fail BadLine { line, message: "expected an old address, and then a new address or -" }
 
   source = listings.read_location(first, line).address
-  (source, if second == "-" { :stay } else { :go(listings.read_location(second, line).address) })
+  if second == "-" { return (source, :stay) }
+
+  // Otherwise a pairing with another site's home page would be taken for one with ours.
+  target = listings.read_location(second, line)
+  if target.host is some(host) and new_site.host != host {
+    fail BadLine { line, message: "{host} isn't the host in the new site's listing" }
+  }
+
+  (source, :go(target.address))
 }

@@ -1,10 +1,10 @@
 import ./samples { at, page, site }
 
-fn new_site() -> Site { site([page("/about/"), page("/shop/")]) }
+fn new_site() -> Site { site([page("/about/"), page("https://example.com/shop/")]) }
 
 test "several pages may be paired with one, or with none" {
   pairings = read(
-    "# Checked with Ann\n/team.html\t/about/\n\nhttps://example.com/story  /about/\n/sale -\n/sale -\n/shop/ /shop/\n",
+    "# Checked with Ann\n/team.html\t/about/\n\nhttps://example.com/story  http://example.com/about/\n/sale -\n/sale -\n/shop/ /shop/\n",
     new_site(),
   )
 
@@ -25,11 +25,12 @@ fn refusal(second_line: Str) -> Text {
 }
 
 test refusal {
-  "/a /abuot/"     => "2: /abuot/ isn't in the new site's listing"
-  "/a /a"          => "2: /a isn't in the new site's listing"
-  "/shop/ /about/" => "2: /shop/ exists on the new site, so it can't be redirected"
-  "/team.html -"   => "2: an earlier line pairs /team.html differently"
-  "/a"             => "2: expected an old address, and then a new address or -"
-  "/a b /about/"   => "2: expected an old address, and then a new address or -"
-  "a /about/"      => `2: "a" isn't an address that begins with /, http:// or https://`
+  "/a https://other.example/shop/" => "2: other.example isn't the host in the new site's listing"
+  "/a /abuot/"                     => "2: /abuot/ isn't in the new site's listing"
+  "/a /a"                          => "2: /a isn't in the new site's listing"
+  "/shop/ /about/"                 => "2: /shop/ exists on the new site, so it can't be redirected"
+  "/team.html -"                   => "2: an earlier line pairs /team.html differently"
+  "/a"                             => "2: expected an old address, and then a new address or -"
+  "/a b /about/"                   => "2: expected an old address, and then a new address or -"
+  "a /about/"                      => `2: "a" isn't an address that begins with /, http:// or https://`
 }
