@@ -21,9 +21,14 @@ pub table Part | delimiters: Str | punctuation: Str {
 }
 
 pub fn Address.text(self) -> Text {
-  // Without the dot, a browser would take the first name for a host.
-  path = if @path.starts_with("//") { "/.{@path}" } else { @path }
+  path = path_text(@path)
   if @params.is_empty() { path } else { "{path}?{@params.join("&")}" }
+}
+
+// Writes a path, or the start of one, for a browser to follow. Without the dot, it would take the
+// first name of //a/b for a host.
+pub fn path_text(path: Str) -> Text {
+  if path.starts_with("//") { "/.{path}" } else { path }
 }
 
 // Carries a visitor's query, such as a campaign's tags, to this address unless it has its own.

@@ -11,7 +11,7 @@ pub type Destination =
 
 pub type Prefixes = Map<Shape, Destination>
 
-pub fn Shape.text(self) -> Text { "{@folder}*{@ending}" }
+pub fn Shape.text(self) -> Text { "{addresses.path_text(@folder)}*{@ending}" }
 
 pub fn Destination.text(self) -> Text {
   match self {

@@ -61,7 +61,7 @@ fn directive_for(rule: Rule) -> Directive {
       pattern: patterns.for_prefix(source, destination),
       target: match destination {
         :moved(shape) => Target {
-          start: shape.folder,
+          start: addresses.path_text(shape.folder),
           after_names: shape.ending,
           keeps_query: true,
         }

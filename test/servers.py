@@ -21,6 +21,7 @@ PAIRS = {
     "/blog/v1.2.html": "/v1.2",
     **{f"/blog/team/{name}.html": "/?page=team" for name in "abc"},
     **{f"/docs/{name}/": f"/docs/%C3%A9%201/{name}/" for name in "abc"},
+    **{f"/files/{name}": f"/.//{name}" for name in "xyz"},
 }
 LIVE = ["/blog/kept%C3%A9~.html", "/index.php?id=9", *filter(None, PAIRS.values())]
 UNLISTED = {
@@ -38,6 +39,7 @@ UNLISTED = {
     "/blog//other/x.html": None,
     "/blog/\\other/x.html": None,
     "/docs/%C3%A9%201/new/": None,
+    "/files/other-host": "/.//other-host",
     "/x/blog/a.html": None,
     "/indexXphp": None,
 }
