@@ -35,6 +35,8 @@
   address has its own. A rule with a query also matches when more parameters follow, and drops them.
 - A prefix rule is made only if it shortens the list, counting its exceptions, and for the deepest
   folder that saves as much. A folder may be merged into one page, but the whole site may not.
+- A rule that drops an ending passes by a name with a dot of its own. `/blog/*.html -> /*` doesn't fit
+  `/blog/v1.2.html`, which gets a page rule if it's listed.
 - The list is short, but not always the shortest. A prefix rule is passed over if it would move
   everything that another one leads to, or the reverse, since that could make a loop.
 - Redirects are permanent (301), and stay on the visitor's host.

@@ -1,9 +1,11 @@
-"""Follows the few directives that the program writes, as each server's manual describes them.
+"""Follows the rules that the program prints, as each server's manual or README.md describes them.
 
-Each function takes a configuration and returns a function from a request's path and query to where
-it's redirected, or to None. A line of any other form is an error.
+`apache`, `nginx` and `report` each take that format's text, and return a function from a request's
+path and query to where it's redirected, or to None. A line of any other form is an error.
 """
 import re
+
+from browser import next_request, plainest
 
 
 def directives(config):
@@ -53,5 +55,52 @@ def nginx(config):
                 values = {"is_args": "?" if query else "", "args": query}
                 expand = lambda m: found[1] if m[1] == "1" else values[m[1]]
                 return target and re.sub(r"\$(\d|\w*)", expand, target)
+
+    return follow
+
+
+def report_rows(text):
+    """Each rule's source, its target unless it's an exception, and any shape that it spares."""
+    rows = text.partition("Rules (the first that fits applies):\n")[2].partition("\n\n")[0]
+    form = r"  (\S+) +(?:no redirect: .+|-> (\S+?)(?:, except (\S+))?)"
+    return [re.fullmatch(form, row).groups() for row in rows.splitlines()]
+
+
+def split_ending(path):
+    name = path.rpartition("/")[2]
+    ending = "/" if not name else "." + name.rpartition(".")[2] if "." in name else ""
+    return path.removesuffix(ending), ending
+
+
+def report(text):
+    # An address gives one piece, and a shape gives its folder and its ending.
+    def pieces(cell):
+        return cell and [plainest(piece) for piece in cell.split("*")]
+
+    def source_pieces(cell):
+        return cell and pieces(next_request(cell))
+
+    rules = [(source_pieces(a), pieces(b), source_pieces(c)) for a, b, c in report_rows(text)]
+
+    def follow(request):
+        path, _, query = plainest(request).partition("?")
+        stem, ending = split_ending(path)
+        carried = f"?{query}" if query else ""
+        for source, target, spared in rules:
+            if len(source) == 1:
+                own_path, _, own_query = source[0].partition("?")
+                if path != own_path or own_query and not f"{query}&".startswith(f"{own_query}&"):
+                    continue
+                return target and target[0] + ("" if own_query or "?" in target[0] else carried)
+
+            names = stem.removeprefix(source[0])
+            if not stem.startswith(source[0]) or ending != source[1] or "" in names.split("/"):
+                continue
+            if spared and path.startswith(spared[0]):
+                continue
+            if len(target) == 1:
+                return target[0] + ("" if "?" in target[0] else carried)
+            if split_ending(names.join(target))[1] == target[1]:
+                return names.join(target) + carried
 
     return follow

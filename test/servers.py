@@ -40,6 +40,7 @@ UNLISTED = {
     "/blog/\\other/x.html": None,
     "/docs/%C3%A9%201/new/": None,
     "/files/other-host": "/.//other-host",
+    "/blog/\\other.html": None,
     "/x/blog/a.html": None,
     "/indexXphp": None,
 }

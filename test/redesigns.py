@@ -1,0 +1,133 @@
+#!/usr/bin/env python3
+"""Makes up many small redesigns, and checks the text that the built program, $PROGRAM, prints.
+
+A redesign is a dict from each old address to its successor or None, and a list of other new pages.
+"""
+import itertools
+import json
+import os
+import string
+import subprocess
+
+import emulators
+from browser import next_request, plainest, spellings
+
+FORMATS = [emulators.report, emulators.apache, emulators.nginx]
+ENDINGS = ["", "/", ".html", ".php"]
+
+
+def printed(pairs, live):
+    """The text of each format, with every pair made by hand."""
+
+    def written(address):
+        return f"https://example.com{address}"
+
+    for name, addresses in [("old", pairs), ("new", live)]:
+        with open(name, "w") as listing:
+            listing.writelines(json.dumps({"address": written(a)}) + "\n" for a in addresses)
+    with open("manual", "w") as manual:
+        manual.writelines(f"{written(a)} {written(b) if b else '-'}\n" for a, b in pairs.items())
+
+    command = [os.environ["PROGRAM"], "old", "new", "-m", "manual", "-f"]
+    return [
+        subprocess.run(command + [f.__name__], check=True, capture_output=True, text=True).stdout
+        for f in FORMATS
+    ]
+
+
+def near_misses(address):
+    """Addresses that a careless pattern for this one would get wrong."""
+    path, mark, query = address.partition("?")
+    stem, ending = emulators.split_ending(path)
+    folder = stem.rpartition("/")[0]
+    names = ["x", "v1.2", "x/y", "x.y/z", "", "/x", "x/", ".", ".."]
+    return [
+        *(f"{folder}/{name}{ending}" for name in names),
+        *(f"{stem or '/'}{other}" for other in ENDINGS + [".png"]),
+        *(f"{path}?{other}" for other in ["utm=a/b.html", f"{query}&utm=1", f"utm=1&{query}"]),
+        f"/x{address}",
+        f"{address}x",
+        f"{path}?",
+        address.swapcase(),
+        address.replace(".", "x"),
+    ]
+
+
+def check(pairs, others=()):
+    """Returns the rows of the report's rules."""
+    live = sorted({"/", *others, *filter(None, pairs.values())})
+    pairs = {source: target for source, target in pairs.items() if source not in live}
+    wanted = {**pairs, **dict.fromkeys(live)}
+    texts = printed(pairs, live)
+    followers = [read(text) for read, text in zip(FORMATS, texts)]
+
+    def step(request):
+        """Where the request leads, which every format has to agree on."""
+        locations = [follow(request) for follow in followers]
+        ends = {location and plainest(next_request(location)) for location in locations}
+        assert len(ends) == 1, f"{request} leads to {locations}\n{texts[0]}"
+        return ends.pop()
+
+    for address, target in wanted.items():
+        for request in spellings(address):
+            end = step(request)
+            assert end == (target and plainest(target)), f"{request} leads to {end}\n{texts[0]}"
+
+    for address in sorted({miss for listed in wanted for miss in near_misses(listed)}):
+        if next_request(f"/.{address}") == address.removesuffix("?"):  # A browser would send it.
+            step(address)
+
+    return emulators.report_rows(texts[0])
+
+
+def check_each_shape():
+    """Moves or merges a folder, between every two endings and every way that folders can nest."""
+    folders = [
+        ("/blog/", "/news/"),
+        ("/blog/", "/blog/"),
+        ("/blog/", "/blog/v1/"),
+        ("/blog/v1/", "/blog/"),
+        ("/", "/en/"),
+        ("/en/", "/"),
+        ("/blog/", "//"),
+        ("//", "/news/"),
+    ]
+    for (source, target), before, after in itertools.product(folders, ENDINGS, ENDINGS):
+        if (source, before) == (target, after):
+            continue
+        pages = [f"{source}{name}{before}" for name in ["a", "b", "c", "d", "2019/e", "2020/f"]]
+        moved = {page: target + page[len(source) :].removesuffix(before) + after for page in pages}
+        merged = dict.fromkeys(pages, f"{target}all{after}" + ("?p=1" if after == ".php" else ""))
+        for pairs in [moved] if source == "/" else [moved, merged]:
+            gone = {f"{source}gone{before}": None}
+            rows = check(pairs | gone, [f"{source}logo.png", f"{source}kept{before}"])
+            assert any("*" in row[0] for row in rows), f"no prefix rule was tried: {pairs}"
+
+
+def check_each_character():
+    """Puts each awkward character in each part of a rule."""
+    escapes = [f"%{ord(char):02X}" for char in string.punctuation + " \n" if char not in "-._"]
+    for text in [*escapes, *"-._", "%C3%A9", "%241", "%251", "%7B2%7D", "%5Cd"]:
+        odd = f"a{text}b"
+        pairs = {
+            f"/{odd}": f"/page/{odd}",
+            f"/{text}x": f"/page?{odd}",
+            f"/item?{odd}": "/page/",
+            f"/item?id={text}": f"/page/{odd}?id={text}",
+        }
+        for name in "xyz":
+            pairs[f"/blog/{odd}/{name}.{odd}"] = f"/news/{odd}/{name}.{odd}2"
+            pairs[f"/docs/{name}/"] = f"/docs/{odd}/{name}/"
+            pairs[f"/team/{name}{text}/"] = f"/about/{odd}"
+        rows = check(pairs, ["/ab", "/aab", "/axb", "/a", "/b", "/item?ab", "/docs/ab/x"])
+        assert sum("*" in row[0] for row in rows) == 3, rows
+
+    # Each of these is a different address from its escape.
+    for start, char in [("/a", "/"), ("/a", "?"), ("/a", "%"), *(("/a?x", char) for char in "&+;=")]:
+        twins = [f"{start}{char}20", f"{start}%{ord(char):02X}20"]
+        for gone, live in itertools.permutations(twins):
+            check({gone: "/page/"}, [live])
+
+
+check_each_shape()
+check_each_character()
