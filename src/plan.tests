@@ -72,9 +72,10 @@ fn carried(target: Address, visited: Address) -> Address {
   }
 }
 
-test "the printed list takes each page where it belongs, and leaves the rest alone" (
-  sections: Sections,
-) {
+// `fates` has each old address that's gone, and its successor if it has one.
+data Redesign { fates: Map<Text, Text?>, new_addresses: Set<Text> }
+
+fn Redesign.new(sections: [Section]) -> Redesign {
   var fates = Map<Text, Text?>(), new_addresses = Set.of(["/"].map(text => copy text))
   for section in sections {
     for number in 0..=section.last_page {
@@ -92,16 +93,49 @@ test "the printed list takes each page where it belongs, and leaves the rest alo
   }
 
   fates.retain((source, _) => not new_addresses.has(source))
-  new_site = site(new_addresses.keys().map(address => page(address)))
-  pairings =
-    manual.read(fates.map((source, target) => "{source} {target else "-"}").join("\n"), new_site)
-  listed =
-    Plan(site(fates.keys().map(address => page(address))), new_site, pairings).rules.in_order()
+  Redesign { fates, new_addresses }
+}
 
-  for address in new_addresses { expect first_match(listed, at(address)) == :stay }
-  for source, target in fates {
+fn Redesign.plan(self) -> Plan {
+  new_site = site(@new_addresses.keys().map(address => page(address)))
+  pairings =
+    manual.read(@fates.map((source, target) => "{source} {target else "-"}").join("\n"), new_site)
+  Plan(site(@fates.keys().map(address => page(address))), new_site, pairings)
+}
+
+test "the printed list takes each page where it belongs, and leaves the rest alone" (
+  sections: Sections,
+) {
+  redesign = Redesign(sections)
+  listed = redesign.plan().rules.in_order()
+  for address in redesign.new_addresses { expect first_match(listed, at(address)) == :stay }
+  for source, target in redesign.fates {
     expect first_match(listed, at(source))
       == if target is some(address) { Outcome.go(at(address)) } else { :stay }
+  }
+}
+
+test "the printed list does what the rules do for any visitor, whose journey ends" (
+  sections: Sections,
+) {
+  rules = Redesign(sections).plan().rules
+  listed = rules.in_order()
+  for folder in Folder.all {
+    for tail in Tail.all {
+      for name in ["0", "all", "x", "b/0", "a/b/x"] {
+        start = Place { folder, tail }.address(name)
+        for visited in [start, start + if start.has('?') { "&utm" } else { "?p=1&utm" }] {
+          var address = at(visited)
+          for steps in 0..=10 {
+            expect steps < 10
+            outcome = rules.follow(address)
+            expect first_match(listed, address) == outcome
+            :go(next) = outcome else break
+            address = next
+          }
+        }
+      }
+    }
   }
 }
 

@@ -2,18 +2,23 @@
 """Makes up many small redesigns, and checks the text that the built program, $PROGRAM, prints.
 
 A redesign is a dict from each old address to its successor or None, and a list of other new pages.
+An argument sets the number of random ones.
 """
 import itertools
+import functools
 import json
 import os
+import random
 import string
 import subprocess
+import sys
 
 import emulators
 from browser import next_request, plainest, spellings
 
 FORMATS = [emulators.report, emulators.apache, emulators.nginx]
 ENDINGS = ["", "/", ".html", ".php"]
+TANGLE_COUNT = int(sys.argv[1]) if len(sys.argv) > 1 else 100
 
 
 def printed(pairs, live):
@@ -40,7 +45,7 @@ def near_misses(address):
     path, mark, query = address.partition("?")
     stem, ending = emulators.split_ending(path)
     folder = stem.rpartition("/")[0]
-    names = ["x", "v1.2", "x/y", "x.y/z", "", "/x", "x/", ".", ".."]
+    names = ["x", "v1.2", "a/x", "b/x", "x.y/z", "", "/x", "x/", ".", ".."]
     return [
         *(f"{folder}/{name}{ending}" for name in names),
         *(f"{stem or '/'}{other}" for other in ENDINGS + [".png"]),
@@ -54,19 +59,27 @@ def near_misses(address):
 
 
 def check(pairs, others=()):
-    """Returns the rows of the report's rules."""
+    """Returns the rows of the report's rules, and a function that follows them to the end."""
     live = sorted({"/", *others, *filter(None, pairs.values())})
     pairs = {source: target for source, target in pairs.items() if source not in live}
     wanted = {**pairs, **dict.fromkeys(live)}
     texts = printed(pairs, live)
     followers = [read(text) for read, text in zip(FORMATS, texts)]
 
+    @functools.cache
     def step(request):
         """Where the request leads, which every format has to agree on."""
         locations = [follow(request) for follow in followers]
         ends = {location and plainest(next_request(location)) for location in locations}
         assert len(ends) == 1, f"{request} leads to {locations}\n{texts[0]}"
         return ends.pop()
+
+    def journey(request):
+        visited = [request]
+        while end := step(visited[-1]):
+            visited.append(end)
+            assert len(visited) <= 10, f"sent round in circles: {visited}\n{texts[0]}"
+        return visited
 
     for address, target in wanted.items():
         for request in spellings(address):
@@ -75,9 +88,9 @@ def check(pairs, others=()):
 
     for address in sorted({miss for listed in wanted for miss in near_misses(listed)}):
         if next_request(f"/.{address}") == address.removesuffix("?"):  # A browser would send it.
-            step(address)
+            journey(address)
 
-    return emulators.report_rows(texts[0])
+    return emulators.report_rows(texts[0]), journey
 
 
 def check_each_shape():
@@ -100,7 +113,7 @@ def check_each_shape():
         merged = dict.fromkeys(pages, f"{target}all{after}" + ("?p=1" if after == ".php" else ""))
         for pairs in [moved] if source == "/" else [moved, merged]:
             gone = {f"{source}gone{before}": None}
-            rows = check(pairs | gone, [f"{source}logo.png", f"{source}kept{before}"])
+            rows, _ = check(pairs | gone, [f"{source}logo.png", f"{source}kept{before}"])
             assert any("*" in row[0] for row in rows), f"no prefix rule was tried: {pairs}"
 
 
@@ -119,7 +132,7 @@ def check_each_character():
             pairs[f"/blog/{odd}/{name}.{odd}"] = f"/news/{odd}/{name}.{odd}2"
             pairs[f"/docs/{name}/"] = f"/docs/{odd}/{name}/"
             pairs[f"/team/{name}{text}/"] = f"/about/{odd}"
-        rows = check(pairs, ["/ab", "/aab", "/axb", "/a", "/b", "/item?ab", "/docs/ab/x"])
+        rows, _ = check(pairs, ["/ab", "/aab", "/axb", "/a", "/b", "/item?ab", "/docs/ab/x"])
         assert sum("*" in row[0] for row in rows) == 3, rows
 
     # Each of these is a different address from its escape.
@@ -129,5 +142,51 @@ def check_each_character():
             check({gone: "/page/"}, [live])
 
 
+def check_swaps():
+    """Two folders trade places. A rule for the whole site pays for the exceptions of one of them."""
+    for before, after in itertools.product(ENDINGS, ENDINGS):
+        pairs = {f"/{n}{end}": f"/c/{n}{end}" for n in range(9) for end in [before, after]}
+        for n in range(3):
+            pairs[f"/a/there{n}{before}"] = f"/b/there{n}{after}"
+            pairs[f"/b/back{n}{after}"] = f"/a/back{n}{before}"
+        check(pairs)
+
+
+def check_chain():
+    """One visitor meets two moves, a merge, and then a page rule for the query that they brought."""
+    pairs = {"/about?p=1": "/about?page=1"}
+    for n in range(3):
+        pairs |= {f"/a/{n}": f"/c/{n}", f"/c/b/{n}x": f"/d/{n}x", f"/d/team/{n}": "/about"}
+    _, journey = check(pairs)
+    stops = ["/a/b/team/x?p=1", "/c/b/team/x?p=1", "/d/team/x?p=1", "/about?p=1", "/about?page=1"]
+    assert journey(stops[0]) == stops
+
+
+def check_tangle(rng):
+    """With so few folders, sections move into each other, among merges, page rules and queries."""
+    folders = rng.sample(["/", "/a/", "/b/", "/a/a/", "/a/b/", "/b/a/", "/b/a/b/"], 4)
+    tails = rng.sample(ENDINGS, rng.randint(1, 2))
+    queries = ["", "", "?p=1", "?p=1&q", "?q"]
+    pairs = {}
+    for section in range(rng.randint(2, 5)):
+        source, target = [f"{rng.choice(folders)}#{rng.choice(tails)}" for _ in range(2)]
+        is_merge, query = rng.random() < 0.3, rng.choice(queries)
+        for page in range(rng.choice([2, 4, 8, 16])):
+            name = f"{section}-{page}"
+            successor = target.replace("#", "x") + query if is_merge else target.replace("#", name)
+            pairs[source.replace("#", name)] = successor
+
+    # These are where near misses and merges lead, so page rules come in the middle of a journey.
+    def single():
+        return rng.choice(folders) + rng.choice(["x", "b/x"]) + rng.choice(tails) + rng.choice(queries)
+
+    pairs |= {single(): rng.choice([single(), single(), None]) for _ in range(rng.randint(0, 8))}
+    check(pairs, [single() for _ in range(rng.randint(0, 3))])
+
+
 check_each_shape()
 check_each_character()
+check_swaps()
+check_chain()
+for seed in range(TANGLE_COUNT):
+    check_tangle(random.Random(seed))
