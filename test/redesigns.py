@@ -27,7 +27,7 @@ def printed(pairs, live):
     def written(address):
         return f"https://example.com{address}"
 
-    for name, addresses in [("old", pairs), ("new", live)]:
+    for name, addresses in [("old", ["/", *pairs]), ("new", live)]:
         with open(name, "w") as listing:
             listing.writelines(json.dumps({"address": written(a)}) + "\n" for a in addresses)
     with open("manual", "w") as manual:
