@@ -42,5 +42,6 @@
 - Redirects are permanent (301), and stay on the visitor's host.
 - A server's rules accept each spelling of punctuation and either case in an escape. They don't
   recognize a request that needlessly escapes a letter, a digit or one of `-._`.
+- Lines of manual pairings end with LF or CR LF. A file whose lines end with CR alone is refused.
 - A manual pairing can't lead to another site. If its new address names a host, that has to be the
   one in the new listing.

@@ -20,8 +20,14 @@ pub fn read(text: Str, new_site: Site) -> Pairings {
 
   var pairings = Pairings()
   for index, row in text.trim_prefix("\u{feff}").lines() {
-    if row.is_blank() or row.trim().starts_with("#") { continue }
     line = index + 1
+
+    // If CR alone ended the lines, a comment would hide all of the pairings after it.
+    if row.trim().has('\r') {
+      fail BadLine { line, message: "a line has to end with LF or CR LF" }
+    }
+
+    if row.is_blank() or row.trim().starts_with("#") { continue }
     (source, outcome) = read_pairing(row, line, new_site)
     if outcome is :go(target) and not new_site.pages.has(target) {
       fail BadLine { line, message: "{target.text()} isn't in the new site's listing" }

@@ -31,6 +31,8 @@ test refusal {
   "/shop/ /about/"                 => "2: /shop/ exists on the new site, so it can't be redirected"
   "/team.html -"                   => "2: an earlier line pairs /team.html differently"
   "/a"                             => "2: expected an old address, and then a new address or -"
+  "# Sale\r/sale -\r"              => "2: a line has to end with LF or CR LF"
+  "# Sale\r\n/sale -\r\n"          => "accepted"
   "/a b /about/"                   => "2: expected an old address, and then a new address or -"
   "a /about/"                      => `2: "a" isn't an address that begins with /, http:// or https://`
 }
