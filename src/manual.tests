@@ -16,6 +16,10 @@ test "several pages may be paired with one, or with none" {
   ]
 }
 
+test "a byte order mark doesn't hide the first line" {
+  expect read("\u{feff}/sale -", new_site()).into_list() == [(at("/sale"), :stay)]
+}
+
 fn refusal(second_line: Str) -> Text {
   _ = read("/team.html /about/\n{second_line}", new_site()) catch e {
     return "{e.line}: {e.message}"
