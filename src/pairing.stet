@@ -50,6 +50,7 @@ pub spec fn Verdict.is_justified(
 pub fn pair(old_site: Site, new_site: Site, pairings: manual.Pairings) -> Verdicts {
   claim every address, _ in old_site.pages { result.has(address) }
   claim every address, _ in pairings { result.has(address) }
+  claim every address, _ in result { old_site.pages.has(address) or pairings.has(address) }
   claim every address, verdict in result { verdict.is_justified(address, new_site, pairings) }
 
   var settled = Map<Address, Address?>()

@@ -15,6 +15,7 @@ pub fn Plan.new(old_site: Site, new_site: Site, pairings: manual.Pairings) -> Pl
 
   // Every old page gets a verdict that the spec allows, and the rules carry it out.
   claim every address, _ in old_site.pages { result.verdicts.has(address) }
+  claim every address, _ in result.verdicts { old_site.pages.has(address) or pairings.has(address) }
   claim every address, verdict in result.verdicts {
     verdict.is_justified(address, new_site, pairings)
       and result.rules.outcome_of(address) == verdict.outcome()
@@ -70,7 +71,19 @@ pub fn Plan.unmatched(self, old_site: Site) -> List<Unmatched> {
     }
   }
 
-  claim every page in result { page.visits == old_site.visits(page.address) }
+  // It has no page that's redirected or still exists, and no page twice.
+  claim every page in result {
+    @verdicts.get(page.address) == page.verdict
+      and page.verdict.outcome() is :stay
+      and page.verdict is not :stays
+  }
+
+  claim result.all_distinct(page => page.address)
+
+  claim every page in result {
+    page.visits == if old_site.pages.get(page.address) is some(listed) { listed.visits } else { 0 }
+  }
+
   claim every at in 1..result.size { result[at - 1].visits >= result[at].visits }
 
   var pages = List<Unmatched>()

@@ -1,0 +1,46 @@
+import ./listings { Entry }
+import ./manual
+import ./samples { page, site }
+
+type Fate = kept | paired | dismissed | lost
+
+// Each row of the report's last table, as its visits and its address.
+fn unmatched_rows(report: Str) -> List<Text> {
+  rows = report.cut_text("Unmatched pages, by past visits:\n").1 else ""
+  rows.lines().map(row => row.words().list().first_items(2).join(" "))
+}
+
+test "the report shows each unmatched page once, by visits, and counts every page" (
+  pages: List<(Fate, u32)>,
+) {
+  var old_pages: List<Entry> = [page("/")], new_pages: List<Entry> = [page("/")], lines = ""
+  var expected = List<(Int, Text)>()
+  for index, (fate, visits) in pages {
+    address = "/{index}"
+    old_pages.push(page(address, visits: visits))
+    match fate {
+      :kept => new_pages.push(page(address))
+      :paired => lines += "{address} /\n"
+      :dismissed => lines += "{address} -\n"
+      :lost => {}
+    }
+
+    if fate is :dismissed | :lost { expected.push((-Int(visits), address)) }
+  }
+
+  old_site = site(old_pages)
+  new_site = site(new_pages)
+  report = full(old_site, Plan(old_site, new_site, manual.read(lines, new_site)))
+  expect unmatched_rows(report)
+    == expected.sorted().map(((visits, address)) => "{(-visits).with_commas()} {address}")
+
+  paired = pages.count(((fate, _)) => fate is :paired)
+  expect report.contains(": {new_pages.size} at the same address, {paired} redirected by ")
+  expect report.contains(", {expected.size} unmatched.\n")
+}
+
+test "a dismissed address is shown even if the old listing lacks it" {
+  both = site([page("/")])
+  expect full(both, Plan(both, both, manual.read("/flyer -", both)))
+    .ends_with("by past visits:\n  0  /flyer    left unmatched by hand\n")
+}
