@@ -28,10 +28,20 @@ type Search {
   chosen: Prefixes = Map(),
   landings: Map<Shape, List<Shape>> = Map(),  // The chosen rules' targets within each shape.
 }
+  claim prefixes.only_go_deeper(@chosen)
+  claim every _, destination in @chosen {
+    every shape: Shape {
+      if destination is :moved(target) and shape.covers(target) {
+        is_landing(@landings, shape, target)
+      }
+    }
+  }
 
 // Takes the changes that save the most lines first. Of equal ones it takes the deepest, which
 // catches the fewest addresses that nobody listed.
 pub fn find_prefixes(wanted: Map<Address, Outcome>) -> Prefixes {
+  claim prefixes.only_go_deeper(result)
+
   var search = Search(wanted)
   var ranked = propose(search.listed).map(proposal => (search.saving(proposal), proposal))
   ranked.sort_by(((saving, proposal)) => (-saving, -proposal.change.source.folder.size))
@@ -121,31 +131,48 @@ fn Listed.target_under(self, change: Change, reading: Reading) -> Address? {
   change.destination.apply(@address, reading)
 }
 
-// No move may take in all of the addresses that another leads to. An unlisted address can then only
-// be passed on to a rule for a deeper folder, whose `*` stands for less, so it can't go in circles.
+// Whether the rules would still only go deeper with this one among them.
 fn Search.allows(self, change: Change) -> Bool {
+  claim if result {
+    not @chosen.has(change.source) and is_compatible(@chosen, change)
+  }
+
   if @chosen.has(change.source) { return false }
   :moved(target) = change.destination else return true
 
   if @landings.get(change.source) is some(landings)
-      and landings.any(shape => change.moves_all(shape)) {
+      and landings.any(shape => prefixes.moves_all(change.source, change.destination, shape)) {
     return false
   }
 
   not enclosing(target).any(source => {
-    @chosen.get(source) is some(destination) and Change { source, destination }.moves_all(target)
+    @chosen.get(source) is some(destination) and prefixes.moves_all(source, destination, target)
   })
 }
 
-fn Change.moves_all(self, shape: Shape) -> Bool {
-  is_spared = prefixes.spared(@source, @destination) is some(spared) and spared.covers(shape)
-  @destination is :moved(_) and @source.covers(shape) and not is_spared
+spec fn is_compatible(chosen: Prefixes, change: Change) -> Bool {
+  every source, destination in chosen {
+    if destination is :moved(target) {
+      not prefixes.moves_all(change.source, change.destination, target)
+    }
+      and if change.destination is :moved(target) {
+        not prefixes.moves_all(source, destination, target)
+      }
+  }
 }
 
 // Returns every shape that covers this one.
 fn enclosing(shape: Shape) -> List<Shape> {
+  claim every other: Shape {
+    if other.covers(shape) { result.has(other) }
+  }
+
   var found = List<Shape>()
   for at, byte in shape.folder.bytes {
+    invariant every other: Shape {
+      if other.covers(shape) and other.folder.size <= at { found.has(other) }
+    }
+
     if byte == '/' {
       found.push(Shape { folder: shape.folder[..=at], ending: shape.ending })
     }
@@ -155,6 +182,8 @@ fn enclosing(shape: Shape) -> List<Shape> {
 }
 
 fn Search.choose(edit self, change: Change) {
+  proved require is_compatible(@chosen, change)
+
   for member in @members[change.source] {
     edit entry = @listed[member.position]
     target = entry.target_under(change, member.reading) else continue
@@ -163,7 +192,29 @@ fn Search.choose(edit self, change: Change) {
   }
 
   @chosen[change.source] = change.destination
-  if change.destination is :moved(target) {
-    for shape in enclosing(target) { @landings.get_or_insert(shape, []).push(target) }
+  if change.destination is :moved(target) { add_landing(edit @landings, target) }
+}
+
+spec fn is_landing(landings: Map<Shape, List<Shape>>, within: Shape, target: Shape) -> Bool {
+  landings.get(within) is some(targets) and targets.has(target)
+}
+
+fn add_landing(edit landings: Map<Shape, List<Shape>>, target: Shape) {
+  claim every shape: Shape {
+    if shape.covers(target) { is_landing(landings, shape, target) }
+  }
+
+  claim every shape, targets in old landings {
+    every earlier in targets { is_landing(landings, shape, earlier) }
+  }
+
+  shapes = enclosing(target)
+  for at, shape in shapes {
+    invariant every done in shapes[..at] { is_landing(landings, done, target) }
+    invariant every within, targets in old landings {
+      every earlier in targets { is_landing(landings, within, earlier) }
+    }
+
+    landings.get_or_insert(shape, []).push(target)
   }
 }

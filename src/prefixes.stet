@@ -3,7 +3,7 @@ import ./addresses { Address }
 
 // The paths below a folder that have one ending, as in /blog/*.html. `*` stands for one or more
 // names. The ending is always explicit, so a rule for pages leaves a folder's pictures alone.
-pub data Shape { folder: Text, ending: Text }
+pub data Shape { folder: Text, ending: Text } where folder.ends_with("/")
 
 pub type Destination =
   | moved(Shape)  // Each page keeps the names that `*` stood for.
@@ -46,6 +46,22 @@ pub fn readings(address: Address) -> List<Reading> {
 // A rule that moves pages into a subfolder of their own folder leaves that subfolder alone.
 pub fn spared(source: Shape, destination: Destination) -> Shape? {
   if destination is :moved(target) and source.covers(target) { target } else { none }
+}
+
+// Whether a rule passes on every address of this shape with its names.
+pub fn moves_all(source: Shape, destination: Destination, shape: Shape) -> Bool {
+  is_spared = spared(source, destination) is some(left_alone) and left_alone.covers(shape)
+  destination is :moved(_) and source.covers(shape) and not is_spared
+}
+
+// Whether no move takes in all of the addresses that another leads to. An address can then only be
+// passed on to a move for a deeper folder, whose `*` stands for less, so it can't go in circles.
+pub spec fn only_go_deeper(prefixes: Prefixes) -> Bool {
+  every _, first in prefixes {
+    every source, second in prefixes {
+      if first is :moved(target) { not moves_all(source, second, target) }
+    }
+  }
 }
 
 // Where the rule for `reading.shape` sends the address. Returns none if it passes the address by.
