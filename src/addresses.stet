@@ -36,8 +36,18 @@ pub fn Address.with_query_of(self, visited: Address) -> Address {
   if @params.is_empty() { Address { path: @path, params: visited.params } } else { self }
 }
 
-// Splits the path before its ending, which is a slash, an extension such as `.html`, or nothing.
+// A path's ending is a slash, an extension such as `.html`, or nothing.
+pub spec fn ending_of(path: [u8]) -> [u8] {
+  opaque
+  if path.ends_with("/") { return "/" }
+  at = path.find_last_where(byte => byte is '/' | '.') else return []
+  if path[at] == '.' { path[at..] } else { [] }
+}
+
+// Splits the path before its ending.
 pub fn Address.split_ending(self) -> (Str, Str) {
+  claim result.0 + result.1 == @path and result.1 == ending_of(@path)
+
   if @path.strip_suffix("/") is some(stem) { return (stem, "/") }
 
   name = @path.cut_last('/').1 else @path

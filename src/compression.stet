@@ -41,6 +41,7 @@ type Search {
 // catches the fewest addresses that nobody listed.
 pub fn find_prefixes(wanted: Map<Address, Outcome>) -> Prefixes {
   claim prefixes.only_go_deeper(result)
+  claim every _, destination in result { is_supported(destination, wanted) }
 
   var search = Search(wanted)
   var ranked = propose(search.listed).map(proposal => (search.saving(proposal), proposal))
@@ -54,7 +55,20 @@ pub fn find_prefixes(wanted: Map<Address, Outcome>) -> Prefixes {
   search.chosen
 }
 
+// A folder is only merged into a page that some listed address should go to.
+pub spec fn is_supported(destination: Destination, wanted: Map<Address, Outcome>) -> Bool {
+  if destination is :merged(target) {
+    any _, outcome in wanted { outcome == :go(target) }
+  }
+}
+
 fn propose(listed: [Listed]) -> List<Proposal> {
+  claim every proposal in result {
+    if proposal.change.destination is :merged(target) {
+      any entry in listed { entry.wanted == :go(target) }
+    }
+  }
+
   var supporters = Map<Change, List<Int>>()
   for position, entry in listed {
     :go(target) = entry.wanted else continue
@@ -70,6 +84,10 @@ fn propose(listed: [Listed]) -> List<Proposal> {
 
 // Returns each prefix rule that would send this address to the target.
 fn changes_between(address: Address, target: Address) -> List<Change> {
+  claim every change in result {
+    if change.destination is :merged(page) { page == target }
+  }
+
   target_readings = prefixes.readings(target)
   var changes = List<Change>()
   for level, reading in prefixes.readings(address) {
@@ -90,6 +108,9 @@ fn changes_between(address: Address, target: Address) -> List<Change> {
 }
 
 fn Search.new(wanted: Map<Address, Outcome>) -> Search {
+  claim result.chosen.is_empty()
+  claim every entry in result.listed { wanted.get(entry.address) == entry.wanted }
+
   listed = wanted.map((address, outcome) => Listed {
     address,
     wanted: outcome,

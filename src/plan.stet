@@ -34,15 +34,34 @@ pub fn Plan.new(old_site: Site, new_site: Site, pairings: manual.Pairings) -> Pl
   // Manual pairings always win.
   claim every address, choice in pairings { result.rules.outcome_of(address) == choice }
 
+  // No visitor goes in circles, from any address at all, since each redirect lowers a count.
+  claim every address: Address {
+    if result.rules.outcome_of(address) is :go(next) {
+      0 <= result.rules.steps_left(next) < result.rules.steps_left(address)
+    }
+  } by {
+    rules.journeys_end(result.rules, address)
+  }
+
   verdicts = pairing.pair(old_site, new_site, pairings)
   wanted = wanted_outcomes(verdicts, new_site)
-  Plan { verdicts, rules: Rules(wanted, compression.find_prefixes(wanted)) }
+  prove every _, outcome in wanted {
+    if outcome is :go(target) { wanted.get(target) == :stay }
+  }
+
+  list = Rules(wanted, compression.find_prefixes(wanted))
+  prove list.has_final_targets()
+  Plan { verdicts, rules: list }
 }
 
 fn wanted_outcomes(verdicts: Verdicts, new_site: Site) -> Map<Address, Outcome> {
   claim every address, _ in new_site.pages { result.get(address) == :stay }
   claim every address, verdict in verdicts {
     new_site.pages.has(address) or result.get(address) == verdict.outcome()
+  }
+
+  claim every address, outcome in result {
+    outcome is :stay or (verdicts.get(address) is some(verdict) and outcome == verdict.outcome())
   }
 
   var wanted = Map<Address, Outcome>()

@@ -28,8 +28,14 @@ pub fn Shape.covers(self, other: Shape) -> Bool {
 // One way to see a path: as a shape, and the names that its `*` stands for.
 pub data Reading { shape: Shape, names: Text }
 
+pub spec fn Reading.spells(self, path: Text) -> Bool {
+  path == @shape.folder + @names + @shape.ending and @shape.ending == addresses.ending_of(path)
+}
+
 // Returns every shape that the address has, from the deepest folder up.
 pub fn readings(address: Address) -> List<Reading> {
+  claim every reading in result { reading.spells(address.path) }
+
   (stem, ending) = address.split_ending()
   var found = List<Reading>()
   for at in reverse 0..stem.size {
@@ -84,12 +90,34 @@ pub fn Destination.apply(self, address: Address, reading: Reading) -> Address? {
   }
 }
 
+// The rule that applies to a path, and where it sends a visitor who has no query.
+pub data Fit { reading: Reading, destination: Destination, target: Address }
+
 // The rule for the deepest folder decides.
-pub fn follow(prefixes: Prefixes, address: Address) -> Address? {
+pub fn fit(prefixes: Prefixes, path: Str) -> Fit? {
+  claim if result is some(found) { found.is_for(prefixes, path) }
+
+  address = Address { path }
   for reading in readings(address) {
     destination = prefixes.get(reading.shape) else continue
-    if destination.apply(address, reading) is some(target) { return target }
+    target = destination.apply(address, reading) else continue
+    return Fit { reading, destination, target }
   }
 
   none
+}
+
+pub spec fn Fit.is_for(self, prefixes: Prefixes, path: Text) -> Bool {
+  source = @reading.shape
+  prefixes.get(source) == @destination and @reading.spells(path) and match @destination {
+    :merged(target) => @target == target
+    :moved(target) => {
+      Reading { shape: target, names: @reading.names }.spells(@target.path)
+        and not (source.covers(target) and path.starts_with(target.folder))
+    }
+  }
+}
+
+pub fn follow(prefixes: Prefixes, address: Address) -> Address? {
+  (try fit(prefixes, address.path)).target.with_query_of(address)
 }

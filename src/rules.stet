@@ -1,4 +1,6 @@
 // The list of redirects, and what running it does.
+part proofs/journeys
+
 import ./addresses { Address, Outcome }
 import ./prefixes { Destination, Prefixes, Shape }
 
@@ -11,6 +13,8 @@ pub type Rule = page(Address, Outcome) | prefix(Shape, Destination)
 // Adds a page rule for each address that these prefix rules don't already get right.
 pub fn Rules.new(wanted: Map<Address, Outcome>, take prefixes: Prefixes) -> Rules {
   claim every address, outcome in wanted { result.outcome_of(address) == outcome }
+  claim every source, outcome in result.pages { wanted.get(source) == outcome }
+  claim identical(result.prefixes, old prefixes)
 
   var rules = Rules { pages: Map(), prefixes }
 
@@ -27,6 +31,10 @@ pub fn Rules.new(wanted: Map<Address, Outcome>, take prefixes: Prefixes) -> Rule
 
 fn Rules.add(edit self, source: Address, outcome: Outcome) {
   claim @outcome_of(source) == outcome
+  claim every key, given in @pages {
+    (old @pages).get(key) == given or (key, given) == (source, outcome)
+  }
+
   claim every other: Address {
     if other != source and other.params.size <= source.params.size {
       @outcome_of(other) == (old self).outcome_of(other)
@@ -46,7 +54,29 @@ pub spec fn Rules.outcome_of(self, address: Address) -> Outcome {
 
 spec fn prefix_outcome(rules: Prefixes, address: Address) -> Outcome {
   opaque
-  if prefixes.follow(rules, address) is some(target) { :go(target) } else { :stay }
+  found = prefixes.fit(rules, address.path) else return :stay
+  :go(found.target.with_query_of(address))
+}
+
+// At most how many more redirects a visitor to this address will meet.
+pub spec fn Rules.steps_left(self, address: Address) -> Int {
+  :go(next) = @outcome_of(address) else return 0
+  if @outcome_of(next) is :stay { return 1 }
+
+  // A page rule or a merge can be followed by one more rule, for the query that it carried along.
+  if page_outcome_within(@pages, address, address.params.size) is not none { return 2 }
+  found = prefixes.fit(@prefixes, address.path) else return 2
+  if found.destination is :merged(_) { 2 } else { 3 + found.reading.names.size }
+}
+
+// Whether each page that a rule names as its target is left alone.
+pub spec fn Rules.has_final_targets(self) -> Bool {
+  (every _, outcome in @pages {
+    if outcome is :go(target) { @outcome_of(target) is :stay }
+  })
+    and every _, destination in @prefixes {
+      if destination is :merged(target) { @outcome_of(target) is :stay }
+    }
 }
 
 pub fn Rules.follow(self, address: Address) -> Outcome {
