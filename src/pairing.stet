@@ -34,12 +34,14 @@ pub spec fn Verdict.is_justified(
 ) -> Bool {
   if new_site.pages.has(address) { return self is :stays }
   if pairings.get(address) is some(choice) { return self is not :stays and @outcome() == choice }
+  if folder_of_index(address) is some(folder) and new_site.pages.has(folder) {
+    return @outcome() == :go(folder)
+  }
 
   match (self, @outcome()) {
     (:matched(guess), :go(target)) => {
       guess.doubt() is none and target == guess.target and new_site.pages.has(target)
     }
-    (:index_of(_), :go(target)) => folder_of_index(address) == target and new_site.pages.has(target)
     (:doubted(guess, _), :stay) => guess.doubt() is not none
     (:nothing_alike, :stay) => true
     else => false
@@ -93,6 +95,17 @@ fn judge(best: Guess?) -> Verdict {
 
 // A server shows the same page for /shop/index.html as for /shop/.
 fn folder_of_index(address: Address) -> Address? {
+  claim if result is some(folder) {
+    folder.path.ends_with("/")
+      and folder.params.is_empty()
+      and address.params.is_empty()
+      and any name in [
+        "index.html", "index.htm", "index.shtml", "index.php", "index.asp", "index.aspx",
+      ] {
+        address.path == folder.path + name
+      }
+  }
+
   (stem, ending) = address.split_ending()
   if not address.params.is_empty() { return none }
   if ending is not ".html" | ".htm" | ".shtml" | ".php" | ".asp" | ".aspx" { return none }
