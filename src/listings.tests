@@ -18,6 +18,14 @@ test "a page that's listed twice is combined, in either order" {
   expect site.pages.values() == [Page { title: "Teas", text: "Green tea", links: [], visits: 5 }]
 }
 
+test "a page that's listed twice keeps all of its links, and a tie doesn't depend on the order" {
+  first = `{"address": "/a", "title": "Tea", "links": ["/b"]}`
+  second = `{"address": "/a", "title": "Pot", "links": ["/c"]}`
+  others = `{"address": "/b"}` + "\n" + `{"address": "/c"}`
+  site = read(each("{first}\n{second}\n{others}", "{second}\n{first}\n{others}"))
+  expect site.pages.value_at(0) == Page { title: "Tea", text: "", links: [1, 2], visits: 0 }
+}
+
 test "a mistake is reported with its line" {
   mistake = each(
     `{"address": "/b"`,

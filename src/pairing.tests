@@ -75,6 +75,21 @@ test "an index file goes to its folder" {
     == ["/index.html /", "/index.php?id=2 -"]
 }
 
+test "an index file whose folder is gone is paired by its wording" {
+  expect paired(
+    [page("/ann/index.html", "Ann", ann), page("/bo/index.html", "Bo", bo)],
+    [page("/founder/", "Ann", ann)],
+  ) == ["/ann/index.html /founder/", "/bo/index.html -"]
+}
+
+test "each kind of index file goes to its folder, but no other file does" {
+  ending = each(".html", ".htm", ".shtml", ".php", ".asp", ".aspx")
+  expect paired(
+    [page("/a/index{ending}"), page("/a/index.pdf"), page("/a/reindex{ending}")],
+    [page("/a/")],
+  ).sorted() == ["/a/index{ending} /a/", "/a/index.pdf -", "/a/reindex{ending} -"].sorted()
+}
+
 test "a file without text is paired by its name" {
   expect paired(
     [page("/files/price-list.pdf"), page("/files/map.pdf")],

@@ -1,6 +1,7 @@
 import ./listings { Entry }
 import ./manual
-import ./samples { page, site }
+import ./matching { Evidence, Guess }
+import ./samples { at, page, site }
 
 type Fate = kept | paired | dismissed | lost
 
@@ -43,4 +44,28 @@ test "a dismissed address is shown even if the old listing lacks it" {
   both = site([page("/")])
   expect full(both, Plan(both, both, manual.read("/flyer -", both)))
     .ends_with("by past visits:\n  0  /flyer    left unmatched by hand\n")
+}
+
+test "the pairs show each kind of points in its own column" {
+  guess = Guess {
+    target: at("/b"),
+    evidence: Evidence { wording: 40, name: 20, neighbors: 10 },
+    runner_up: 65,
+    is_lookalike: false,
+  }
+
+  verdicts: Verdicts = Map.of_pairs([(at("/a"), :doubted(guess, :ambiguous))])
+  expect pairs(site([page("/a", visits: 7)]), verdicts) == """
+    old,new,verdict,visits,closest,wording,name,neighbors,runner_up
+    "/a","","another page fits as well","7","/b","40","20","10","65"
+
+    """
+}
+
+test "an unmatched page that came close names its closest page" {
+  text = "Cast in iron at Morioka."
+  old_site = site([page("/a", text: text)])
+  new_site = site([page("/b", text: text), page("/c", text: text)])
+  expect full(old_site, Plan(old_site, new_site, Map()))
+    .ends_with("  /a    another page fits as well (closest: /b)\n")
 }

@@ -41,3 +41,10 @@ test "similarity is from 0 to 1" (first: Text, second: Text, third: Text) {
   index = index_of([first, second], [third, first])
   expect 0.0 <= index.similarity(each(0, 1), each(0, 1)) <= 1.0
 }
+
+test is_template {
+  4, 5    => true
+  79, 100 => false
+  3, 3    => true
+  2, 2    => false
+}
