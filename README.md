@@ -76,21 +76,34 @@ later rule.
 ## What's proved, and what's tested
 
 These are proved of the program's own form of the rules, for any two sites and any pairings that it
-accepts:
+accepts, whenever a run finishes:
 
 - Every matched old address goes to its chosen page, which is in the new listing and isn't redirected
   again.
 - No rule captures an address in the new listing.
-- Manual pairings always win.
-- Any other old page is redirected only if it's such an index file, or its points and its lookalike
-  test meet the bar above. Working those out is only tested.
-- The list of unmatched pages leaves none out, and is in order of visits.
+- No visitor is sent round in circles, from any address and with any query. An address that's in
+  neither listing may take several steps.
+- Manual pairings always win. Every line of the file counts, apart from blank lines and comments, and
+  no pairing is made up. The file is refused just if it has a mistake, and the line that's named has
+  one.
+- Any other old page is redirected only if it's an index file whose folder still exists, or its
+  points and its lookalike test meet the bar above.
+- The list of unmatched pages has each of them once and no other page, with the visits that the
+  listing gave it, the most visited first.
 
-These are only tested:
+**The proofs stop before anything is printed.** The report and the servers' text are only tested, by
+small emulators in test/ that use Python's regular expressions. They try each pair of endings, each
+way that two folders can nest, each punctuation mark in each part of a rule, and random redesigns
+with page rules, merges and queries. All three formats have to take each listed address where it
+belongs, agree on nearby addresses that nobody listed, stay on the visitor's host and come to an end.
+The Apache and nginx formats **haven't been run on the real servers,** so try them on a staging site.
 
-- Reading the files, and telling when two spellings are the same address.
-- That the pairs are good, and the list short. A page that was removed can still be matched with a
-  near copy of itself.
-- That an address in neither listing is never sent round in circles. It may take several steps.
-- Putting the rules in order and printing them. The Apache and nginx formats are run by small
-  emulators in test/, and **haven't been run on the real servers,** so try them on a staging site.
+These are only tested too:
+
+- Reading the listings, reading an address there or in a manual pairing, and telling when two
+  spellings are the same address.
+- Working out a page's points and its lookalike test, and so that a page with a good successor is
+  matched at all. A page that was removed can still be matched with a near copy of itself.
+- That the list is short, and that a rule does to an unlisted address what "What the rules mean" says.
+
+One thing that the proofs rely on is checked as the program runs: a rule's folder ends with a slash.
