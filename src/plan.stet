@@ -15,6 +15,7 @@ pub fn Plan.new(old_site: Site, new_site: Site, pairings: manual.Pairings) -> Pl
 
   // Every old page gets a verdict that the spec allows, and the rules carry it out.
   claim every address, _ in old_site.pages { result.verdicts.has(address) }
+  claim every address, _ in pairings { result.verdicts.has(address) }
   claim every address, _ in result.verdicts { old_site.pages.has(address) or pairings.has(address) }
   claim every address, verdict in result.verdicts {
     verdict.is_justified(address, new_site, pairings)
