@@ -11,6 +11,8 @@ PAIRS = {
     "/index.php?id=1&tab=2": "/?page=reviews",
     "/index.php?id=2": None,
     "/index.php?q=a+b&tag[]=c": "/tea/",
+    "/index.php?name=green%2Dtea": "/tea/",
+    "/index.php?off=50%": "/tea/",
     "/index.php": "/",
     "/caf%C3%A9%20(old).html": "/caf%C3%A9%20bar/",
     "/$1/it's%22;%7B.html": "/%245/it's;/",
@@ -23,7 +25,12 @@ PAIRS = {
     **{f"/docs/{name}/": f"/docs/%C3%A9%201/{name}/" for name in "abc"},
     **{f"/files/{name}": f"/.//{name}" for name in "xyz"},
 }
-LIVE = ["/blog/kept%C3%A9~.html", "/index.php?id=9", *filter(None, PAIRS.values())]
+LIVE = [
+    "/blog/kept%C3%A9~.html",
+    "/blog/still%5Fhere.html",
+    "/index.php?id=9",
+    *filter(None, PAIRS.values()),
+]
 UNLISTED = {
     "/blog/new.html?utm_source=mail": "/new?utm_source=mail",
     "/blog/guide.html?utm_source=mail": "/tea/?utm_source=mail",
