@@ -1,12 +1,16 @@
 """Spells addresses and follows redirects as a browser may."""
 import re
 import string
+import urllib.parse
 
 TOKEN = re.compile(r"%[0-9A-Fa-f]{2}|.")
 
 # These mean one thing when they're plain and another when they're escaped, or can't be sent plain.
 PATH_FIXED = "%#?/\\"
 QUERY_FIXED = "%#&+;="
+
+# A browser only sends an escape for one of these if the link has it.
+NEVER_ESCAPED = string.ascii_letters + string.digits + "-._"
 
 
 def respelled(address, choice_form, escape_form):
@@ -28,12 +32,17 @@ def respelled(address, choice_form, escape_form):
 
 def plainest(address):
     """The spelling that tests compare addresses by."""
-    return respelled(address, "{char}", "%{code:02X}")
+
+    def token(found):
+        char = urllib.parse.unquote(found[0])
+        return "%25" if char == "%" else char if char in NEVER_ESCAPED else found[0]
+
+    return respelled(TOKEN.sub(token, address), "{char}", "%{code:02X}")
 
 
 def spellings(address):
     escaped = {respelled(address, form, form) for form in ["%{code:02X}", "%{code:02x}"]}
-    return sorted({plainest(address), *escaped})
+    return sorted({address, plainest(address), *escaped})
 
 
 def next_request(location):

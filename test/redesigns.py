@@ -21,17 +21,18 @@ ENDINGS = ["", "/", ".html", ".php"]
 TANGLE_COUNT = int(sys.argv[1]) if len(sys.argv) > 1 else 100
 
 
-def printed(pairs, live):
+def printed(pairs, live, plain_files):
     """The text of each format, with every pair made by hand."""
 
-    def written(address):
-        return f"https://example.com{address}"
+    def written(address, file):
+        return f"https://example.com{plainest(address) if file in plain_files else address}"
 
     for name, addresses in [("old", ["/", *pairs]), ("new", live)]:
         with open(name, "w") as listing:
-            listing.writelines(json.dumps({"address": written(a)}) + "\n" for a in addresses)
+            listing.writelines(json.dumps({"address": written(a, name)}) + "\n" for a in addresses)
     with open("manual", "w") as manual:
-        manual.writelines(f"{written(a)} {written(b) if b else '-'}\n" for a, b in pairs.items())
+        for a, b in pairs.items():
+            print(written(a, "manual"), written(b, "manual") if b else "-", file=manual)
 
     command = [os.environ["PROGRAM"], "old", "new", "-m", "manual", "-f"]
     return [
@@ -58,12 +59,12 @@ def near_misses(address):
     ]
 
 
-def check(pairs, others=()):
+def check(pairs, others=(), plain_files=()):
     """Returns the rows of the report's rules, and a function that follows them to the end."""
     live = sorted({"/", *others, *filter(None, pairs.values())})
     pairs = {source: target for source, target in pairs.items() if source not in live}
     wanted = {**pairs, **dict.fromkeys(live)}
-    texts = printed(pairs, live)
+    texts = printed(pairs, live, plain_files)
     followers = [read(text) for read, text in zip(FORMATS, texts)]
 
     @functools.cache
@@ -142,6 +143,19 @@ def check_each_character():
             check({gone: "/page/"}, [live])
 
 
+def check_each_spelling():
+    """An address works as it's written, with any character escaped, whichever file has it so."""
+    for text in ["%", "%z", "%2z", *(f"%{code:02x}" for code in range(0x20, 0x81))]:
+        odd = f"x{text}y"
+        pairs = {f"/{odd}": "/page/", f"/item?{odd}": "/page/", "/item": "/shop/"}
+        for name in ["a", "b", "c", "d", odd]:
+            pairs[f"/blog/{name}"] = f"/news/{plainest(name)}"
+            pairs[f"/docs/{odd}/{name}.{odd}"] = "/about/"
+        check(pairs, plain_files=["old"])
+        check(pairs, plain_files=["manual"])
+        check({plainest(a): b for a, b in pairs.items()}, [f"/blog/{odd}2", f"/item?{odd}2"])
+
+
 def check_swaps():
     """Two folders trade places. A rule for the whole site pays for the exceptions of one of them."""
     for before, after in itertools.product(ENDINGS, ENDINGS):
@@ -186,6 +200,7 @@ def check_tangle(rng):
 
 check_each_shape()
 check_each_character()
+check_each_spelling()
 check_swaps()
 check_chain()
 for seed in range(TANGLE_COUNT):
