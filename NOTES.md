@@ -40,8 +40,9 @@
 - The list is short, but not always the shortest. A prefix rule is passed over if it would move
   everything that another one leads to, or the reverse, since that could make a loop.
 - Redirects are permanent (301), and stay on the visitor's host.
-- A server's rules accept each spelling of punctuation and either case in an escape. They don't
-  recognize a request that needlessly escapes a letter, a digit or one of `-._`.
+- A server's rules accept each spelling of punctuation, a bare `%`, and either case in an escape. They
+  accept an escape for a letter, a digit or one of `-._` only if a listed address or the file of
+  manual pairings has that escape.
 - Lines of manual pairings end with LF or CR LF. A file whose lines end with CR alone is refused.
 - A manual pairing can't lead to another site. If its new address names a host, that has to be the
   one in the new listing.

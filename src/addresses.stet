@@ -104,10 +104,7 @@ fn respell(text: Str, part: Part) -> Text {
     is_plain = if part.delimiters.bytes.has(byte) {
       escaped is none
     } else {
-      byte.is_letter()
-        or byte.is_digit()
-        or "-._~".bytes.has(byte)
-        or part.punctuation.bytes.has(byte)
+      needs_no_escape(byte) or byte == '~' or part.punctuation.bytes.has(byte)
     }
 
     if is_plain { spelled.push_char(Char(byte)) } else { spelled.add(escape(byte)) }
@@ -124,3 +121,18 @@ pub fn escape_at(text: [u8], at: Int) -> u8? {
 }
 
 pub fn escape(byte: u8) -> Text { "%{Int(byte).hex(2).upper_ascii()}" }
+
+// A browser never escapes these itself, though it keeps an escape that a link already has.
+pub fn needs_no_escape(byte: u8) -> Bool {
+  byte.is_letter() or byte.is_digit() or byte is '-' | '.' | '_'
+}
+
+// The characters that the text escapes without need, as some old sites write %2D for a hyphen.
+pub fn needless_escapes(text: Str) -> Set<u8> {
+  var found = Set<u8>()
+  for at in 0..text.size {
+    if escape_at(text, at) is some(byte) and needs_no_escape(byte) { found.add(byte) }
+  }
+
+  found
+}

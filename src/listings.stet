@@ -8,8 +8,11 @@ pub type Visits = Int where it >= 0, "can't be negative"
 pub data Page { title: Text, text: Text, links: List<Int>, visits: Visits }
 
 // The pages are in order of address, so that no result depends on the order of a listing's lines.
-// `host` is none if the listing only has paths.
-pub data Site { host: Text?, pages: Map<Address, Page> }
+pub data Site {
+  host: Text?,  // This is none if the listing only has paths.
+  pages: Map<Address, Page>,
+  needless_escapes: Set<u8>,  // Those in the listing's own spelling of its addresses.
+}
 
 // A mistake in one of the user's files.
 pub data BadLine { line: Int, message: Text }
@@ -24,7 +27,11 @@ pub data Entry is Json {
 }
 
 // Collects entries, whose links can't be looked up until all of them are known.
-pub type Builder { host: Text? = none, drafts: Map<Address, Draft> = Map() }
+pub type Builder {
+  host: Text? = none,
+  drafts: Map<Address, Draft> = Map(),
+  needless_escapes: Set<u8> = Set(),
+}
 
 data Draft { title: Text = "", text: Text = "", links: List<Text> = [], visits: Visits = 0 }
 
@@ -64,6 +71,7 @@ pub fn Builder.add(edit self, entry: Entry, line: Int) {
     @host = host
   }
 
+  @needless_escapes.add_all(addresses.needless_escapes(entry.address))
   edit draft = @drafts.get_or_insert(location.address, Draft {})
   draft.visits = draft.visits.checked_add(entry.visits else 0)
     else fail BadLine { line, message: "this page has too many visits to count" }
@@ -95,5 +103,5 @@ pub fn Builder.finish(take self) -> Site {
     pages[address] = Page { title: draft.title, text: draft.text, links, visits: draft.visits }
   }
 
-  Site { host, pages }
+  Site { host, pages, needless_escapes: @needless_escapes }
 }

@@ -2,8 +2,10 @@
 import cli
 import io
 import system
+import ./addresses
 import ./listings
 import ./manual
+import ./patterns
 import ./report
 import ./servers
 import ./sheets
@@ -49,8 +51,12 @@ fn load_site(file: cli.File) -> listings.Site {
 fn run(options: Options) {
   old_site = load_site(options.old_listing)
   new_site = load_site(options.new_listing)
+  var needless_escapes = old_site.needless_escapes.union(new_site.needless_escapes)
   pairings = if options.pairings is some(file) {
-    load(file, text => manual.read(text, new_site))
+    load(file, text => {
+      needless_escapes.add_all(addresses.needless_escapes(text))
+      manual.read(text, new_site)
+    })
   } else {
     manual.Pairings()
   }
@@ -59,8 +65,8 @@ fn run(options: Options) {
   output = match options.format {
     :report => report.full(old_site, plan)
     :pairs => report.pairs(old_site, plan.verdicts)
-    :apache => servers.apache(plan.rules.in_order())
-    :nginx => servers.nginx(plan.rules.in_order())
+    :apache => servers.apache(plan.rules.in_order(), patterns.Writer { needless_escapes })
+    :nginx => servers.nginx(plan.rules.in_order(), patterns.Writer { needless_escapes })
   }
 
   io.with_stdout(add => add(output)) catch e {

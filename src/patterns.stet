@@ -6,44 +6,56 @@ import ./prefixes { Destination, Shape }
 
 const any_query = `(?:\?\S*)?`
 const name = `[^/?\s\x5c]+`  // Browsers read a backslash, \x5c, as a slash.
-const name_without_dot = `[^./?\s\x5c]+`
+const undotted = `[^./?\s\x5c]`
+const percent_sign = `%(?:25|(?![0-9A-Fa-f]{2}))`  // It's sent bare if it begins no escape.
 
-pub fn for_page(source: Address) -> Text {
-  path = literal(source.path, :path)
+// To accept every needless escape would make a pattern unreadable, so it only accepts these.
+pub data Writer { needless_escapes: Set<u8> }
+
+pub fn Writer.for_page(self, source: Address) -> Text {
+  path = @literal(source.path, :path)
   if source.params.is_empty() { return path + any_query }
-  path + `\?` + literal(source.params.join("&"), :query) + `(?:&\S*)?`
+  path + `\?` + @literal(source.params.join("&"), :query) + `(?:&\S*)?`
 }
 
 // The first group is what `*` stands for.
-pub fn for_prefix(source: Shape, destination: Destination) -> Text {
+pub fn Writer.for_prefix(self, source: Shape, destination: Destination) -> Text {
   exception =
-    prefixes.spared(source, destination).map(shape => "(?!{literal(shape.folder, :path)})") else ""
+    prefixes.spared(source, destination).map(shape => "(?!{@literal(shape.folder, :path)})") else ""
   is_bare = source.ending.is_empty() or (destination is :moved(target) and target.ending.is_empty())
-  names = "((?:{name}/)*{if is_bare { name_without_dot } else { name }})"
-  "{exception}{literal(source.folder, :path)}{names}{literal(source.ending, :path)}{any_query}"
+  names = "((?:{name}/)*{if is_bare { @name_without_dot() } else { name }})"
+  "{exception}{@literal(source.folder, :path)}{names}{@literal(source.ending, :path)}{any_query}"
+}
+
+fn Writer.name_without_dot(self) -> Text {
+  if @needless_escapes.has('.') { "(?:(?!%2[Ee]){undotted})+" } else { "{undotted}+" }
 }
 
 // Matches each way that a browser may spell this part of an address.
-fn literal(text: Str, part: Part) -> Text {
+fn Writer.literal(self, text: Str, part: Part) -> Text {
   var pattern = "", at = 0
   while at < text.size {
     escaped = addresses.escape_at(text, at)
     byte = escaped else text.bytes[at]
-    pattern += if escaped is none { plain(byte, part) } else { escape(byte, part) }
+    pattern += if escaped is none { @plain(byte, part) } else { escape(byte, part) }
     at += if escaped is none { 1 } else { 3 }
   }
 
   pattern
 }
 
-fn plain(byte: u8, part: Part) -> Text {
-  has_one_spelling =
-    byte.is_letter() or byte.is_digit() or byte is '-' | '.' | '_' or part.delimiters.has(byte)
+fn Writer.plain(self, byte: u8, part: Part) -> Text {
+  // A letter's case counts, though its escape's doesn't.
+  if @needless_escapes.has(byte) { return "(?:{quote(byte)}|(?i:{addresses.escape(byte)}))" }
+
+  has_one_spelling = addresses.needs_no_escape(byte) or part.delimiters.has(byte)
   if has_one_spelling { quote(byte) } else { either_way(byte) }
 }
 
 fn escape(byte: u8, part: Part) -> Text {
-  may_be_plain = byte is '!'..='~' and byte is not '%' | '#' | '?' and not part.delimiters.has(byte)
+  if byte == '%' { return percent_sign }
+
+  may_be_plain = byte is '!'..='~' and byte is not '#' | '?' and not part.delimiters.has(byte)
   if may_be_plain { either_way(byte) } else { "(?i:{addresses.escape(byte)})" }
 }
 

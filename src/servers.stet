@@ -9,10 +9,10 @@ data Directive { pattern: Text, target: Target? }
 // `after_names` is none unless what `*` stood for goes after `start`.
 data Target { start: Text, after_names: Text? = none, keeps_query: Bool }
 
-pub fn apache(listed: [Rule]) -> Text {
+pub fn apache(listed: [Rule], writer: patterns.Writer) -> Text {
   var text = "# For Apache 2.4. Put these at the top of the site's .htaccess.\nRewriteEngine On\n"
   for index, rule in listed {
-    directive = directive_for(rule)
+    directive = directive_for(rule, writer)
     text += "\nRewriteCond %\{THE_REQUEST} ^\\S+\\s{directive.pattern}\\s\n"
     text += if directive.target is some(target) {
       // A plain % before a digit would be taken for a group.
@@ -30,10 +30,10 @@ pub fn apache(listed: [Rule]) -> Text {
   text
 }
 
-pub fn nginx(listed: [Rule]) -> Text {
+pub fn nginx(listed: [Rule], writer: patterns.Writer) -> Text {
   var text = "# For nginx. Include this in the server block, after its own rewrite and set lines.\n"
   for rule in listed {
-    directive = directive_for(rule)
+    directive = directive_for(rule, writer)
     action = if directive.target is some(target) {
       location = target.write("$1", part => copy part)
       "return 301 \"{location}{if target.keeps_query { "$is_args$args" } else { "" }}\""
@@ -47,10 +47,10 @@ pub fn nginx(listed: [Rule]) -> Text {
   text
 }
 
-fn directive_for(rule: Rule) -> Directive {
+fn directive_for(rule: Rule, writer: patterns.Writer) -> Directive {
   match rule {
     :page(source, outcome) => Directive {
-      pattern: patterns.for_page(source),
+      pattern: writer.for_page(source),
       target: if outcome is :go(target) {
         fixed(target, may_keep_query: source.params.is_empty())
       } else {
@@ -58,7 +58,7 @@ fn directive_for(rule: Rule) -> Directive {
       },
     }
     :prefix(source, destination) => Directive {
-      pattern: patterns.for_prefix(source, destination),
+      pattern: writer.for_prefix(source, destination),
       target: match destination {
         :moved(shape) => Target {
           start: addresses.path_text(shape.folder),
