@@ -9,6 +9,7 @@ test spelling {
   "/caf%c3%a9%20menu"                        => "/caf%C3%A9%20menu"
   "/%7Eann/%28old%29"                        => "/~ann/(old)"
   "/a%2fb?q=a%26b+c%2B"                      => "/a%2Fb?q=a%26b+c%2B"
+  `/get.asp?file=docs\a.pdf`                 => "/get.asp?file=docs%5Ca.pdf"
   "/100%"                                    => "/100%25"
   "/$5*\""                                   => "/%245%2A%22"
   "/a/./b/%2e%2e/c"                          => "/a/c"
