@@ -21,6 +21,14 @@ test spelling {
   "/a\nb"                                    => none
 }
 
+test "a query may hold any printable character, plain or escaped" {
+  byte = u8(each(0x20..0x7f))
+
+  // These mean something else when they're plain.
+  if byte is '#' | '&' | '+' | ';' | '=' { return }
+  expect spelling("/a?x{Char(byte)}y") is some(plain) and spelling("/a?x{escape(byte)}y") == plain
+}
+
 test "a host is the same with or without www, in any case" {
   expect read("https://WWW.Example.com/a")?.host == "example.com"
   expect read("/a") is some(location) and location.host is none
