@@ -57,7 +57,7 @@ pub fn Address.split_ending(self) -> (Str, Str) {
 
 // Reads a whole http or https address, or a path that begins with a slash.
 pub fn read(text: Str) -> Location? {
-  escaped = escape_blanks(text)
+  escaped = escape_for_parser(text)
   parts = try Url.raw_parts(escaped)
   if parts.host is none and not parts.path.starts_with("/") { return none }
   Address { path: "/" }.resolve(text)
@@ -65,7 +65,7 @@ pub fn read(text: Str) -> Location? {
 
 // Works out where a link on this page leads. Returns none if it isn't to a web page.
 pub fn Address.resolve(self, link: Str) -> Location? {
-  escaped = escape_blanks(link)
+  escaped = escape_for_parser(link)
   parts = try Url.raw_parts(escaped)
   if parts.scheme is some(scheme) and scheme.lower_ascii() is not "http" | "https" { return none }
 
@@ -93,7 +93,12 @@ pub fn Address.resolve(self, link: Str) -> Location? {
   }
 }
 
-fn escape_blanks(text: Str) -> Text { text.trim().replace(" ", "%20") }
+// The parser refuses spaces and backslashes, but only a backslash in a path is ambiguous.
+fn escape_for_parser(text: Str) -> Text {
+  escaped = text.trim().replace(" ", "%20")
+  (path, some(query)) = escaped.cut('?') else return escaped
+  "{path}?{query.replace("\\", "%5C")}"
+}
 
 // Writes letters, digits and the part's punctuation plainly, and all else as an upper-case escape.
 fn respell(text: Str, part: Part) -> Text {
