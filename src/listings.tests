@@ -39,3 +39,7 @@ test "a mistake is reported with its line" {
   first = `{"address": "https://example.com/a", "visits": 1}`
   expect read("{first}\n\n{mistake}") fails BadLine { line: 3, .. }
 }
+
+test "an address that begins with two slashes is refused, since its first name may be a host" {
+  expect read(`{"address": "//blog/post.html"}`) fails BadLine { line: 1, .. }
+}
