@@ -53,6 +53,13 @@ test "an address that was written out reads back as itself" (text: Text) {
   expect read(location.address.text()) == location
 }
 
+test "a path that's accepted means what it does after a host" {
+  var path = "/"
+  for _ in 0..3 { path += each("/", "a", ".", ":", "@", "?") }
+  location = read(path) else return
+  expect location.host is none and read("https://example.com{path}")?.address == location.address
+}
+
 fn ending(text: Str) -> Text? { copy (try read(text)).address.split_ending().1 }
 
 test ending {
