@@ -20,6 +20,8 @@
 ## Other rules
 - Two addresses are the same if they differ only in scheme, host, port, fragment, dot segments or
   percent-encoding. Case, a trailing slash and the order of a query's parameters all count.
+- An address is refused if it begins with `//` or has a backslash in its path, since either could mean
+  two things. Write the first as a whole URL, and the second with `/` or `%5C`.
 - A listing holds one site. Pages on two hosts are refused, but `www.` makes no difference. A link
   that names a host counts only if the listing's own addresses name the same one.
 - A page that's listed twice is one page, with its visits added up, all of its links, and the longer

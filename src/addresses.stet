@@ -55,11 +55,13 @@ pub fn Address.split_ending(self) -> (Str, Str) {
   (@path[..at], @path[at..])
 }
 
-// Reads a whole http or https address, or a path that begins with a slash.
+// Reads a whole http or https address, or a path that begins with one slash. After two, the first
+// name could be meant as a host or as a folder.
 pub fn read(text: Str) -> Location? {
   escaped = escape_for_parser(text)
   parts = try Url.raw_parts(escaped)
-  if parts.host is none and not parts.path.starts_with("/") { return none }
+  is_path = parts.host is none and parts.path.starts_with("/")
+  if parts.scheme is none and not is_path { return none }
   Address { path: "/" }.resolve(text)
 }
 

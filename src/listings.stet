@@ -54,7 +54,7 @@ pub fn read(listing: Str) -> Site {
 pub fn read_location(text: Str, line: Int) -> addresses.Location {
   addresses.read(text) else fail BadLine {
     line,
-    message: "{json.quote(text)} isn't an address that begins with /, http:// or https://",
+    message: "{json.quote(text)} isn't an address that begins with one /, http:// or https://",
   }
 }
 

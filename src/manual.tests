@@ -38,5 +38,5 @@ test refusal {
   "# Sale\r/sale -\r"              => "2: a line has to end with LF or CR LF"
   "# Sale\r\n/sale -\r\n"          => "accepted"
   "/a b /about/"                   => "2: expected an old address, and then a new address or -"
-  "a /about/"                      => `2: "a" isn't an address that begins with /, http:// or https://`
+  "a /about/"                      => `2: "a" isn't an address that begins with one /, http:// or https://`
 }
