@@ -8,6 +8,10 @@ test "a spreadsheet reads as the same site that JSON would give" {
 
 test "only the address column is needed" { expect read("address\n/a\n") == site([page("/a")]) }
 
+test "a semicolon in an address doesn't split a lone column" {
+  expect read("address\n/a;id=1\n/b;id=2\n") == site([page("/a;id=1"), page("/b;id=2")])
+}
+
 test "a mistake is reported with its line" {
   expect read("url,visits\n/a,1\n") fails BadLine { line: 1, .. }
   mistake = each("/b,-1", "/b,1.5", "b,1", "/b,1,2", "\"/b,1")
