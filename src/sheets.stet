@@ -11,7 +11,9 @@ pub fn read(listing: Str) -> Site {
 }
 
 fn read_rows(listing: Str) -> Site {
-  var rows = csv.named_reader(listing, csv.guess_separator(listing))
+  // Given more, the guess could take a header of one column for a title.
+  header = listing.lines().first_where(line => not line.is_blank()) else ""
+  var rows = csv.named_reader(listing, csv.guess_separator(header))
   rows.rename_columns(name => name.trim().lower_ascii())
 
   var builder = listings.Builder.new()
