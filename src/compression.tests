@@ -43,6 +43,15 @@ test "a rule is only made if it saves more lines than its exceptions take" {
   expect found(["/blog/# /news/#", "/blog/gone -", "/blog/kept -"]) == []
 }
 
+test "a page's queries don't pay for a rule, since one line already covers them" {
+  expect found([
+    "/blog/x /news/x",
+    "/blog/x?p=# /news/x?p=#",
+    "/blog/x?q=# /news/x?q=#",
+    "/blog/# -",
+  ]) == []
+}
+
 // The first rule pays for the exceptions of the swapped pages, so a pair of rules would save lines.
 test "two folders that swapped names don't get rules that undo each other" {
   expect found(["/1# /c/1#", "/2# /c/2#", "/3# /c/3#", "/a/4# /b/4#", "/b/5# /a/5#"]) == ["/* /c/*"]
