@@ -100,6 +100,33 @@ test "prefix rules never lengthen the list" (moves: Moves) {
   expect list.pages.size + list.prefixes.size <= wanted.count((_, outcome) => outcome is :go(_))
 }
 
+type Fate = unlisted | kept | carried | dropped | first_kept
+
+test "a prefix rule shortens the list, whatever becomes of each query" {
+  var lines = List<Text>()
+  for query in ["", "?p", "?p&q", "?p&r"] {
+    target = match each(Fate.all) {
+      :unlisted => continue
+      :kept => "-"
+      :carried => "/b/#{query}"
+      :dropped => "/b/#"
+      :first_kept => "/b/#?p"
+    }
+
+    for name in ["x", "y"] { lines.push("/a/#{query} {target}".replace("#", name)) }
+  }
+
+  if each(false, true) { lines.push("/a/gone -") }
+  wanted = with_targets(outcomes(lines.map(line => line[..])))
+  move: Prefixes = Map.of_pairs([(shape_of((:a, :bare)), :moved(shape_of((:b, :bare))))])
+  chosen = find_prefixes(wanted)
+  expect if chosen.is_empty() { not shortens(move, wanted) } else { shortens(chosen, wanted) }
+}
+
+fn shortens(chosen: Prefixes, wanted: Map<Address, Outcome>) -> Bool {
+  rules.Rules(wanted, chosen).pages.size + chosen.size < rules.Rules(wanted, Map()).pages.size
+}
+
 fn shape_of(place: (Folder, Ending)) -> Shape {
   Shape { folder: place.0.path, ending: place.1.text }
 }
