@@ -2,16 +2,19 @@
 // can't send a listed address astray, since the rules module adds an exception for each.
 import ./addresses { Address, Outcome }
 import ./prefixes { Destination, Prefixes, Reading, Shape }
+import ./rules { Rules }
 
 // A prefix rule is a line itself, so it has to replace two.
 const min_saving = 2
 
-// A listed address, and how the rules that have been chosen so far treat it.
+// A listed address, and how the rules that have been chosen so far treat it. It stands for the
+// addresses that add parameters to it too, since its page rule would cover them.
 data Listed {
   address: Address,
   wanted: Outcome,
-  is_right: Bool,
-  depth: Int = 0,  // The size of the folder of the rule that applies, if any does.
+  cost: Int,           // In lines: 1 with a page rule of its own, and usually 0 without.
+  carrying_cost: Int,  // Its cost if a rule gets it right by carrying its query along.
+  depth: Int = 0,      // The size of the folder of the rule that applies, if any does.
 }
 
 // A listed address that has a certain shape. `position` is in `Search.listed`.
@@ -111,10 +114,16 @@ fn Search.new(wanted: Map<Address, Outcome>) -> Search {
   claim result.chosen.is_empty()
   claim every entry in result.listed { wanted.get(entry.address) == entry.wanted }
 
-  listed = wanted.map((address, outcome) => Listed {
+  var families = Map<Address, List<Address>>()
+  for address, _ in wanted {
+    families.get_or_insert(shortest_listed(address, wanted), []).push(address)
+  }
+
+  listed = families.map((address, family) => Listed {
     address,
-    wanted: outcome,
-    is_right: outcome is :stay,
+    wanted: wanted[address],
+    cost: if wanted[address] is :stay { 0 } else { 1 },
+    carrying_cost: carrying_cost(address, family, wanted),
   })
 
   var members = Map<Shape, List<Member>>()
@@ -127,23 +136,55 @@ fn Search.new(wanted: Map<Address, Outcome>) -> Search {
   Search { listed, members }
 }
 
+// Drops as many of the address's last parameters as leaves one that's listed.
+fn shortest_listed(address: Address, wanted: Map<Address, Outcome>) -> Address {
+  for count in 0..address.params.size {
+    shorter = Address { path: address.path, params: copy address.params[..count] }
+    if wanted.has(shorter) { return shorter }
+  }
+
+  address
+}
+
+// A page rule with a query drops any further parameters, and a prefix rule carries them along.
+// Returns how many more of the family that gets wrong, which is negative if it suits them better.
+fn carrying_cost(head: Address, family: [Address], wanted: Map<Address, Outcome>) -> Int {
+  :go(target) = wanted[head] else return 0
+  if head.params.is_empty() { return 0 }
+
+  var outcomes = Map.of(family, address => (address, wanted[address]))
+  when_dropped = Rules(outcomes, Map()).pages.size
+  outcomes[Address { path: head.path }] = :go(Address { path: target.path })
+  Rules(outcomes, Map()).pages.size - when_dropped
+}
+
 // The page rules that a proposal would replace, less the exceptions that it would need. It stops
 // counting once that's too few.
 fn Search.saving(self, proposal: Proposal) -> Int {
   change = proposal.change
-  var saving = proposal.supporters.count(position => {
-    not @listed[position].is_right and @listed[position].depth < change.source.folder.size
+  var saving = proposal.supporters.sum(position => {
+    entry = @listed[position]
+    if entry.depth < change.source.folder.size {
+      entry.cost - entry.cost_if_right(change)
+    } else {
+      0
+    }
   })
 
   for member in @members[change.source] {
     if saving < min_saving { break }
     entry = @listed[member.position]
-    if entry.is_right and entry.target_under(change, member.reading) is some(target) {
-      if entry.wanted != :go(target) { saving -= 1 }
+    if entry.cost < 1 and entry.target_under(change, member.reading) is some(target) {
+      if entry.wanted != :go(target) { saving -= 1 - entry.cost }
     }
   }
 
   saving
+}
+
+fn Listed.cost_if_right(self, change: Change) -> Int {
+  drops_query = change.destination is :merged(target) and not target.params.is_empty()
+  if drops_query { 0 } else { @carrying_cost }
 }
 
 // Returns none if the change would make no difference to this address.
@@ -208,7 +249,7 @@ fn Search.choose(edit self, change: Change) {
   for member in @members[change.source] {
     edit entry = @listed[member.position]
     target = entry.target_under(change, member.reading) else continue
-    entry.is_right = entry.wanted == :go(target)
+    entry.cost = if entry.wanted == :go(target) { entry.cost_if_right(change) } else { 1 }
     entry.depth = change.source.folder.size
   }
 
