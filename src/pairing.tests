@@ -97,6 +97,13 @@ test "a file without text is paired by its name" {
   ) == ["/files/map.pdf -", "/files/price-list.pdf /media/price_list.pdf"]
 }
 
+test "a page without text isn't sent to its sibling or its folder" {
+  expect paired(
+    [page("/blog/gone.html"), page("/files/annual-report-2019.pdf"), page("/item.php?id=3")],
+    [page("/blog/"), page("/files/annual-report-2024.pdf"), page("/item.php?id=9")],
+  ) == ["/blog/gone.html -", "/files/annual-report-2019.pdf -", "/item.php?id=3 -"]
+}
+
 test "neighbors tell identical pages apart, one link after another" {
   care = "Rinse it in warm water and never use soap."
   delivery = "Posted within two days, in a padded box."
