@@ -104,6 +104,28 @@ test "a page without text isn't sent to its sibling or its folder" {
   ) == ["/blog/gone.html -", "/files/annual-report-2019.pdf -", "/item.php?id=3 -"]
 }
 
+test "a page with no wording of its own is matched just if its name survives" {
+  (before, after, title) = each(
+    ("/files/green-tea-price-list-#.pdf", "/media/green-tea-price-list-#.pdf", ""),
+    ("/shop/tea/loose/#.html", "/shop/tea/loose/#/", ""),
+    ("/shop/tea/loose/#/index.html", "/shop/tea/loose/#", ""),
+    ("/shop/item.php?id=#", "/shop/item?id=#", ""),
+    ("/1", "/2", "Hand thrown stoneware mug in #"),
+  )
+
+  // A crawler finds only the template on a page that's a picture, or is filled in by a script.
+  text = each("", "Home Shop Contact")
+  others = List.filled_by(9, n => page("/other{n}", text: text))
+  name = each("red", "blue")
+  (source, target) = (before.replace("#", "red"), after.replace("#", name))
+
+  // An address only stands in for text that's missing, and a match needs some wording.
+  is_matched = name == "red" and (text.is_empty() or not title.is_empty())
+  expect paired(others + [page(source, title.replace("#", "red"), text)], [
+    page(target, title.replace("#", name), text),
+  ]).has("{source} {if is_matched { target } else { "-" }}")
+}
+
 test "neighbors tell identical pages apart, one link after another" {
   care = "Rinse it in warm water and never use soap."
   delivery = "Posted within two days, in a padded box."
