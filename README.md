@@ -60,8 +60,10 @@ A candidate gets up to 100 points for rare words in common, 30 for its title and
 neighbors: pages that link to it or from it, and are themselves paired. The best one is convincing if:
 
 - it has at least 50 points, with at least 10 for wording;
-- it leads the next best by at least 8; and
-- the old page isn't just a lookalike of another that fits better, as a withdrawn product may be.
+- it leads the next best by at least 8;
+- the old page isn't just a lookalike of another that fits better, as a withdrawn product may be; and
+- where the old page has no text, or no more rare words than its title has, their names agree. That
+  means that one title has all the rare words of the other, or the last part of one address does.
 
 Several old pages may have the same successor. An index file, such as `/shop/index.html`, goes to its
 folder if that still exists.
@@ -87,7 +89,7 @@ accepts, whenever a run finishes:
   no pairing is made up. The file is refused just if it has a mistake, and the line that's named has
   one.
 - Any other old page is redirected only if it's an index file whose folder still exists, or its
-  points and its lookalike test meet the bar above.
+  points and its tests for lookalikes and names meet the bar above.
 - The list of unmatched pages has each of them once and no other page, with the visits that the
   listing gave it, the most visited first.
 

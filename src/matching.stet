@@ -18,13 +18,27 @@ pub type Points = Int where 0 <= it <= 100
 // `name` is for the title and the words in the address.
 pub data Evidence { wording: Points, name: Points, neighbors: Points = 0 }
 
-// `runner_up` is the score of the next best page.
-pub data Guess { target: Address, evidence: Evidence, runner_up: Int, is_lookalike: Bool }
+pub data Guess {
+  target: Address,
+  evidence: Evidence,
+  runner_up: Int,  // The score of the next best candidate.
+  is_lookalike: Bool,
+  is_misnamed: Bool,  // The old page has only a name to go by, and the target has another.
+}
 
 pub table Doubt | reason: Str {
   weak          | "too little in common"
   ambiguous     | "another page fits as well"
   lookalike     | "only resembles another old page"
+  misnamed      | "no text, and another name"
+}
+
+// The parts that pages are compared by.
+data Indexes {
+  bodies: wording.Index,
+  names: wording.Index,
+  titles: wording.Index,
+  last_names: wording.Index,
 }
 
 // A new page that an old one might be paired with.
@@ -40,12 +54,17 @@ pub fn Guess.doubt(self) -> Doubt? {
   // These are the numbers that README.md promises.
   spec total = @evidence.wording + @evidence.name + @evidence.neighbors
   claim (result is none)
-    == (total >= 50 and @evidence.wording >= 10 and total - @runner_up >= 8 and not @is_lookalike)
+    == (total >= 50
+      and @evidence.wording >= 10
+      and total - @runner_up >= 8
+      and not @is_lookalike
+      and not @is_misnamed)
 
   score = @evidence.score()
   if score < convincing_score or @evidence.wording < convincing_wording { return :weak }
   if @runner_up > score - convincing_lead { return :ambiguous }
   if @is_lookalike { return :lookalike }
+  if @is_misnamed { return :misnamed }
   none
 }
 
@@ -58,12 +77,17 @@ pub fn guesses(
 ) -> Map<Address, Guess> {
   claim every _, guess in result { new_site.pages.has(guess.target) }
 
-  bodies = wording.Index(old_site, new_site, body_of)
-  names = wording.Index(old_site, new_site, name_of)
-  var shortlists = parallel.filled_by(old_site.pages.size, page => shortlist(page, bodies, names))
+  indexes = Indexes {
+    bodies: wording.Index(old_site, new_site, body_of),
+    names: wording.Index(old_site, new_site, name_of),
+    titles: wording.Index(old_site, new_site, (_, page) => page.title),
+    last_names: wording.Index(old_site, new_site, (address, _) => last_name_of(address)),
+  }
+
+  var shortlists = parallel.filled_by(old_site.pages.size, page => indexes.shortlist(page))
 
   graphs = neighbors.Graphs(old_site, new_site)
-  var found = choose(shortlists, bodies, old_site, new_site)
+  var found = choose(shortlists, indexes, old_site, new_site)
   for _ in 0..neighbor_rounds {
     comparison = graphs.compare(old_site.pages.map((address, _) => {
       target = settled.get(address) else convincing_target(try found.get(address))
@@ -77,7 +101,7 @@ pub fn guesses(
       }
     })
 
-    found = choose(shortlists, bodies, old_site, new_site)
+    found = choose(shortlists, indexes, old_site, new_site)
   }
 
   found
@@ -93,19 +117,40 @@ fn body_of(address: Address, page: Page) -> Text {
 }
 
 fn name_of(address: Address, page: Page) -> Text {
-  written = "{address.split_ending().0.trim_suffix("/index")} {address.params.join(" ")}"
-  "{page.title} {written.percent_decode() else written}"  // An old site may not use UTF-8.
+  "{page.title} {readable(stem_of(address), address.params)}"
 }
 
-fn shortlist(old_page: Int, bodies: wording.Index, names: wording.Index) -> List<Candidate> {
-  var pages = bodies.search(old_page, shortlist_size) + names.search(old_page, shortlist_size)
+// The part of an address that tells it from the others in its folder.
+fn last_name_of(address: Address) -> Text {
+  readable(stem_of(address).cut_last('/').1 else "", address.params)
+}
+
+fn stem_of(address: Address) -> Str { address.split_ending().0.trim_suffix("/index") }
+
+fn readable(path: Str, params: [Text]) -> Text {
+  written = "{path} {params.join(" ")}"
+  written.percent_decode() else written  // An old site may not use UTF-8.
+}
+
+// Siblings such as report-2019.pdf and report-2024.pdf share most of their names, so a page that
+// says no more than its title has to share a whole title or last name.
+fn Indexes.is_misnamed(self, old_site: Site, old_page: Int, new_page: Int) -> Bool {
+  has_wording = not old_site.pages.value_at(old_page).text.is_blank()
+    and @bodies.word_count(old_page) > @titles.word_count(old_page)
+  not (has_wording
+    or @titles.is_nested(old_page, new_page)
+    or @last_names.is_nested(old_page, new_page))
+}
+
+fn Indexes.shortlist(self, old_page: Int) -> List<Candidate> {
+  var pages = @bodies.search(old_page, shortlist_size) + @names.search(old_page, shortlist_size)
   pages.sort()
   pages.dedup()
   pages.map(page => Candidate {
     page,
     evidence: Evidence {
-      wording: points(bodies.similarity(old_page, page), 100),
-      name: points(names.similarity(old_page, page), name_points),
+      wording: points(@bodies.similarity(old_page, page), 100),
+      name: points(@names.similarity(old_page, page), name_points),
     },
   })
 }
@@ -118,7 +163,7 @@ fn points(share: F64, most: Points) -> Points {
 // with the one that fits it best.
 fn choose(
   shortlists: [List<Candidate>],
-  bodies: wording.Index,
+  indexes: Indexes,
   old_site: Site,
   new_site: Site,
 ) -> Map<Address, Guess> {
@@ -142,7 +187,8 @@ fn choose(
         evidence: claimant.evidence,
         runner_up: claimant.runner_up,
         is_lookalike: claimant.page != rival.page
-          and bodies.is_lookalike(claimant.page, rival.page, target),
+          and indexes.bodies.is_lookalike(claimant.page, rival.page, target),
+        is_misnamed: indexes.is_misnamed(old_site, claimant.page, target),
       }
     }
   }

@@ -119,6 +119,16 @@ pub fn Index.similarity(self, old_page: Int, new_page: Int) -> F64 {
   (alike + contained * shared_words / (shared_words + 1.0)) / 2.0
 }
 
+pub fn Index.word_count(self, old_page: Int) -> Int { @old_pages[old_page].size }
+
+// Whether both pages have distinctive words, and one of them has all of the other's.
+pub fn Index.is_nested(self, old_page: Int, new_page: Int) -> Bool {
+  terms = @old_pages[old_page]
+  new_terms = @new_pages[new_page]
+  shared_count = terms.count(term => has_word(new_terms, term.word))
+  shared_count > 0 and shared_count == min(terms.size, new_terms.size)
+}
+
 // Whether an old page resembles a new one only through what it has in common with another old page,
 // the `rival`: where the two differ, the new page sides with the rival. A page that was merged
 // brings wording of its own, and a copy gives the new page no side to take.
