@@ -23,6 +23,14 @@ test "a withdrawn product that scores well is still only a lookalike of the one 
   expect guess_for("/teapot", [teapot, mug], moved) is some(guess) and guess.doubt() is none
 }
 
+test "a withdrawn product is a lookalike even if its sibling was merged with a longer page" {
+  story = List.filled_by(25, n => "story{n}").join(" ")
+  teapot = page("/teapot", "Teapot", "Six cups. {terms}")
+  old_pages = [teapot, page("/mug", "Mug", terms), page("/potter", "Potter", story)]
+  merged = page("/p/1", "Potter", "{story} {teapot.text else ""}")
+  expect guess_for("/mug", old_pages, [merged]) is some(guess) and guess.doubt() == :lookalike
+}
+
 test "a product that was merged with its sibling isn't a lookalike" {
   teapot = page("/teapot", "Teapot", "Six cups, cane handle. {terms}")
   mug = page("/mug", "Mug", "Tall, speckled finish. {terms}")
