@@ -9,6 +9,8 @@ fn padded(entries: [Entry]) -> Site {
   site(entries + List.filled_by(20, n => page("/other{n}", text: "other{n}")))
 }
 
+fn filler(stem: Str, count: Int) -> Text { List.filled_by(count, n => "{stem}{n}").join(" ") }
+
 fn guess_for(address: Str, old_pages: [Entry], new_pages: [Entry]) -> Guess? {
   guesses(padded(old_pages), padded(new_pages), Map()).get(at(address))
 }
@@ -24,11 +26,26 @@ test "a withdrawn product that scores well is still only a lookalike of the one 
 }
 
 test "a withdrawn product is a lookalike even if its sibling was merged with a longer page" {
-  story = List.filled_by(25, n => "story{n}").join(" ")
+  story = filler("story", 25)
   teapot = page("/teapot", "Teapot", "Six cups. {terms}")
   old_pages = [teapot, page("/mug", "Mug", terms), page("/potter", "Potter", story)]
   merged = page("/p/1", "Potter", "{story} {teapot.text else ""}")
   expect guess_for("/mug", old_pages, [merged]) is some(guess) and guess.doubt() == :lookalike
+}
+
+test "of two siblings, just the one whose own words survive is matched, whatever else scores" {
+  common = filler("common", each(40, 400))
+  own_count = each(1, 5)
+  (kept, gone) = each(("/1", "/2"), ("/2", "/1"))
+  others = List.filled_by(each(0, 1, 2), n => page("/x{n}", "Range", filler("x{n}y", 50)))
+  survivors = others + [page(kept, "", "{filler("kept", own_count)} {common}")]
+  old_pages = survivors + [page(gone, "", "{filler("gone", own_count)} {common}")]
+
+  // The new address may happen to be like the withdrawn page's.
+  text = survivors.map(entry => entry.text else "").join(" ")
+  new_pages = [page(each("/p", "{gone}/"), "Range", text)]
+  expect guess_for(kept, old_pages, new_pages) is some(guess) and guess.doubt() is none
+  expect guess_for(gone, old_pages, new_pages) is some(guess) and guess.doubt() == :lookalike
 }
 
 test "a product that was merged with its sibling isn't a lookalike" {
