@@ -160,7 +160,7 @@ fn points(share: F64, most: Points) -> Points {
 }
 
 // Takes each old page's best candidate. Where several choose the same new page, each is compared
-// with the one that fits it best.
+// with the one that scores most, and with its own nearest rival.
 fn choose(
   shortlists: [List<Candidate>],
   indexes: Indexes,
@@ -180,14 +180,18 @@ fn choose(
 
   var found = Map<Address, Guess>()
   for target, group in claimants {
-    rival = group.max_by(claimant => claimant.evidence.score()) else panic("no group is empty")
+    leader = group.max_by(claimant => claimant.evidence.score()) else panic("no group is empty")
+    nearest = indexes.bodies.nearest_rivals(group.map(claimant => claimant.page), target)
     for claimant in group {
+      var rivals: List<Int> = [leader.page]
+      if nearest.get(claimant.page) is some(rival) { rivals.push_unique(rival) }
       found[old_site.pages.key_at(claimant.page)] = Guess {
         target: new_site.pages.key_at(target),
         evidence: claimant.evidence,
         runner_up: claimant.runner_up,
-        is_lookalike: claimant.page != rival.page
-          and indexes.bodies.is_lookalike(claimant.page, rival.page, target),
+        is_lookalike: rivals.any(rival => {
+          rival != claimant.page and indexes.bodies.is_lookalike(claimant.page, rival, target)
+        }),
         is_misnamed: indexes.is_misnamed(old_site, claimant.page, target),
       }
     }

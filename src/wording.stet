@@ -129,6 +129,29 @@ pub fn Index.is_nested(self, old_page: Int, new_page: Int) -> Bool {
   shared_count > 0 and shared_count == min(terms.size, new_terms.size)
 }
 
+// For each of these old pages, finds the one that best accounts for what it has in common with the
+// new page, if any does. Each word is put down to the most similar page that has it.
+pub fn Index.nearest_rivals(self, old_pages: [Int], new_page: Int) -> Map<Int, Int> {
+  var rivals = Map<Int, Int>(), owners = Map<Int, Int>()
+  if old_pages.size < 2 { return rivals }
+
+  ranked = old_pages.map(page => (page, @similarity(page, new_page))).sorted_by(((_, fit)) => -fit)
+  for (page, _) in ranked {
+    var shares = Map<Int, F64>()
+    for term in @old_pages[page] {
+      if not has_word(@new_pages[new_page], term.word) { continue }
+      owner = owners.get_or_insert(term.word, page)
+      if owner != page {
+        shares.get_or_insert(owner, 0.0) += term.weight * term.weight
+      }
+    }
+
+    if shares.into_list().max_by(((_, share)) => share) is some((rival, _)) { rivals[page] = rival }
+  }
+
+  rivals
+}
+
 // Whether an old page resembles a new one only through what it has in common with another old page,
 // the `rival`: where the two differ, the new page sides with the rival. A page that was merged
 // brings wording of its own, and a copy gives the new page no side to take.
