@@ -149,16 +149,24 @@ test "neighbors tell identical pages apart, one link after another" {
   ) == ["/1 /a", "/2 /b", "/3 /d", "/4 /c", "/5 /e", "/6 /f"]
 }
 
-// Each product has its own copy of one page, which links to it and to the next product.
+// Each product but the last has its own copy of one page, which links to it and to the next
+// product.
 fn catalog(products: Str, copies: Str, count: Int) -> List<Entry> {
-  List.filled_by(count, n => page("{products}{n + 10}", text: "name{n} color{n} size{n}"))
+  List.filled_by(count + 1, n => page("{products}{n + 10}", text: "name{n} color{n} size{n}"))
     + List.filled_by(count, n => {
       page("{copies}{n + 10}", "Care", kettle, links: "{products}{n + 10} {products}{n + 11}")
     })
 }
 
 test "the eleventh copy of a page isn't sent to the tenth" {
-  expect paired(catalog("/a", "/b", 12), catalog("/c", "/d", 12))[22] == "/b20 /d20"
+  expect paired(catalog("/a", "/b", 12), catalog("/c", "/d", 12))[23] == "/b20 /d20"
+}
+
+type CopyCount = Int where 1 <= it <= 60
+
+test "neighbors tell any number of copies apart" (count: CopyCount) {
+  expect paired(catalog("/a", "/b", count), catalog("/c", "/d", count))[count + 1..]
+    == List.filled_by(count, n => "/b{n + 10} /d{n + 10}")
 }
 
 test "a rewritten page is matched only if its neighbors agree, even ones paired by hand" {
