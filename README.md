@@ -57,7 +57,9 @@ if it would redirect an address that is.
 ## How pages are paired
 
 A candidate gets up to 100 points for rare words in common, 30 for its title and address, and 30 for
-neighbors: pages that link to it or from it, and are themselves paired. The best one is convincing if:
+neighbors: pages that link to it or from it, and are themselves paired. The candidates are the
+ten best by wording and the ten best by name. If ten of those are close, the pages next to its
+neighbors' successors are tried too. The best one is convincing if:
 
 - it has at least 50 points, with at least 10 for wording;
 - it leads the next best by at least 8;

@@ -85,6 +85,7 @@ pub fn guesses(
   }
 
   var shortlists = parallel.filled_by(old_site.pages.size, page => indexes.shortlist(page))
+  crowded = shortlists.map(candidates => is_crowded(candidates))
 
   graphs = neighbors.Graphs(old_site, new_site)
   var found = choose(shortlists, indexes, old_site, new_site)
@@ -95,6 +96,12 @@ pub fn guesses(
     }))
 
     shortlists.parallel_each((page, edit candidates) => {
+      if crowded[page] {
+        var nearby = comparison.search(page)
+        for candidate in candidates { nearby.swap_remove(candidate.page) }
+        for other in nearby { candidates.push(indexes.candidate(page, other)) }
+      }
+
       for edit candidate in candidates {
         similarity = comparison.similarity(page, candidate.page)
         candidate.evidence.neighbors = points(similarity, neighbor_points)
@@ -146,13 +153,25 @@ fn Indexes.shortlist(self, old_page: Int) -> List<Candidate> {
   var pages = @bodies.search(old_page, shortlist_size) + @names.search(old_page, shortlist_size)
   pages.sort()
   pages.dedup()
-  pages.map(page => Candidate {
+  pages.map(page => @candidate(old_page, page))
+}
+
+fn Indexes.candidate(self, old_page: Int, page: Int) -> Candidate {
+  Candidate {
     page,
     evidence: Evidence {
       wording: points(@bodies.similarity(old_page, page), 100),
       name: points(@names.similarity(old_page, page), name_points),
     },
-  })
+  }
+}
+
+// Whether a search's worth of candidates are so close that neighbors could decide among them. It
+// may then have left out others that are as good.
+fn is_crowded(candidates: [Candidate]) -> Bool {
+  scores = candidates.map(candidate => candidate.evidence.score()).sorted().reversed()
+  last = scores.get(shortlist_size - 1) else return false
+  last + neighbor_points + convincing_lead > max(scores[0], convincing_score)
 }
 
 fn points(share: F64, most: Points) -> Points {

@@ -7,6 +7,10 @@ import ./wording
 // Keeps one busy neighbor, such as a list of a hundred posts, from counting as a perfect fit.
 const background_weight = 0.1
 
+// A search stops before it has found more pages than this. The busiest neighbors come last, and say
+// the least.
+const search_budget = 200
+
 // Each list of neighbors is in order.
 pub type Graphs { old_neighbors: List<List<Int>>, new_neighbors: List<List<Int>> }
 
@@ -62,6 +66,17 @@ pub fn Graphs.compare(self, successors: [Int?]) -> Comparison {
 
   new_weights = @new_neighbors.map(pages => pages.sum(page => weights[page]))
   Comparison { new_neighbors: @new_neighbors, weights, old_pages, new_weights }
+}
+
+// Returns the new pages that are next to where this old page's neighbors went.
+pub fn Comparison.search(self, old_page: Int) -> Set<Int> {
+  var found = Set<Int>()
+  for neighbor in @old_pages[old_page].pages.sorted_by(page => @new_neighbors[page].size) {
+    if found.size + @new_neighbors[neighbor].size > search_budget { break }
+    found.extend(@new_neighbors[neighbor])
+  }
+
+  found
 }
 
 // Returns a number from 0 to 1.
