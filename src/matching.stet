@@ -202,17 +202,24 @@ fn choose(
     leader = group.max_by(claimant => claimant.evidence.score()) else panic("no group is empty")
     nearest = indexes.bodies.nearest_rivals(group.map(claimant => claimant.page), target)
     for claimant in group {
-      var rivals: List<Int> = [leader.page]
-      if nearest.get(claimant.page) is some(rival) { rivals.push_unique(rival) }
-      found[old_site.pages.key_at(claimant.page)] = Guess {
+      var guess = Guess {
         target: new_site.pages.key_at(target),
         evidence: claimant.evidence,
         runner_up: claimant.runner_up,
-        is_lookalike: rivals.any(rival => {
-          rival != claimant.page and indexes.bodies.is_lookalike(claimant.page, rival, target)
-        }),
+        is_lookalike: false,
         is_misnamed: indexes.is_misnamed(old_site, claimant.page, target),
       }
+
+      // This is slow if a rival is long, so it's only asked where it would decide.
+      if guess.doubt() is none {
+        var rivals: List<Int> = [leader.page]
+        if nearest.get(claimant.page) is some(rival) { rivals.push_unique(rival) }
+        guess.is_lookalike = rivals.any(rival => {
+          rival != claimant.page and indexes.bodies.is_lookalike(claimant.page, rival, target)
+        })
+      }
+
+      found[old_site.pages.key_at(claimant.page)] = guess
     }
   }
 

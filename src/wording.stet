@@ -108,7 +108,7 @@ pub fn Index.similarity(self, old_page: Int, new_page: Int) -> F64 {
   new_terms = @new_pages[new_page]
   var alike = 0.0, contained = 0.0, shared_words = 0.0, at = 0
   for term in @old_pages[old_page] {
-    while at < new_terms.size and new_terms[at].word < term.word { at += 1 }
+    at += new_terms[at..].partition_point(other => other.word < term.word)
     if at == new_terms.size or new_terms[at].word != term.word { continue }
     alike += term.weight * new_terms[at].weight
     contained += term.weight * term.weight
