@@ -178,6 +178,21 @@ fn points(share: F64, most: Points) -> Points {
   (share * F64(most)).round().to_int(0, 100) else panic("a share is from 0 to 1")
 }
 
+// Returns the best candidate and the next best score, which is 0 if there's no other.
+fn best_of(candidates: [Candidate]) -> (Candidate, Int)? {
+  claim (result is none) == candidates.is_empty()
+
+  // A lead is never overstated, so no page is matched while another candidate fits as well.
+  claim if result is some((best, runner_up)) {
+    candidates.has(best)
+      and runner_up <= best.evidence.score()
+      and every other in candidates { other == best or other.evidence.score() <= runner_up }
+  }
+
+  ranked = candidates.sorted_by(candidate => -candidate.evidence.score())
+  (try ranked.first(), ranked.get(1)?.evidence.score() else 0)
+}
+
 // Takes each old page's best candidate. Where several choose the same new page, each is compared
 // with the one that scores most, and with its own nearest rival.
 fn choose(
@@ -190,9 +205,7 @@ fn choose(
 
   var claimants = Map<Int, List<Claimant>>()
   for page, candidates in shortlists {
-    ranked = candidates.sorted_by(candidate => -candidate.evidence.score())
-    best = ranked.first() else continue
-    runner_up = ranked.get(1)?.evidence.score() else 0
+    (best, runner_up) = best_of(candidates) else continue
     claimants.get_or_insert(best.page, [])
       .push(Claimant { page, evidence: best.evidence, runner_up })
   }
