@@ -30,6 +30,7 @@ test "a rule is no wider than its pages need" {
 
 test "a folder may be merged into a page, but a whole site may not" {
   expect found(["/team/# /about/"]) == ["/team/* /about/"]
+  expect found(["/team/#?tab=1 /?page=team"]) == ["/team/* /?page=team"]
   expect found(["/# /about/"]) == []
 }
 

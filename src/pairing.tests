@@ -36,6 +36,13 @@ test "pages are paired by wording, whatever their addresses" {
   ) == ["/item.php?id=1 /shop/2/", "/item.php?id=2 /shop/1/"]
 }
 
+test "a page with a query is judged apart from the one without" {
+  expect paired(
+    [page("/item", "Ann", ann), page("/item?id=1", "Kettle", kettle), page("/item?id=2", "Bo", bo)],
+    [page("/a", "Ann", ann), page("/b", "Kettle", kettle)],
+  ) == ["/item /a", "/item?id=1 /b", "/item?id=2 -"]
+}
+
 test "several old pages merge into one" {
   expect paired(
     [page("/ann", "Ann", ann), page("/bo", "Bo", bo), page("/kettle", "Kettle", kettle)],

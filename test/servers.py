@@ -16,6 +16,7 @@ PAIRS = {
     "/index.php": "/",
     "/caf%C3%A9%20(old).html": "/caf%C3%A9%20bar/",
     "/$1/it's%22;%7B.html": "/%245/it's;/",
+    "/%4Dap": "/tea/",
     "/100%25": "/.//odd",
     "/blog/gone.html": None,
     "/blog/guide.html": "/tea/",
@@ -50,6 +51,8 @@ UNLISTED = {
     "/blog/\\other.html": None,
     "/x/blog/a.html": None,
     "/indexXphp": None,
+    "/Map": "/tea/",
+    "/map": None,
 }
 
 for name, addresses in [("old", PAIRS), ("new", LIVE)]:
