@@ -8,6 +8,17 @@
   to addresses that are in neither listing, so the listing has to be complete.
 - **What does a listing look like, and which server runs the rules?** The spec doesn't say. README.md
   gives the formats that were chosen.
+- **Is a near copy a convincing successor?** It's taken for one. A withdrawn product goes to a newly
+  added one with nine tenths of the same text, just as an edited page would. So may a page whose words
+  are nearly all in a huge one, such as a site map, and without text /team.jpg may go to /team/. To
+  insist on like titles or endings would leave more renamed and merged pages to pair by hand.
+- **May two pages decide where the rest of their folder goes?** They do if it saves a line. If two posts
+  were merged and the others each renamed, `/blog/*` leads to the merged page, and so does any unlisted
+  or future address there. The alternative is to need most of the folder, for a slightly longer list.
+- **Should a manual pairing be refused if its old address is on another host?** That host is ignored,
+  so a line for `https://shop.example.com/sale` redirects this site's /sale.
+- **Is `?b=2&a=1` the same page as `?a=1&b=2`?** It's taken for another address. If only one order is
+  listed, the other follows the rule for the bare path, even when the listed one is a live page.
 
 ## Rules that must always hold
 1. Every matched old address reaches its chosen page in one step.

@@ -57,8 +57,8 @@ if it would redirect an address that is.
 ## How pages are paired
 
 A candidate gets up to 100 points for rare words in common, 30 for its title and address, and 30 for
-neighbors: pages that link to it or from it, and are themselves paired. The candidates are the
-ten best by wording and the ten best by name. If ten of those are close, the pages next to its
+neighbors: pages that link to it or from it, and are themselves paired. The candidates are the ten
+best by wording and the ten best by name. If ten of those are close, the pages next to the old page's
 neighbors' successors are tried too. The best one is convincing if:
 
 - it has at least 50 points, with at least 10 for wording;
@@ -90,8 +90,8 @@ accepts, whenever a run finishes:
 - Manual pairings always win. Every line of the file counts, apart from blank lines and comments, and
   no pairing is made up. The file is refused just if it has a mistake, and the line that's named has
   one.
-- Any other old page is redirected only if it's an index file whose folder still exists, or its
-  points and its tests for lookalikes and names meet the bar above.
+- Any other old page is redirected only if it's an index file whose folder still exists, or its points
+  and its tests for lookalikes and names meet the bar above.
 - The list of unmatched pages has each of them once and no other page, with the visits that the
   listing gave it, the most visited first.
 
@@ -101,13 +101,16 @@ way that two folders can nest, each punctuation mark in each part of a rule, and
 with page rules, merges and queries. All three formats have to take each listed address where it
 belongs, agree on nearby addresses that nobody listed, stay on the visitor's host and come to an end.
 The Apache and nginx formats **haven't been run on the real servers,** so try them on a staging site.
+Each server limits the length of a line, which a very long address in a non-Latin script may pass.
 
 These are only tested too:
 
 - Reading the listings, reading an address there or in a manual pairing, and telling when two
   spellings are the same address.
-- Working out a page's points and its lookalike test, and so that a page with a good successor is
-  matched at all. A page that was removed can still be matched with a near copy of itself.
+- Finding a page's candidates, working out their points and the tests for lookalikes and names, and
+  carrying those to the page's verdict. So it isn't proved that a page with a good successor is
+  matched at all. A page that was removed can still be matched with a near copy of itself, or with a
+  huge page that has nearly all of its words.
 - That the list is short, and that a rule does to an unlisted address what "What the rules mean" says.
 
 One thing that the proofs rely on is checked as the program runs: a rule's folder ends with a slash.
