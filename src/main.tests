@@ -85,3 +85,152 @@ test "a reader that goes away ends the tool with 141" with scenarios {
     expect process.wait_for_exit(1m) == 141
   })
 }
+
+// Each listing is a spreadsheet.
+fn run_on(old_sheet: Str, new_sheet: Str, manual_lines: Str? = none) -> CommandResult {
+  write_file("old.csv", old_sheet)
+  write_file("new.csv", new_sheet)
+  lines = manual_lines else return run_command("old.csv new.csv")
+  write_file("manual.txt", lines)
+  run_command("old.csv new.csv -m manual.txt")
+}
+
+test "two merged pages don't decide where the rest of their folder goes" with scenarios {
+  old_sheet = """
+    address,text
+    /services/boilers.html,combi boiler flue servicing gas certificate
+    /services/radiators.html,radiator bleeding valves towel rail sludge
+    /services/drains.html,blocked sewer jetting camera survey manhole
+    /services/gutters.html,downpipe fascia leaves clearing ladder soffit
+    /services/showers.html,enclosure mixer tray screen wetroom pump
+    /services/taps.html,dripping washer cartridge spout basin lever
+    """
+
+  new_sheet = """
+    address,text
+    /heating/,combi boiler flue servicing gas certificate radiator bleeding valves towel rail sludge
+    /drainage/,blocked sewer jetting camera survey manhole
+    /guttering/,downpipe fascia leaves clearing ladder soffit
+    /bathrooms/,enclosure mixer tray screen wetroom pump
+    /repairs/,dripping washer cartridge spout basin lever
+    """
+
+  stdout = """
+    6 old pages: 0 at the same address, 6 redirected by 6 rules, 0 unmatched.
+
+    Rules (the first that fits applies):
+      /services/boilers.html    -> /heating/
+      /services/drains.html     -> /drainage/
+      /services/gutters.html    -> /guttering/
+      /services/radiators.html  -> /heating/
+      /services/showers.html    -> /bathrooms/
+      /services/taps.html       -> /repairs/
+
+    """
+
+  with_example(() => {
+    expect run_on(old_sheet, new_sheet) == CommandResult { stdout }
+  })
+}
+
+// The old listing has just the addresses that are paired. `new_addresses` is separated by spaces.
+fn run_paired(pairs: [Str], new_addresses: Str) -> CommandResult {
+  run_on(
+    "address\n" + pairs.map(pair => copy pair.cut(' ').0).join("\n"),
+    "address\n" + new_addresses.replace(" ", "\n"),
+    pairs.join("\n"),
+  )
+}
+
+// Four pages, of which half were merged, and one more address that went to the same page.
+fn run_on_team(fifth: Str, new_addresses: Str = "/about/ /careers/ /contact/") -> CommandResult {
+  run_paired(
+    [
+      "{fifth} /about/",
+      "/team/ann /about/",
+      "/team/bo /about/",
+      "/team/jobs /careers/",
+      "/team/visit /contact/",
+    ],
+    new_addresses,
+  )
+}
+
+test "three pages of five send their folder to one page" with scenarios {
+  stdout = """
+    5 old pages: 0 at the same address, 5 redirected by 3 rules, 0 unmatched.
+
+    Rules (the first that fits applies):
+      /team/jobs   -> /careers/
+      /team/visit  -> /contact/
+      /team/*      -> /about/
+
+    """
+
+  with_example(() => { expect run_on_team("/team/cy") == CommandResult { stdout } })
+}
+
+test "a page's query doesn't turn half of a folder into most of it" with scenarios {
+  stdout = """
+    5 old pages: 0 at the same address, 5 redirected by 5 rules, 0 unmatched.
+
+    Rules (the first that fits applies):
+      /team/ann?utm_source=mail  -> /about/
+      /team/ann                  -> /about/
+      /team/bo                   -> /about/
+      /team/jobs                 -> /careers/
+      /team/visit                -> /contact/
+
+    """
+
+  with_example(() => {
+    expect run_on_team("/team/ann?utm_source=mail") == CommandResult { stdout }
+  })
+}
+
+test "a page of the new site counts against merging its folder" with scenarios {
+  stdout = """
+    5 old pages: 0 at the same address, 5 redirected by 5 rules, 0 unmatched.
+
+    Rules (the first that fits applies):
+      /team/ann    -> /about/
+      /team/bo     -> /about/
+      /team/cy     -> /about/
+      /team/jobs   -> /careers/
+      /team/visit  -> /contact/
+
+    """
+
+  with_example(() => {
+    expect run_on_team("/team/cy", "/about/ /careers/ /contact/ /team/dee")
+      == CommandResult { stdout }
+  })
+}
+
+test "a subfolder may be merged where its folder falls short" with scenarios {
+  pairs = [
+    "/help/delivery /shipping/",
+    "/help/faq/cards /questions/",
+    "/help/faq/sizes /questions/",
+    "/help/glossary /questions/",
+    "/help/phone /contact/",
+    "/help/refunds /returns/",
+  ]
+
+  stdout = """
+    6 old pages: 0 at the same address, 6 redirected by 5 rules, 0 unmatched.
+
+    Rules (the first that fits applies):
+      /help/delivery  -> /shipping/
+      /help/glossary  -> /questions/
+      /help/phone     -> /contact/
+      /help/refunds   -> /returns/
+      /help/faq/*     -> /questions/
+
+    """
+
+  with_example(() => {
+    expect run_paired(pairs, "/contact/ /questions/ /returns/ /shipping/")
+      == CommandResult { stdout }
+  })
+}
