@@ -1,6 +1,7 @@
 // Finds the prefix rules that make the list of redirects short. A poor choice here costs lines, but
 // can't send a listed address astray, since the rules module adds an exception for each.
 import ./addresses { Address, Outcome }
+import ./majority
 import ./prefixes { Destination, Prefixes, Reading, Shape }
 import ./rules { Rules }
 
@@ -45,6 +46,7 @@ type Search {
 pub fn find_prefixes(wanted: Map<Address, Outcome>) -> Prefixes {
   claim prefixes.only_go_deeper(result)
   claim every _, destination in result { is_supported(destination, wanted) }
+  claim majority.backs_every_merge(result, wanted)
 
   var search = Search(wanted)
   var ranked = propose(search.listed).map(proposal => (search.saving(proposal), proposal))

@@ -124,8 +124,49 @@ test "a prefix rule shortens the list, whatever becomes of each query" {
   expect if chosen.is_empty() { not shortens(move, wanted) } else { shortens(chosen, wanted) }
 }
 
+// An address in or near /team/, and how it counts toward sending /team/* to /about/.
+table Bystander       | line: Str                   | votes: Int {
+  merged              | "/team/# /about/"           | 1
+  merged_below        | "/team/old/# /about/"       | 1
+  merged_by_page_rule | "/team/#?id=1 /about/"      | 1
+  renamed             | "/team/# /jobs-#"           | -1
+  moved_below         | "/team/old/# /alumni/#"     | -1
+  left_alone          | "/team/# -"                 | -1
+  sent_to_a_query     | "/team/#?id=1 /about/?id=#" | -1
+  tagged              | "/team/ann?# /about/"       | 0
+  tagged_and_renamed  | "/team/ann?# /jobs-#"       | 0
+  other_ending        | "/team/#.html /jobs-#"      | 0
+  other_folder        | "/teams/# /about/"          | 0
+  empty_name          | "/team//# /jobs-#"          | 0
+}
+
+test "a folder is merged just if most of it goes to the page, and that shortens the list" {
+  var lines: List<Text> = ["/team/ann /about/", "/team/bo /about/"], lead = 2
+  for group in ["a", "b"] {
+    bystander = each(Bystander.all)
+    for number in 0..each(1..=3) {
+      lines.push(bystander.line.replace("#", "{group}{number}"))
+      lead += bystander.votes
+    }
+  }
+
+  wanted = with_targets(outcomes(lines.map(line => line[..])))
+  team = Shape { folder: "/team/", ending: "" }
+  merge = Destination.merged(Address { path: "/about/" })
+  chosen = find_prefixes(wanted)
+  without = chosen.filter((source, _) => source != team)
+  var with_merge = copy without
+  with_merge[team] = merge
+  is_shorter = line_count(with_merge, wanted) < line_count(without, wanted)
+  expect (chosen.get(team) == merge) == (lead > 0 and is_shorter)
+}
+
 fn shortens(chosen: Prefixes, wanted: Map<Address, Outcome>) -> Bool {
-  rules.Rules(wanted, chosen).pages.size + chosen.size < rules.Rules(wanted, Map()).pages.size
+  line_count(chosen, wanted) < line_count(Map(), wanted)
+}
+
+fn line_count(chosen: Prefixes, wanted: Map<Address, Outcome>) -> Int {
+  rules.Rules(wanted, chosen).pages.size + chosen.size
 }
 
 fn shape_of(place: (Folder, Ending)) -> Shape {

@@ -2,6 +2,7 @@
 import ./addresses { Address, Outcome }
 import ./compression
 import ./listings { Site, Visits }
+import ./majority
 import ./manual
 import ./pairing { Verdict, Verdicts }
 import ./rules { Rules }
@@ -35,6 +36,15 @@ pub fn Plan.new(old_site: Site, new_site: Site, pairings: manual.Pairings) -> Pl
   // Manual pairings always win.
   claim every address, choice in pairings { result.rules.outcome_of(address) == choice }
 
+  // A folder is only sent to one page if most of the addresses that the files have there go to it.
+  claim any listed: Map<Address, Outcome> {
+    (every address: Address {
+      is_listed =
+        old_site.pages.has(address) or new_site.pages.has(address) or pairings.has(address)
+      listed.get(address) == if is_listed { result.rules.outcome_of(address) } else { none }
+    }) and majority.backs_every_merge(result.rules.prefixes, listed)
+  }
+
   // No visitor goes in circles, from any address at all, since each redirect lowers a count.
   claim every address: Address {
     if result.rules.outcome_of(address) is :go(next) {
@@ -61,6 +71,7 @@ fn wanted_outcomes(verdicts: Verdicts, new_site: Site) -> Map<Address, Outcome> 
     new_site.pages.has(address) or result.get(address) == verdict.outcome()
   }
 
+  claim every address, _ in result { verdicts.has(address) or new_site.pages.has(address) }
   claim every address, outcome in result {
     outcome is :stay or (verdicts.get(address) is some(verdict) and outcome == verdict.outcome())
   }

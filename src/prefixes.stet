@@ -25,6 +25,18 @@ pub fn Shape.covers(self, other: Shape) -> Bool {
   @ending == other.ending and other.folder.starts_with(@folder)
 }
 
+// Whether `*` can stand for the rest of the path: one or more names, none of them empty.
+pub spec fn Shape.fits(self, path: Text) -> Bool {
+  opaque
+  end = path.size - @ending.size
+  path.starts_with(@folder)
+    and @ending == addresses.ending_of(path)
+    and @folder.size < end
+    and every at in @folder.size - 1..end {
+      if path[at] == '/' { at + 1 < end and path[at + 1] != '/' }
+    }
+}
+
 // One way to see a path: as a shape, and the names that its `*` stands for.
 pub data Reading { shape: Shape, names: Text }
 
