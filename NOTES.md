@@ -12,9 +12,6 @@
   added one with nine tenths of the same text, just as an edited page would. So may a page whose words
   are nearly all in a huge one, such as a site map, and without text /team.jpg may go to /team/. To
   insist on like titles or endings would leave more renamed and merged pages to pair by hand.
-- **May two pages decide where the rest of their folder goes?** They do if it saves a line. If two posts
-  were merged and the others each renamed, `/blog/*` leads to the merged page, and so does any unlisted
-  or future address there. The alternative is to need most of the folder, for a slightly longer list.
 - **Should a manual pairing be refused if its old address is on another host?** That host is ignored,
   so a line for `https://shop.example.com/sale` redirects this site's /sale.
 - **Is `?b=2&a=1` the same page as `?a=1&b=2`?** It's taken for another address. If only one order is
@@ -27,6 +24,8 @@
 4. My manual pairings always win.
 5. No visitor is sent round in circles, even from an address that I didn't list.
 6. Every unmatched page is shown to me, the most visited first.
+7. No rule sends a whole folder to one page unless most of the addresses that I listed there, counted
+   as README.md says, go to that page.
 
 ## Other rules
 - Two addresses are the same if they differ only in scheme, host, port, fragment, dot segments or
@@ -48,6 +47,9 @@
   address has its own. A rule with a query also matches when more parameters follow, and drops them.
 - A prefix rule is made only if it shortens the list, counting its exceptions, and for the deepest
   folder that saves as much. A folder may be merged into one page, but the whole site may not.
+- Where a folder lacks the majority to be merged, one inside it may still have it. The count leaves out
+  what `*` can't stand for, such as /team/ itself for `/team/*/`. An address only adds parameters to
+  another if they come after that one's own, and /about/?id=1 isn't the same page as /about/.
 - A rule that drops an ending passes by a name with a dot of its own. `/blog/*.html -> /*` doesn't fit
   `/blog/v1.2.html`, which gets a page rule if it's listed.
 - The list is short, but not always the shortest. A prefix rule is passed over if it would move

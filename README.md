@@ -77,6 +77,12 @@ is a slash, an extension or nothing. So `/blog/*.html` fits `/blog/2019/tea.html
 `/blog/tea`, but neither fits `/blog/tea/` or `/blog/tea.jpg`. "No redirect" is an exception to a
 later rule.
 
+A rule that sends a folder to one page, such as `/team/*.html -> /about/`, is made only if more than
+half of the addresses that it fits are redirected to that page. Each address in either listing or in
+the manual pairings counts once, even if it's unmatched, exists on the new site or is taken first by
+another rule. One that only adds parameters to another, such as `/a?utm_source=mail` beside `/a`, is
+left out. A rule that keeps each page's name needs no majority.
+
 ## What's proved, and what's tested
 
 These are proved of the program's own form of the rules, for any two sites and any pairings that it
@@ -85,6 +91,7 @@ accepts, whenever a run finishes:
 - Every matched old address goes to its chosen page, which is in the new listing and isn't redirected
   again.
 - No rule captures an address in the new listing.
+- No rule sends a folder to one page unless more than half of its addresses, counted as above, go there.
 - No visitor is sent round in circles, from any address and with any query. An address that's in
   neither listing may take several steps.
 - Manual pairings always win. Every line of the file counts, apart from blank lines and comments, and
@@ -111,6 +118,7 @@ These are only tested too:
   carrying those to the page's verdict. So it isn't proved that a page with a good successor is
   matched at all. A page that was removed can still be matched with a near copy of itself, or with a
   huge page that has nearly all of its words.
-- That the list is short, and that a rule does to an unlisted address what "What the rules mean" says.
+- That the list is short, that a folder with a majority gets its rule if that saves a line, and that a
+  rule does to an unlisted address what "What the rules mean" says.
 
 One thing that the proofs rely on is checked as the program runs: a rule's folder ends with a slash.

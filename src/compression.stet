@@ -1,5 +1,7 @@
 // Finds the prefix rules that make the list of redirects short. A poor choice here costs lines, but
 // can't send a listed address astray, since the rules module adds an exception for each.
+part proofs/counting
+
 import ./addresses { Address, Outcome }
 import ./majority
 import ./prefixes { Destination, Prefixes, Reading, Shape }
@@ -49,8 +51,23 @@ pub fn find_prefixes(wanted: Map<Address, Outcome>) -> Prefixes {
   claim majority.backs_every_merge(result, wanted)
 
   var search = Search(wanted)
-  var ranked = propose(search.listed).map(proposal => (search.saving(proposal), proposal))
+  majorities = search.majorities()
+  prove every source: Shape, target: Address {
+    (majorities.get(source) == :go(target))
+      == majority.is_most(:go(target), majority.counted_outcomes(wanted, source))
+  } by {
+    permutation_count_of(
+      outcomes_in(search.members, search.listed, source),
+      majority.counted_outcomes(wanted, source),
+      :go(target),
+    )
+  }
+
+  var ranked = propose(search.listed)
+    .filter(proposal => proposal.change.is_backed_by(majorities))
+    .map(proposal => (search.saving(proposal), proposal))
   ranked.sort_by(((saving, proposal)) => (-saving, -proposal.change.source.folder.size))
+  prove every (_, proposal) in ranked { is_supported(proposal.change.destination, wanted) }
   for (_, proposal) in ranked {
     if search.allows(proposal.change) and search.saving(proposal) >= min_saving {
       search.choose(proposal.change)
@@ -64,6 +81,14 @@ pub fn find_prefixes(wanted: Map<Address, Outcome>) -> Prefixes {
 pub spec fn is_supported(destination: Destination, wanted: Map<Address, Outcome>) -> Bool {
   if destination is :merged(target) {
     any _, outcome in wanted { outcome == :go(target) }
+  }
+}
+
+// A merge decides for the addresses that nobody listed, so most of the listed ones have to agree.
+fn Change.is_backed_by(self, majorities: Map<Shape, Outcome>) -> Bool {
+  match @destination {
+    :merged(target) => majorities.get(@source) == :go(target)
+    :moved(_) => true
   }
 }
 
@@ -115,9 +140,25 @@ fn changes_between(address: Address, target: Address) -> List<Change> {
 fn Search.new(wanted: Map<Address, Outcome>) -> Search {
   claim result.chosen.is_empty()
   claim every entry in result.listed { wanted.get(entry.address) == entry.wanted }
+  claim every shape: Shape {
+    is_permutation(
+      outcomes_in(result.members, result.listed, shape),
+      majority.counted_outcomes(wanted, shape),
+    )
+  } by {
+    same_outcomes(result.listed, wanted, shape)
+  }
 
   var families = Map<Address, List<Address>>()
   for address, _ in wanted {
+    invariant every head, _ in families {
+      wanted.has(head) and not majority.only_adds_parameters(head, wanted)
+    }
+
+    invariant every done, _ in wanted {
+      _rest.has(done) or majority.only_adds_parameters(done, wanted) or families.has(done)
+    }
+
     families.get_or_insert(shortest_listed(address, wanted), []).push(address)
   }
 
@@ -128,18 +169,71 @@ fn Search.new(wanted: Map<Address, Outcome>) -> Search {
     carrying_cost: carrying_cost(address, family, wanted),
   })
 
+  prove listed.map(entry => entry.address) == families.keys()
+  prove majority.counted(wanted).all_distinct(address => address)
+  prove every address in majority.counted(wanted) { families.has(address) }
+  prove every address in families.keys() { majority.counted(wanted).has(address) }
+  prove is_permutation(families.keys(), majority.counted(wanted))
+  Search { members: by_shape(listed), listed }
+}
+
+fn by_shape(listed: [Listed]) -> Map<Shape, List<Member>> {
+  claim every shape: Shape {
+    outcomes_in(result, listed, shape) == outcomes_that_fit(listed, shape)
+  }
+
   var members = Map<Shape, List<Member>>()
   for position, entry in listed {
-    for reading in prefixes.readings(entry.address) {
+    invariant every shape: Shape {
+      outcomes_in(members, listed, shape) == outcomes_that_fit(listed[..position], shape)
+    }
+
+    spec before = members
+    readings = prefixes.readings(entry.address)
+    for at, reading in readings {
+      invariant every shape: Shape {
+        earlier = outcomes_in(before, listed, shape)
+        is_added = any done in readings[..at] { done.shape == shape }
+        outcomes_in(members, listed, shape)
+          == if is_added { earlier + [entry.wanted] } else { earlier }
+      }
+
       members.get_or_insert(reading.shape, []).push(Member { position, reading })
     }
   }
 
-  Search { listed, members }
+  members
+}
+
+// What becomes of more than half of a shape's addresses, for each shape where that many agree.
+fn Search.majorities(self) -> Map<Shape, Outcome> {
+  claim every shape: Shape, outcome: Outcome {
+    (result.get(shape) == outcome)
+      == majority.is_most(outcome, outcomes_in(@members, @listed, shape))
+  }
+
+  var found = Map<Shape, Outcome>()
+  for source, members in @members {
+    invariant every shape: Shape, outcome: Outcome {
+      (found.get(shape) == outcome)
+        == (not _rest.has(shape)
+          and majority.is_most(outcome, outcomes_in(@members, @listed, shape)))
+    }
+
+    outcomes = members.map(member => @listed[member.position].wanted)
+    prove outcomes == outcomes_in(@members, @listed, source)
+    if majority.find(outcomes) is some(outcome) { found[source] = outcome }
+  }
+
+  found
 }
 
 // Drops as many of the address's last parameters as leaves one that's listed.
 fn shortest_listed(address: Address, wanted: Map<Address, Outcome>) -> Address {
+  proved require wanted.has(address)
+  claim wanted.has(result) and not majority.only_adds_parameters(result, wanted)
+  claim result == address or majority.only_adds_parameters(address, wanted)
+
   for count in 0..address.params.size {
     shorter = Address { path: address.path, params: copy address.params[..count] }
     if wanted.has(shorter) { return shorter }

@@ -47,10 +47,27 @@ pub spec fn Reading.spells(self, path: Text) -> Bool {
 // Returns every shape that the address has, from the deepest folder up.
 pub fn readings(address: Address) -> List<Reading> {
   claim every reading in result { reading.spells(address.path) }
+  claim result.all_distinct(reading => reading.shape)
+  claim every shape: Shape {
+    shape.fits(address.path) == any reading in result { reading.shape == shape }
+  }
 
   (stem, ending) = address.split_ending()
   var found = List<Reading>()
   for at in reverse 0..stem.size {
+    invariant every reading in found { reading.shape.folder.size > at }
+    invariant found.all_distinct(reading => reading.shape)
+    invariant every later in at..stem.size {
+      if stem[later] == '/' { later + 1 < stem.size and stem[later + 1] != '/' }
+    }
+
+    invariant every reading in found { reading.shape.fits(address.path) }
+    invariant every shape: Shape {
+      if shape.fits(address.path) and shape.folder.size > at {
+        any reading in found { reading.shape == shape }
+      }
+    }
+
     if stem[at] != '/' { continue }
 
     // A name can't be empty, or /blog//other.example could be sent to //other.example.
