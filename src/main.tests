@@ -234,3 +234,52 @@ test "a subfolder may be merged where its folder falls short" with scenarios {
       == CommandResult { stdout }
   })
 }
+
+// The old site is on www.example.com, where /sale has a successor.
+fn run_on_sale(manual_lines: Str) -> CommandResult {
+  old_sheet = """
+    address,text
+    https://www.example.com/,welcome
+    https://www.example.com/sale,spring oak chairs bargain clearance
+    """
+
+  new_sheet = """
+    address,text
+    https://staging.example.com/,welcome
+    https://staging.example.com/offers/,spring oak chairs bargain clearance
+    https://staging.example.com/shop/,basket
+    """
+
+  run_on(old_sheet, new_sheet, manual_lines)
+}
+
+test "a pairing for another host is refused" with scenarios {
+  with_example(() => {
+    expect run_on_sale("https://shop.example.com/sale /shop/\n")
+      == refused(1, "manual.txt, line 1: shop.example.com isn't the host in the old site's listing")
+  })
+}
+
+test "a dismissal for the new listing's host is refused" with scenarios {
+  with_example(() => {
+    expect run_on_sale("# Copied from the staging site.\nhttps://staging.example.com/sale -\n")
+      == refused(
+        1,
+        "manual.txt, line 2: staging.example.com isn't the host in the old site's listing",
+      )
+  })
+}
+
+test "a pairing may spell the old listing's host in another way" with scenarios {
+  stdout = """
+    2 old pages: 1 at the same address, 1 redirected by 1 rule, 0 unmatched.
+
+    Rules (the first that fits applies):
+      /sale  -> /shop/
+
+    """
+
+  with_example(() => {
+    expect run_on_sale("http://Example.COM:8080/sale /shop/\n") == CommandResult { stdout }
+  })
+}
