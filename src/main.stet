@@ -55,7 +55,7 @@ fn run(options: Options) {
   pairings = if options.pairings is some(file) {
     load(file, text => {
       needless_escapes.add_all(addresses.needless_escapes(text))
-      manual.read(text, new_site)
+      manual.read(text, old_site, new_site)
     })
   } else {
     manual.Pairings()

@@ -27,17 +27,25 @@ spec fn stated(row: Str) -> (Address, Outcome)? {
 }
 
 // Whether README.md and NOTES.md allow this line, taken by itself.
-spec fn is_allowed(row: Str, new_site: Site) -> Bool {
+spec fn is_allowed(row: Str, old_site: Site, new_site: Site) -> Bool {
   opaque
   if row.trim().has('\r') { return false }
   if is_skipped(row) { return true }
   [first, second] = row.words().list() else return false
   source = addresses.read(first) else return false
+  if source.host is some(host) and old_site.host is some(own) and host != own { return false }
   if second == "-" { return true }
   target = addresses.read(second) else return false
   (target.host is none or target.host == new_site.host)
     and new_site.pages.has(target.address)
     and (source.address == target.address or not new_site.pages.has(source.address))
+}
+
+// Whether the line begins with an address that may be on this host.
+spec fn may_be_for(row: Str, host: Text) -> Bool {
+  row.words().list().first() is some(first)
+    and addresses.read(first) is some(location)
+    and (location.host is none or location.host == host)
 }
 
 spec fn contradict(row: Str, other_row: Str) -> Bool {
@@ -49,7 +57,7 @@ spec fn contradict(row: Str, other_row: Str) -> Bool {
 
 // Each line is `OLD NEW`, or `OLD -` for a page that mustn't be redirected. A pairing that no safe
 // rule could carry out is refused here, since it can't be overruled later.
-pub fn read(text: Str, new_site: Site) -> Pairings {
+pub fn read(text: Str, old_site: Site, new_site: Site) -> Pairings {
   spec rows = text.lines()
   claim if succeeds { are_safe(result, new_site) }
 
@@ -66,14 +74,21 @@ pub fn read(text: Str, new_site: Site) -> Pairings {
     }
   }
 
+  // No page of this site is redirected or held back by a line for another one.
+  claim if succeeds and old_site.host is some(host) {
+    every source, choice in result {
+      any row in rows { stated(row) == (source, choice) and may_be_for(row, host) }
+    }
+  }
+
   // A file is refused just if it has a mistake, and the line that's named has one.
   claim if succeeds {
-    every row in rows { is_allowed(row, new_site) }
+    every row in rows { is_allowed(row, old_site, new_site) }
   }
 
   claim if fails BadLine { line, .. } {
     1 <= line <= rows.size
-      and (not is_allowed(rows[line - 1], new_site)
+      and (not is_allowed(rows[line - 1], old_site, new_site)
         or any earlier in rows[..line - 1] { contradict(earlier, rows[line - 1]) })
   }
 
@@ -84,7 +99,7 @@ pub fn read(text: Str, new_site: Site) -> Pairings {
     }
 
     line = index + 1
-    (source, choice) = read_line(row, line, new_site) else continue
+    (source, choice) = read_line(row, line, old_site, new_site) else continue
     if pairings.get(source) is some(earlier) and earlier != choice {
       fail BadLine { line, message: "an earlier line pairs {source.text()} differently" }
     }
@@ -96,8 +111,8 @@ pub fn read(text: Str, new_site: Site) -> Pairings {
 }
 
 // Returns none for a blank line or a comment.
-fn read_line(row: Str, line: Int, new_site: Site) -> (Address, Outcome)? {
-  claim succeeds == is_allowed(row, new_site)
+fn read_line(row: Str, line: Int, old_site: Site, new_site: Site) -> (Address, Outcome)? {
+  claim succeeds == is_allowed(row, old_site, new_site)
   claim if fails BadLine { line: named, .. } { named == line }
   claim if succeeds {
     result == stated(row) and (result is none) == is_skipped(row)

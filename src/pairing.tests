@@ -15,7 +15,8 @@ fn paired(old_pages: [Entry], new_pages: [Entry], pairings: Str = "") -> List<Te
     ]
   )
 
-  pair(site(old_pages), new_site, manual.read(pairings, new_site)).map((address, verdict) => {
+  old_site = site(old_pages)
+  pair(old_site, new_site, manual.read(pairings, old_site, new_site)).map((address, verdict) => {
     if verdict.outcome() is :go(target) { return "{address.text()} {target.text()}" }
     if verdict is :doubted(_, :ambiguous) { return "{address.text()} ambiguous" }
     "{address.text()} {if verdict is :stays { "stays" } else { "-" }}"

@@ -98,9 +98,9 @@ fn Redesign.new(sections: [Section]) -> Redesign {
 
 fn Redesign.plan(self) -> Plan {
   new_site = site(@new_addresses.keys().map(address => page(address)))
-  pairings =
-    manual.read(@fates.map((source, target) => "{source} {target else "-"}").join("\n"), new_site)
-  Plan(site(@fates.keys().map(address => page(address))), new_site, pairings)
+  old_site = site(@fates.keys().map(address => page(address)))
+  lines = @fates.map((source, target) => "{source} {target else "-"}").join("\n")
+  Plan(old_site, new_site, manual.read(lines, old_site, new_site))
 }
 
 test "the printed list takes each page where it belongs, and leaves the rest alone" (
@@ -150,6 +150,6 @@ test "unmatched pages come by visits, and then by address" {
   ])
 
   new_site = site([page("/kept")])
-  plan = Plan(old_site, new_site, manual.read("/paired /kept\n/d -", new_site))
+  plan = Plan(old_site, new_site, manual.read("/paired /kept\n/d -", old_site, new_site))
   expect plan.unmatched(old_site).map(page => page.address.text()) == ["/d", "/b", "/c", "/a"]
 }

@@ -31,7 +31,7 @@ test "the report shows each unmatched page once, by visits, and counts every pag
 
   old_site = site(old_pages)
   new_site = site(new_pages)
-  report = full(old_site, Plan(old_site, new_site, manual.read(lines, new_site)))
+  report = full(old_site, Plan(old_site, new_site, manual.read(lines, old_site, new_site)))
   expect unmatched_rows(report)
     == expected.sorted().map(((visits, address)) => "{(-visits).with_commas()} {address}")
 
@@ -42,7 +42,7 @@ test "the report shows each unmatched page once, by visits, and counts every pag
 
 test "a dismissed address is shown even if the old listing lacks it" {
   both = site([page("/")])
-  expect full(both, Plan(both, both, manual.read("/flyer -", both)))
+  expect full(both, Plan(both, both, manual.read("/flyer -", both, both)))
     .ends_with("by past visits:\n  0  /flyer    left unmatched by hand\n")
 }
 
