@@ -12,8 +12,6 @@
   added one with nine tenths of the same text, just as an edited page would. So may a page whose words
   are nearly all in a huge one, such as a site map, and without text /team.jpg may go to /team/. To
   insist on like titles or endings would leave more renamed and merged pages to pair by hand.
-- **Should a manual pairing be refused if its old address is on another host?** That host is ignored,
-  so a line for `https://shop.example.com/sale` redirects this site's /sale.
 - **Is `?b=2&a=1` the same page as `?a=1&b=2`?** It's taken for another address. If only one order is
   listed, the other follows the rule for the bare path, even when the listed one is a live page.
 
@@ -26,6 +24,7 @@
 6. Every unmatched page is shown to me, the most visited first.
 7. No rule sends a whole folder to one page unless most of the addresses that I listed there, counted
    as README.md says, go to that page.
+8. A line that names another site never changes a redirect on the site that my old listing names.
 
 ## Other rules
 - Two addresses are the same if they differ only in scheme, host, port, fragment, dot segments or

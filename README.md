@@ -52,7 +52,9 @@ A file whose name ends in `.csv` has columns with those names instead, and blank
 
 **Manual pairings** have `OLD NEW` on each line, or `OLD -` for no redirect, and `#` begins a comment
 line. Write a space in an address as `%20`. A pairing is refused if NEW isn't in the new listing, or
-if it would redirect an address that is.
+if it would redirect an address that is. It's also refused if OLD names a host and the old listing
+names a different one, though scheme, port, case and `www.` make no difference. If the old listing has
+only paths, there's nothing to compare with, so **OLD's host is ignored,** whichever site it names.
 
 ## How pages are paired
 
@@ -97,6 +99,7 @@ accepts, whenever a run finishes:
 - Manual pairings always win. Every line of the file counts, apart from blank lines and comments, and
   no pairing is made up. The file is refused just if it has a mistake, and the line that's named has
   one.
+- If the old listing names a host, no pairing comes from a line whose old address names another.
 - Any other old page is redirected only if it's an index file whose folder still exists, or its points
   and its tests for lookalikes and names meet the bar above.
 - The list of unmatched pages has each of them once and no other page, with the visits that the
@@ -113,7 +116,7 @@ Each server limits the length of a line, which a very long address in a non-Lati
 These are only tested too:
 
 - Reading the listings, reading an address there or in a manual pairing, and telling when two
-  spellings are the same address.
+  spellings are the same address or the same host.
 - Finding a page's candidates, working out their points and the tests for lookalikes and names, and
   carrying those to the page's verdict. So it isn't proved that a page with a good successor is
   matched at all. A page that was removed can still be matched with a near copy of itself, or with a

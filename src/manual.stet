@@ -132,7 +132,13 @@ fn read_line(row: Str, line: Int, old_site: Site, new_site: Site) -> (Address, O
   [first, second] = row.words().list()
     else fail BadLine { line, message: "expected an old address, and then a new address or -" }
 
-  source = listings.read_location(first, line).address
+  // Otherwise a line for another site would decide what becomes of our page with the same path.
+  origin = listings.read_location(first, line)
+  if origin.host is some(host) and old_site.host is some(own) and host != own {
+    fail BadLine { line, message: "{host} isn't the host in the old site's listing" }
+  }
+
+  source = origin.address
   if second == "-" { return (source, :stay) }
 
   // Otherwise a pairing with another site's home page would be taken for one with ours.

@@ -31,16 +31,17 @@ fn refusal(second_line: Str) -> Text {
 }
 
 test refusal {
-  "/a https://other.example/shop/" => "2: other.example isn't the host in the new site's listing"
-  "/a /abuot/"                     => "2: /abuot/ isn't in the new site's listing"
-  "/a /a"                          => "2: /a isn't in the new site's listing"
-  "/shop/ /about/"                 => "2: /shop/ exists on the new site, so it can't be redirected"
-  "/team.html -"                   => "2: an earlier line pairs /team.html differently"
-  "/a"                             => "2: expected an old address, and then a new address or -"
-  "# Sale\r/sale -\r"              => "2: a line has to end with LF or CR LF"
-  "# Sale\r\n/sale -\r\n"          => "accepted"
-  "/a b /about/"                   => "2: expected an old address, and then a new address or -"
-  "a /about/"                      => `2: "a" isn't an address that begins with one /, http:// or https://`
+  "https://example.com@other.example/a -" => "2: other.example isn't the host in the old site's listing"
+  "/a https://other.example/shop/"        => "2: other.example isn't the host in the new site's listing"
+  "/a /abuot/"                            => "2: /abuot/ isn't in the new site's listing"
+  "/a /a"                                 => "2: /a isn't in the new site's listing"
+  "/shop/ /about/"                        => "2: /shop/ exists on the new site, so it can't be redirected"
+  "/team.html -"                          => "2: an earlier line pairs /team.html differently"
+  "/a"                                    => "2: expected an old address, and then a new address or -"
+  "# Sale\r/sale -\r"                     => "2: a line has to end with LF or CR LF"
+  "# Sale\r\n/sale -\r\n"                 => "accepted"
+  "/a b /about/"                          => "2: expected an old address, and then a new address or -"
+  "a /about/"                             => `2: "a" isn't an address that begins with one /, http:// or https://`
 }
 
 test "a line is refused just if its old address couldn't be in the old listing" {
