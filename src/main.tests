@@ -283,3 +283,15 @@ test "a pairing may spell the old listing's host in another way" with scenarios 
     expect run_on_sale("http://Example.COM:8080/sale /shop/\n") == CommandResult { stdout }
   })
 }
+
+test "a line for another site changes no rule once it's commented out" with scenarios {
+  format = each("apache", "nginx")
+  every_escape = List.filled_by(256, byte => addresses.escape(u8(byte))).join("")
+  comment = "{each("", " ")}# https://shop.example.com/{every_escape} /shop/"
+  with_example(() => {
+    command = "old new --manual manual --format {format}"
+    expected = run_command(command)
+    write_file("manual", concat([pairings, comment]))
+    expect expected.exit_code == 0 and run_command(command) == expected
+  })
+}
