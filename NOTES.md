@@ -55,8 +55,8 @@
   everything that another one leads to, or the reverse, since that could make a loop.
 - Redirects are permanent (301), and stay on the visitor's host.
 - A server's rules accept each spelling of punctuation, a bare `%`, and either case in an escape. They
-  accept an escape for a letter, a digit or one of `-._` only if a listed address or the file of
-  manual pairings has that escape.
+  accept an escape for a letter, a digit or one of `-._` only if a listed address or a manual
+  pairing has that escape. A comment doesn't count.
 - Lines of manual pairings end with LF or CR LF. A file whose lines end with CR alone is refused.
 - A manual pairing can't lead to another site. If its new address names a host, that has to be the
   one in the new listing.

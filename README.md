@@ -117,6 +117,7 @@ These are only tested too:
 
 - Reading the listings, reading an address there or in a manual pairing, and telling when two
   spellings are the same address or the same host.
+- That a comment among the manual pairings doesn't change which spellings the servers' rules accept.
 - Finding a page's candidates, working out their points and the tests for lookalikes and names, and
   carrying those to the page's verdict. So it isn't proved that a page with a good successor is
   matched at all. A page that was removed can still be matched with a near copy of itself, or with a

@@ -2,7 +2,6 @@
 import cli
 import io
 import system
-import ./addresses
 import ./listings
 import ./manual
 import ./patterns
@@ -54,7 +53,7 @@ fn run(options: Options) {
   var needless_escapes = old_site.needless_escapes.union(new_site.needless_escapes)
   pairings = if options.pairings is some(file) {
     load(file, text => {
-      needless_escapes.add_all(addresses.needless_escapes(text))
+      needless_escapes.add_all(manual.needless_escapes(text))
       manual.read(text, old_site, new_site)
     })
   } else {

@@ -1,6 +1,7 @@
 // These tests run the real main on a simulated machine that holds the files in example/.
 import csv
 import server/scenarios { CommandResult, run_command, start_command, write_file }
+import ./addresses
 
 const old_listing: [u8] = embed "../example/old.jsonl"
 const new_listing: [u8] = embed "../example/new.jsonl"

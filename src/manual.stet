@@ -110,6 +110,13 @@ pub fn read(text: Str, old_site: Site, new_site: Site) -> Pairings {
   pairings
 }
 
+// The characters that the pairings escape without need. A comment may be about any site.
+pub fn needless_escapes(text: Str) -> Set<u8> {
+  addresses.needless_escapes(text.lines().filter(row => not is_comment(row)).join("\n"))
+}
+
+fn is_comment(row: Str) -> Bool { row.trim().starts_with("#") }
+
 // Returns none for a blank line or a comment.
 fn read_line(row: Str, line: Int, old_site: Site, new_site: Site) -> (Address, Outcome)? {
   claim succeeds == is_allowed(row, old_site, new_site)
@@ -127,7 +134,7 @@ fn read_line(row: Str, line: Int, old_site: Site, new_site: Site) -> (Address, O
     fail BadLine { line, message: "a line has to end with LF or CR LF" }
   }
 
-  if row.is_blank() or row.trim().starts_with("#") { return none }
+  if row.is_blank() or is_comment(row) { return none }
 
   [first, second] = row.words().list()
     else fail BadLine { line, message: "expected an old address, and then a new address or -" }
