@@ -1,20 +1,5 @@
 # Notes
 
-## Open questions about the spec
-- **What if a manual pairing moves an address that exists on the new site?** "Manual pairings always
-  win" and "no rule captures an address that exists" can't both hold. The command refuses to run and
-  names the line, so that neither is broken silently.
-- **What exists on the new site?** The command only knows the new listing. A prefix rule also applies
-  to addresses that are in neither listing, so the listing has to be complete.
-- **What does a listing look like, and which server runs the rules?** The spec doesn't say. README.md
-  gives the formats that were chosen.
-- **Is a near copy a convincing successor?** It's taken for one. A withdrawn product goes to a newly
-  added one with nine tenths of the same text, just as an edited page would. So may a page whose words
-  are nearly all in a huge one, such as a site map, and without text /team.jpg may go to /team/. To
-  insist on like titles or endings would leave more renamed and merged pages to pair by hand.
-- **Is `?b=2&a=1` the same page as `?a=1&b=2`?** It's taken for another address. If only one order is
-  listed, the other follows the rule for the bare path, even when the listed one is a live page.
-
 ## Rules that must always hold
 1. Every matched old address reaches its chosen page in one step.
 2. No rule takes a visitor away from an address that exists on the new site.
@@ -28,7 +13,11 @@
 
 ## Other rules
 - Two addresses are the same if they differ only in scheme, host, port, fragment, dot segments or
-  percent-encoding. Case, a trailing slash and the order of a query's parameters all count.
+  percent-encoding. Case, a trailing slash and the order of a query's parameters all count. So if only
+  `?a=1&b=2` is listed, `?b=2&a=1` follows the rule for the bare path, even when the first is a live page.
+- An address exists on the new site just if it's in the new listing. A prefix rule also applies to
+  addresses that are in neither listing.
+- A near copy counts as a successor, since the listings can't tell it from an edited page.
 - An address is refused if it begins with `//` or has a backslash in its path, since either could mean
   two things. Write the first as a whole URL, and the second with `/` or `%5C`.
 - A listing holds one site. Pages on two hosts are refused, but `www.` makes no difference. A link
