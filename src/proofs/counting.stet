@@ -19,14 +19,6 @@ proof fn same_outcomes(listed: [Listed], wanted: Map<Address, Outcome>, shape: S
   require every entry in listed { wanted.get(entry.address) == entry.wanted }
   claim is_permutation(outcomes_that_fit(listed, shape), majority.counted_outcomes(wanted, shape))
 
-  heads = listed.map(entry => entry.address)
-  counted = majority.counted(wanted)
-  permutation_filter(heads, counted, address => shape.fits(address.path))
-  permutation_map(
-    heads.filter(address => shape.fits(address.path)),
-    counted.filter(address => shape.fits(address.path)),
-    address => wanted.get(address) else :stay,
-  )
   outcomes_follow_addresses(listed, wanted, shape)
 }
 
