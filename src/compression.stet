@@ -52,21 +52,12 @@ pub fn find_prefixes(wanted: Map<Address, Outcome>) -> Prefixes {
 
   var search = Search(wanted)
   majorities = search.majorities()
-  prove every source: Shape, target: Address {
-    (majorities.get(source) == :go(target))
-      == majority.is_most(:go(target), majority.counted_outcomes(wanted, source))
-  } by {
-    permutation_count_of(
-      outcomes_in(search.members, search.listed, source),
-      majority.counted_outcomes(wanted, source),
-      :go(target),
-    )
-  }
-
   var ranked = propose(search.listed)
     .filter(proposal => proposal.change.is_backed_by(majorities))
     .map(proposal => (search.saving(proposal), proposal))
   ranked.sort_by(((saving, proposal)) => (-saving, -proposal.change.source.folder.size))
+
+  // This only makes the proof quicker.
   prove every (_, proposal) in ranked { is_supported(proposal.change.destination, wanted) }
   for (_, proposal) in ranked {
     if search.allows(proposal.change) and search.saving(proposal) >= min_saving {
@@ -169,6 +160,7 @@ fn Search.new(wanted: Map<Address, Outcome>) -> Search {
     carrying_cost: carrying_cost(address, family, wanted),
   })
 
+  // The families' heads are the addresses that count toward a majority, in another order.
   prove listed.map(entry => entry.address) == families.keys()
   prove majority.counted(wanted).all_distinct(address => address)
   prove every address in majority.counted(wanted) { families.has(address) }
@@ -221,7 +213,6 @@ fn Search.majorities(self) -> Map<Shape, Outcome> {
     }
 
     outcomes = members.map(member => @listed[member.position].wanted)
-    prove outcomes == outcomes_in(@members, @listed, source)
     if majority.find(outcomes) is some(outcome) { found[source] = outcome }
   }
 

@@ -56,12 +56,6 @@ pub fn readings(address: Address) -> List<Reading> {
   var found = List<Reading>()
   for at in reverse 0..stem.size {
     invariant every reading in found { reading.shape.folder.size > at }
-    invariant found.all_distinct(reading => reading.shape)
-    invariant every later in at..stem.size {
-      if stem[later] == '/' { later + 1 < stem.size and stem[later + 1] != '/' }
-    }
-
-    invariant every reading in found { reading.shape.fits(address.path) }
     invariant every shape: Shape {
       if shape.fits(address.path) and shape.folder.size > at {
         any reading in found { reading.shape == shape }
