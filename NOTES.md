@@ -4,12 +4,17 @@
 1. Every matched old address reaches its chosen page in one step.
 2. No rule takes a visitor away from an address that exists on the new site.
 3. A page without a convincing successor stays unmatched, and no prefix rule sweeps it along.
-4. My manual pairings always win.
+4. My manual pairings always win. A folder pairing only gives way to an address on the new site, to
+   a pairing for a single address, or where it would send a listed page to a missing one.
 5. No visitor is sent round in circles, even from an address that I didn't list.
 6. Every unmatched page is shown to me, the most visited first.
-7. No rule sends a whole folder to one page unless most of the addresses that I listed there, counted
-   as README.md says, go to that page.
+7. No rule that the program finds sends a whole folder to one page unless most of the addresses that I
+   listed there, counted as README.md says, go to that page.
 8. A line that names another site never changes a redirect on the site that my old listing names.
+9. An address whose path is in none of my files does what the first folder pairing that fits it says,
+   in the report and on both servers.
+10. No folder pairing redirects an address on the new site, sends a listed page to a missing one, or
+    sends anyone round in circles.
 
 ## Other rules
 - Two addresses are the same if they differ only in scheme, host, port, fragment, dot segments or
@@ -28,20 +33,24 @@
   fifths of either site belongs to its template, and is ignored.
 - An old address that exists on the new site is never redirected, even if its wording moved elsewhere.
 - An index file, such as /shop/index.html, is paired with its folder if that's on the new site,
-  whatever its wording. Only a manual pairing comes before that.
+  whatever its wording. Only a manual pairing, for it or for a folder, comes before that.
 - A manual pairing may start from an address that the old listing lacks.
 - Links to a page that four fifths of a site links to are its menu, and make no neighbors.
 - A rule without a query matches its path with any query, and carries that along unless the new
-  address has its own. A rule with a query also matches when more parameters follow, and drops them.
-- A prefix rule is made only if it shortens the list, counting its exceptions, and for the deepest
-  folder that saves as much. A folder may be merged into one page, but the whole site may not.
+  address has its own, or the rule is a folder pairing to one page. A rule with a query also matches
+  when more parameters follow, and drops them.
+- The program makes a prefix rule of its own only if that shortens the list, counting its exceptions,
+  and for the deepest folder that saves as much. An address that a folder pairing fits adds nothing to
+  that saving or those exceptions, but still counts in a majority. A folder may be merged into one
+  page, but the whole site may not.
 - Where a folder lacks the majority to be merged, one inside it may still have it. The count leaves out
   what `*` can't stand for, such as /team/ itself for `/team/*/`. An address only adds parameters to
   another if they come after that one's own, and /about/?id=1 isn't the same page as /about/.
 - A rule that drops an ending passes by a name with a dot of its own. `/blog/*.html -> /*` doesn't fit
   `/blog/v1.2.html`, which gets a page rule if it's listed.
-- The list is short, but not always the shortest. A prefix rule is passed over if it would move
-  everything that another one leads to, or the reverse, since that could make a loop.
+- The list is short, but not always the shortest. A prefix rule that the program finds is passed over
+  if it would move everything that another one or a folder pairing leads to, or the reverse, since that
+  could make a loop.
 - Redirects are permanent (301), and stay on the visitor's host.
 - A server's rules accept each spelling of punctuation, a bare `%`, and either case in an escape. They
   accept an escape for a letter, a digit or one of `-._` only if a listed address or a manual
@@ -49,3 +58,11 @@
 - Lines of manual pairings end with LF or CR LF. A file whose lines end with CR alone is refused.
 - A manual pairing can't lead to another site. If its new address names a host, that has to be the
   one in the new listing.
+- A folder pairing doesn't fit the subfolder that it leaves alone or a dotted name that it passes by, so
+  a later rule may take those. `/{n}/*/ /2020/*/` leaves /2020/ alone in that way.
+- Folder pairings are compared and put in order as the report spells them, without a host.
+- A folder that's paired with itself needn't have a page in the new listing, just as with `-`. One with
+  `{n}` can't be paired with itself, since NEW can't have `{n}`.
+- Two pairings that could make a loop are refused even if a deeper pairing would break it.
+- A listed page whose query is dropped by a pairing that keeps names gets a page rule, since the
+  folder's rule would carry the query along.
