@@ -65,6 +65,18 @@ pub fn read(text: Str) -> Location? {
   Address { path: "/" }.resolve(text)
 }
 
+// Stands for a name made of digits, in a folder pairing.
+pub const any_number = `{n}`
+
+// Returns the path of an address as `read` does, but with each plain `*` and `{n}` left as it is.
+// No other path has those characters, since they're always escaped.
+pub fn path_with_wildcards(text: Str) -> Text? {
+  escaped = escape_for_parser(text)
+  pieces = (try Url.raw_parts(escaped)).path.split('*')
+    .map(piece => piece.split_text(any_number).map(part => respell(part, :path)).join(any_number))
+  url.remove_dot_segments(pieces.join("*"))
+}
+
 // Works out where a link on this page leads. Returns none if it isn't to a web page.
 pub fn Address.resolve(self, link: Str) -> Location? {
   escaped = escape_for_parser(link)

@@ -72,6 +72,16 @@ pub fn readings(address: Address) -> List<Reading> {
   found
 }
 
+// Returns none if the path doesn't have this shape.
+pub fn Shape.reading_of(self, path: Str) -> Reading? {
+  claim (result is not none) == @fits(path)
+  claim if result is some(reading) { reading.shape == self and reading.spells(path) }
+
+  // This is only for speed, since most paths are in another folder.
+  if not path.starts_with(@folder) { return none }
+  readings(Address { path }).first_where(reading => reading.shape == self)
+}
+
 // A rule that moves pages into a subfolder of their own folder leaves that subfolder alone.
 pub fn spared(source: Shape, destination: Destination) -> Shape? {
   if destination is :moved(target) and source.covers(target) { target } else { none }

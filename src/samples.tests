@@ -1,5 +1,6 @@
 // Builds the addresses and sites that tests use.
 import ./addresses { Address, Outcome }
+import ./folders { FolderPairing }
 import ./listings { Entry, Site }
 
 pub fn at(text: Str) -> Address {
@@ -33,4 +34,19 @@ pub fn outcomes(lines: [Str]) -> Map<Address, Outcome> {
     (source, some(target)) = line.cut(' ') else panic("a line has two words")
     (at(source), if target == "-" { Outcome.stay } else { Outcome.go(at(target)) })
   })
+}
+
+// The line is `OLD NEW` or `OLD -`, and isn't checked against any listing.
+pub fn folder_pairing(line: Str) -> FolderPairing {
+  (first, some(second)) = line.cut(' ') else panic("a line has two words")
+  FolderPairing {
+    source: folders.read_pattern(first) else panic("a test's pattern is valid"),
+    destination: if folders.read_pattern(second)?.only_shape() is some(target) {
+      :moved(target)
+    } else if second == "-" {
+      none
+    } else {
+      :merged(at(second))
+    },
+  }
 }
