@@ -2,6 +2,7 @@
 // query as the visitor sent them, so a server's own rewriting, such as from / to /index.html, can't
 // set a rule off.
 import ./addresses { Address, Part }
+import ./folders { FolderPairing }
 import ./prefixes { Destination, Shape }
 
 const any_query = `(?:\?\S*)?`
@@ -18,13 +19,39 @@ pub fn Writer.for_page(self, source: Address) -> Text {
   path + `\?` + @literal(source.params.join("&"), :query) + `(?:&\S*)?`
 }
 
-// The first group is what `*` stands for.
 pub fn Writer.for_prefix(self, source: Shape, destination: Destination) -> Text {
-  exception =
-    prefixes.spared(source, destination).map(shape => "(?!{@literal(shape.folder, :path)})") else ""
-  is_bare = source.ending.is_empty() or (destination is :moved(target) and target.ending.is_empty())
+  @outside(prefixes.spared(source, destination))
+    + @literal(source.folder, :path)
+    + @after_folder(source.ending, destination)
+}
+
+pub fn Writer.for_pairing(self, pairing: FolderPairing) -> Text {
+  var pattern = @outside(pairing.spared()) + "/"
+  for part in pairing.source.names {
+    pattern += match part {
+      :exact(text) => "{@literal(text, :path)}/"
+      :number => "{@digit()}+/"
+    }
+  }
+
+  pattern + @after_folder(pairing.source.ending, pairing.destination)
+}
+
+fn Writer.outside(self, spared: Shape?) -> Text {
+  spared.map(shape => "(?!{@literal(shape.folder, :path)})") else ""
+}
+
+// The first group is what `*` stands for.
+fn Writer.after_folder(self, ending: Str, destination: Destination?) -> Text {
+  is_bare = ending.is_empty() or (destination is some(:moved(target)) and target.ending.is_empty())
   names = "((?:{name}/)*{if is_bare { @name_without_dot() } else { name }})"
-  "{exception}{@literal(source.folder, :path)}{names}{@literal(source.ending, :path)}{any_query}"
+  "{names}{@literal(ending, :path)}{any_query}"
+}
+
+fn Writer.digit(self) -> Text {
+  escaped = @needless_escapes.keys().filter(byte => byte.is_digit()).sorted()
+  if escaped.is_empty() { return "[0-9]" }
+  "(?:[0-9]|{escaped.map(byte => addresses.escape(byte)).join("|")})"
 }
 
 fn Writer.name_without_dot(self) -> Text {

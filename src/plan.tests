@@ -38,6 +38,7 @@ fn first_match(listed: [Rule], address: Address) -> Outcome {
         :go(target) = outcome else return :stay
         return :go(if source.params.is_empty() { carried(target, address) } else { target })
       }
+      :by_hand(_) => panic("these redesigns have no folder pairings")
       :prefix(source, destination) => {
         names = star(source, address.path) else continue
         match destination {

@@ -5,7 +5,7 @@ import unicode
 import ./listings { Site }
 import ./pairing { Verdict, Verdicts }
 import ./plan { Plan, Unmatched }
-import ./prefixes
+import ./prefixes { Destination, Shape }
 import ./rules { Rule }
 
 const max_title_columns = 36
@@ -35,11 +35,16 @@ pub fn summary(plan: Plan) -> Text {
   kept = plan.verdicts.count((_, verdict) => verdict is :stays)
   unmatched = plan.verdicts.count((_, verdict) => verdict.is_unmatched())
   redirected = plan.verdicts.size - kept - unmatched
-  rule_count = plan.rules.pages.size + plan.rules.prefixes.size
+  rule_count = plan.rules.pages.size + plan.rules.by_hand.size + plan.rules.prefixes.size
   var text = "{plan.verdicts.size.with_noun("old page", "old pages")}: "
   text += "{kept.with_commas()} at the same address, {redirected.with_commas()} redirected by "
   text += "{rule_count.with_noun("rule", "rules")}, {unmatched.with_commas()} unmatched."
-  for shape, _ in plan.rules.prefixes {
+  var redirecting = Set.of(plan.rules.by_hand.filter_map(pairing => {
+    if pairing.destination is none { none } else { pairing.source.only_shape() }
+  }))
+
+  redirecting.extend(plan.rules.prefixes.keys())
+  for shape in redirecting {
     if shape.folder != "/" { continue }
     text += "\nNote: {shape.text()} spans the whole site. Check that the new listing has every such "
     text += "address, even those that no page links to."
@@ -55,12 +60,19 @@ fn rule_row(rule: Rule, verdicts: Verdicts) -> List<Text> {
       is_unmatched = verdicts.get(source) is some(verdict) and verdict.is_unmatched()
       [source.text(), "no redirect: {if is_unmatched { "unmatched" } else { "on the new site" }}"]
     }
-    :prefix(shape, destination) => {
-      exception =
-        prefixes.spared(shape, destination).map(spared => ", except {spared.text()}") else ""
-      [shape.text(), "-> {destination.text()}{exception}"]
+    :by_hand(pairing) => {
+      action = pairing.destination.map(destination => arrow(destination, pairing.spared()))
+      [pairing.source.text(), "{action else "no redirect"} (by hand)"]
     }
+    :prefix(shape, destination) => [
+      shape.text(),
+      arrow(destination, prefixes.spared(shape, destination)),
+    ]
   }
+}
+
+fn arrow(destination: Destination, spared: Shape?) -> Text {
+  "-> {destination.text()}{spared.map(shape => ", except {shape.text()}") else ""}"
 }
 
 fn unmatched_row(page: Unmatched, old_site: Site, visits_width: Int) -> List<Text> {

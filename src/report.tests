@@ -1,7 +1,7 @@
 import ./listings { Entry }
 import ./manual
 import ./matching { Evidence, Guess }
-import ./samples { at, page, site }
+import ./samples { at, folder_pairing, page, site }
 
 type Fate = kept | paired | dismissed | lost
 
@@ -69,4 +69,13 @@ test "an unmatched page that came close names its closest page" {
   new_site = site([page("/b", text: text), page("/c", text: text)])
   expect full(old_site, Plan(old_site, new_site, Map()))
     .ends_with("  /a    another page fits as well (closest: /b)\n")
+}
+
+fn row_for(line: Str) -> Text { rule_row(:by_hand(folder_pairing(line)), Map()).join(" ") }
+
+test row_for {
+  `/tag/*/ /journal/`    => `/tag/*/ -> /journal/ (by hand)`
+  `/print/*.html -`      => `/print/*.html no redirect (by hand)`
+  `/{n}/*/ /journal/*/`  => `/{n}/*/ -> /journal/*/ (by hand)`
+  `/{n}/*/ /2020/old/*/` => `/{n}/*/ -> /2020/old/*/, except /2020/old/*/ (by hand)`
 }

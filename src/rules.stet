@@ -2,21 +2,31 @@
 part proofs/journeys
 
 import ./addresses { Address, Outcome }
+import ./folders { FolderPairing }
 import ./prefixes { Destination, Prefixes, Shape }
 
 // A page rule is for one address, and comes before every prefix rule. One whose outcome is `stay`
-// is an exception to a wider rule.
-pub type Rules { pub readonly pages: Map<Address, Outcome>, pub readonly prefixes: Prefixes }
+// is an exception to a wider rule. The folder pairings are next, and then the rules that were
+// found.
+pub type Rules {
+  pub readonly pages: Map<Address, Outcome>,
+  pub readonly by_hand: List<FolderPairing>,
+  pub readonly prefixes: Prefixes,
+}
 
-pub type Rule = page(Address, Outcome) | prefix(Shape, Destination)
+pub type Rule = page(Address, Outcome) | by_hand(FolderPairing) | prefix(Shape, Destination)
 
-// Adds a page rule for each address that these prefix rules don't already get right.
-pub fn Rules.new(wanted: Map<Address, Outcome>, take prefixes: Prefixes) -> Rules {
+// Adds a page rule for each address that these wider rules don't already get right.
+pub fn Rules.new(
+  wanted: Map<Address, Outcome>,
+  take prefixes: Prefixes,
+  by_hand: [FolderPairing] = [],
+) -> Rules {
   claim every address, outcome in wanted { result.outcome_of(address) == outcome }
   claim every source, outcome in result.pages { wanted.get(source) == outcome }
-  claim identical(result.prefixes, old prefixes)
+  claim identical(result.prefixes, old prefixes) and result.by_hand == by_hand
 
-  var rules = Rules { pages: Map(), prefixes }
+  var rules = Rules { pages: Map(), by_hand, prefixes }
 
   // A page rule also covers longer queries, so those are looked at after it.
   sources = wanted.keys().sorted_by(address => address.params.size)
@@ -49,11 +59,12 @@ fn Rules.add(edit self, source: Address, outcome: Outcome) {
 // What `follow` returns, in a form that a proof can apply to every address.
 pub spec fn Rules.outcome_of(self, address: Address) -> Outcome {
   if page_outcome_within(@pages, address, address.params.size) is some(outcome) { return outcome }
-  prefix_outcome(@prefixes, address)
+  prefix_outcome(@by_hand, @prefixes, address)
 }
 
-spec fn prefix_outcome(rules: Prefixes, address: Address) -> Outcome {
+spec fn prefix_outcome(by_hand: List<FolderPairing>, rules: Prefixes, address: Address) -> Outcome {
   opaque
+  if folders.first_fit(by_hand, address.path) is some(paired) { return paired.outcome_for(address) }
   found = prefixes.fit(rules, address.path) else return :stay
   :go(found.target.with_query_of(address))
 }
@@ -83,6 +94,7 @@ pub fn Rules.follow(self, address: Address) -> Outcome {
   claim result == @outcome_of(address)
 
   if page_outcome(@pages, address) is some(outcome) { return outcome }
+  if folders.first_fit(@by_hand, address.path) is some(found) { return found.outcome_for(address) }
   if prefixes.follow(@prefixes, address) is some(target) { :go(target) } else { :stay }
 }
 
@@ -137,5 +149,6 @@ pub fn Rules.in_order(self) -> List<Rule> {
   shapes = @prefixes.keys()
     .sorted_by(shape => (-shape.folder.count("/"), shape.folder[..], shape.ending[..]))
   sources.map(source => Rule.page(source, @pages[source]))
+    + @by_hand.map(pairing => Rule.by_hand(pairing))
     + shapes.map(shape => Rule.prefix(shape, @prefixes[shape]))
 }

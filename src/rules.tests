@@ -1,5 +1,5 @@
 import ./prefixes { Shape }
-import ./samples { at, outcomes }
+import ./samples { at, folder_pairing, outcomes }
 
 test "a prefix rule gets an exception for each page that it would send astray" {
   rules = Rules(
@@ -35,4 +35,22 @@ test destination {
   "/item?id=12"         => "/shop?id=12"
   "/find?from=mail"     => "/search?all"
   "/item/"              => none
+}
+
+test "a folder pairing comes after its exceptions, and before a deeper rule that was found" {
+  tags = folder_pairing("/tag/* /journal")
+  deeper = Shape { folder: "/tag/old/", ending: "" }
+  rules = Rules(
+    outcomes(["/tag/a /journal", "/tag/a?p=2 /journal", "/tag/b /shop", "/tag/kept -"]),
+    Map.of_pairs([(deeper, :merged(at("/archive")))]),
+    [tags],
+  )
+
+  expect rules.follow(at("/tag/old/a?p=1")) == :go(at("/journal"))
+  expect rules.in_order() == [
+    :page(at("/tag/b"), :go(at("/shop"))),
+    :page(at("/tag/kept"), :stay),
+    :by_hand(tags),
+    :prefix(deeper, :merged(at("/archive"))),
+  ]
 }

@@ -1,6 +1,7 @@
 // Writes the rules as a web server's configuration.
 import ./addresses { Address }
 import ./patterns
+import ./prefixes { Destination }
 import ./rules { Rule }
 
 // A rule as both servers need it. `target` is none for an exception.
@@ -57,17 +58,27 @@ fn directive_for(rule: Rule, writer: patterns.Writer) -> Directive {
         none
       },
     }
+    :by_hand(pairing) => Directive {
+      pattern: writer.for_pairing(pairing),
+      target: pairing.destination.map(
+        destination => target_for(destination, merge_keeps_query: false)
+      ),
+    }
     :prefix(source, destination) => Directive {
       pattern: writer.for_prefix(source, destination),
-      target: match destination {
-        :moved(shape) => Target {
-          start: addresses.path_text(shape.folder),
-          after_names: shape.ending,
-          keeps_query: true,
-        }
-        :merged(target) => fixed(target, may_keep_query: true)
-      },
+      target: target_for(destination, merge_keeps_query: true),
     }
+  }
+}
+
+fn target_for(destination: Destination, merge_keeps_query: Bool) -> Target {
+  match destination {
+    :moved(shape) => Target {
+      start: addresses.path_text(shape.folder),
+      after_names: shape.ending,
+      keeps_query: true,
+    }
+    :merged(target) => fixed(target, may_keep_query: merge_keeps_query)
   }
 }
 
