@@ -3,6 +3,7 @@
 part proofs/counting
 
 import ./addresses { Address, Outcome }
+import ./folders { FolderPairing }
 import ./majority
 import ./prefixes { Destination, Prefixes, Reading, Shape }
 import ./rules { Rules }
@@ -17,7 +18,7 @@ data Listed {
   wanted: Outcome,
   cost: Int,           // In lines: 1 with a page rule of its own, and usually 0 without.
   carrying_cost: Int,  // Its cost if a rule gets it right by carrying its query along.
-  depth: Int = 0,      // The size of the folder of the rule that applies, if any does.
+  depth: Int,          // The size of the folder of the rule that applies, if any does.
 }
 
 // A listed address that has a certain shape. `position` is in `Search.listed`.
@@ -45,12 +46,16 @@ type Search {
 
 // Takes the changes that save the most lines first. Of equal ones it takes the deepest, which
 // catches the fewest addresses that nobody listed.
-pub fn find_prefixes(wanted: Map<Address, Outcome>) -> Prefixes {
+pub fn find_prefixes(wanted: Map<Address, Outcome>, by_hand: [FolderPairing] = []) -> Prefixes {
   claim prefixes.only_go_deeper(result)
+  claim every source, destination in result {
+    every pairing in by_hand { pairing.allows(source, destination) }
+  }
+
   claim every _, destination in result { is_supported(destination, wanted) }
   claim majority.backs_every_merge(result, wanted)
 
-  var search = Search(wanted)
+  var search = Search(wanted, by_hand)
   majorities = search.majorities()
   var ranked = propose(search.listed)
     .filter(proposal => proposal.change.is_backed_by(majorities))
@@ -60,8 +65,11 @@ pub fn find_prefixes(wanted: Map<Address, Outcome>) -> Prefixes {
   // This only makes the proof quicker.
   prove every (_, proposal) in ranked { is_supported(proposal.change.destination, wanted) }
   for (_, proposal) in ranked {
-    if search.allows(proposal.change) and search.saving(proposal) >= min_saving {
-      search.choose(proposal.change)
+    change = proposal.change
+    if search.allows(change)
+        and search.saving(proposal) >= min_saving
+        and by_hand.all(pairing => pairing.allows(change.source, change.destination)) {
+      search.choose(change)
     }
   }
 
@@ -128,7 +136,7 @@ fn changes_between(address: Address, target: Address) -> List<Change> {
   changes
 }
 
-fn Search.new(wanted: Map<Address, Outcome>) -> Search {
+fn Search.new(wanted: Map<Address, Outcome>, by_hand: [FolderPairing]) -> Search {
   claim result.chosen.is_empty()
   claim every entry in result.listed { wanted.get(entry.address) == entry.wanted }
   claim every shape: Shape {
@@ -158,6 +166,9 @@ fn Search.new(wanted: Map<Address, Outcome>) -> Search {
     wanted: wanted[address],
     cost: if wanted[address] is :stay { 0 } else { 1 },
     carrying_cost: carrying_cost(address, family, wanted),
+
+    // A folder pairing comes before the rule for any folder that the address is in.
+    depth: if folders.first_fit(by_hand, address.path) is none { 0 } else { address.path.size },
   })
 
   // The families' heads are the addresses that count toward a majority, in another order.

@@ -1,5 +1,5 @@
 import ./rules
-import ./samples { outcomes }
+import ./samples { folder_pairing, outcomes }
 
 // Every target is a page of the new site, so it has to stay.
 fn with_targets(take wanted: Map<Address, Outcome>) -> Map<Address, Outcome> {
@@ -11,10 +11,12 @@ fn with_targets(take wanted: Map<Address, Outcome>) -> Map<Address, Outcome> {
 }
 
 // Each line stands for three, with a, b and c in place of its #.
-fn found(lines: [Str]) -> List<Text> {
+fn found(lines: [Str], by_hand: [Str] = []) -> List<Text> {
   expanded = lines.flat_map(line => ["a", "b", "c"].map(name => line.replace("#", name)))
-  find_prefixes(with_targets(outcomes(expanded.map(line => line[..]))))
-    .map((source, destination) => "{source.text()} {destination.text()}")
+  find_prefixes(
+    with_targets(outcomes(expanded.map(line => line[..]))),
+    by_hand.map(line => folder_pairing(line)),
+  ).map((source, destination) => "{source.text()} {destination.text()}")
 }
 
 test "a shared change of folder or ending becomes one rule" {
@@ -56,6 +58,25 @@ test "a page's queries don't pay for a rule, since one line already covers them"
 // The first rule pays for the exceptions of the swapped pages, so a pair of rules would save lines.
 test "two folders that swapped names don't get rules that undo each other" {
   expect found(["/1# /c/1#", "/2# /c/2#", "/3# /c/3#", "/a/4# /b/4#", "/b/5# /a/5#"]) == ["/* /c/*"]
+}
+
+test "what a folder pairing takes first neither pays for a rule nor needs an exception to it" {
+  expect found(["/blog/# /news/#"], ["/blog/* /news/*"]) == []
+  expect found(["/blog/old/# /news/old/#"], ["/blog/* /journal"]) == []
+  expect found(["/blog/# /news/#", "/blog/print/# -"], ["/blog/print/* -"]) == ["/blog/* /news/*"]
+  expect found(["/docs/v1/old/# /archive/#"], ["/docs/* /docs/v1/*"])
+    == ["/docs/v1/old/* /archive/*"]
+}
+
+test "what a folder pairing takes first still counts in a majority" {
+  expect found(["/team/# /about/", "/team/old/# -"], ["/team/old/* -"]) == []
+}
+
+test "no rule is found that could make a loop with a folder pairing" {
+  expect found(["/b/# /c/#"], ["/a/* /b/*"]) == []
+  expect found(["/b/# /2020/#"], [`/{n}/* /c/*`]) == []
+  expect found(["/b/old/# /c/#"], ["/a/* /b/*"]) == ["/b/old/* /c/*"]
+  expect found(["/b/# /c/#"], ["/a/* /b/all", "/c/* -"]) == ["/b/* /c/*"]
 }
 
 // With so few folders and endings, generated moves often overlap.

@@ -104,3 +104,17 @@ pub fn Fit.outcome_for(self, visited: Address) -> Outcome {
     @outcome
   }
 }
+
+// Whether the pairing keeps names, and takes in all that another rule which does so leads to. Those
+// two could make a loop.
+pub fn FolderPairing.moves_on(self, landing: Destination?) -> Bool {
+  (some(destination), some(:moved(target))) = (@destination, landing) else return false
+  @source.shape_at(target.folder) is some(source)
+    and prefixes.moves_all(source, destination, target)
+}
+
+// Whether a rule that the program found can't make a loop with the pairing.
+pub fn FolderPairing.allows(self, source: Shape, destination: Destination) -> Bool {
+  if @moves_on(destination) { return false }
+  not (@destination is some(:moved(target)) and prefixes.moves_all(source, destination, target))
+}
