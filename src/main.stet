@@ -57,7 +57,7 @@ fn run(options: Options) {
       manual.read(text, old_site, new_site)
     })
   } else {
-    manual.Pairings()
+    manual.Pairings {}
   }
 
   plan = Plan(old_site, new_site, pairings)

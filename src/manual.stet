@@ -1,12 +1,14 @@
 // Reads the pairings that the user made by hand.
 import ./addresses { Address, Outcome }
+import ./folders { FolderPairing }
 import ./listings { BadLine, Site }
 
-pub type Pairings = Map<Address, Outcome>
+// `pages` are the pairings for single addresses. Of `folders`, the first that fits applies.
+pub data Pairings { pages: Map<Address, Outcome> = Map(), folders: List<FolderPairing> = [] }
 
 // Whether each redirect leads from an address that's gone to one that exists.
 pub spec fn are_safe(pairings: Pairings, new_site: Site) -> Bool {
-  every source, choice in pairings {
+  every source, choice in pairings.pages {
     if choice is :go(target) {
       new_site.pages.has(target) and not new_site.pages.has(source)
     }
@@ -64,19 +66,20 @@ pub fn read(text: Str, old_site: Site, new_site: Site) -> Pairings {
   // No line is dropped or overruled by another, and no pairing is made up.
   claim if succeeds {
     every row in rows {
-      is_skipped(row) or (stated(row) is some((source, choice)) and result.get(source) == choice)
+      is_skipped(row)
+        or (stated(row) is some((source, choice)) and result.pages.get(source) == choice)
     }
   }
 
   claim if succeeds {
-    every source, choice in result {
+    every source, choice in result.pages {
       any row in rows { stated(row) == (source, choice) }
     }
   }
 
   // No page of this site is redirected or held back by a line for another one.
   claim if succeeds and old_site.host is some(host) {
-    every source, choice in result {
+    every source, choice in result.pages {
       any row in rows { stated(row) == (source, choice) and may_be_for(row, host) }
     }
   }
@@ -92,19 +95,19 @@ pub fn read(text: Str, old_site: Site, new_site: Site) -> Pairings {
         or any earlier in rows[..line - 1] { contradict(earlier, rows[line - 1]) })
   }
 
-  var pairings = Pairings()
+  var pairings = Pairings {}
   for index, row in text.lines() {
-    invariant every source, choice in pairings {
+    invariant every source, choice in pairings.pages {
       any earlier in rows[..index] { stated(earlier) == (source, choice) }
     }
 
     line = index + 1
     (source, choice) = read_line(row, line, old_site, new_site) else continue
-    if pairings.get(source) is some(earlier) and earlier != choice {
+    if pairings.pages.get(source) is some(earlier) and earlier != choice {
       fail BadLine { line, message: "an earlier line pairs {source.text()} differently" }
     }
 
-    pairings[source] = choice
+    pairings.pages[source] = choice
   }
 
   pairings

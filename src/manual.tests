@@ -10,7 +10,7 @@ test "several pages may be paired with one, or with none" {
     new_site(),
   )
 
-  expect pairings.into_list() == [
+  expect pairings.pages.into_list() == [
     (at("/team.html"), :go(at("/about/"))),
     (at("/story"), :go(at("/about/"))),
     (at("/sale"), :stay),
@@ -19,7 +19,7 @@ test "several pages may be paired with one, or with none" {
 }
 
 test "a byte order mark doesn't hide the first line" {
-  expect read("\u{feff}/sale -", old_site(), new_site()).into_list() == [(at("/sale"), :stay)]
+  expect read("\u{feff}/sale -", old_site(), new_site()).pages.into_list() == [(at("/sale"), :stay)]
 }
 
 fn refusal(second_line: Str) -> Text {
@@ -64,7 +64,7 @@ test "a line is refused just if its old address couldn't be in the old listing" 
   staging = site([page("https://staging.example.com/shop/")])
   line = each("{source} /shop/", "{source} -", "{source.trim_suffix("/sale")}/shop/ /shop/")
   if is_same_site {
-    expect read("\n{line}", site([listed]), staging).size == 1
+    expect read("\n{line}", site([listed]), staging).pages.size == 1
   } else {
     expect read("\n{line}", site([listed]), staging) fails BadLine { line: 2, .. }
   }

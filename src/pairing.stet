@@ -1,5 +1,6 @@
 // Decides what becomes of each old address.
 import ./addresses { Address, Outcome }
+import ./folders
 import ./listings { Site }
 import ./manual
 import ./matching { Doubt, Guess }
@@ -33,7 +34,20 @@ pub spec fn Verdict.is_justified(
   pairings: manual.Pairings,
 ) -> Bool {
   if new_site.pages.has(address) { return self is :stays }
-  if pairings.get(address) is some(choice) { return self is not :stays and @outcome() == choice }
+  if pairings.pages.get(address) is some(choice) {
+    return self is not :stays and @outcome() == choice
+  }
+
+  if folders.first_fit(pairings.folders, address.path) is some(found) {
+    :go(page) = found.outcome else return self is :dismissed
+    with_query = Address { path: page.path, params: address.params }
+    if found.destination is some(:moved(_)) and new_site.pages.has(with_query) {
+      return self == :by_hand(with_query)
+    }
+
+    if new_site.pages.has(page) { return self == :by_hand(page) }
+  }
+
   if folder_of_index(address) is some(folder) and new_site.pages.has(folder) {
     return @outcome() == :go(folder)
   }
@@ -48,11 +62,11 @@ pub spec fn Verdict.is_justified(
   }
 }
 
-// Gives a verdict on every address in the old listing or the manual pairings, in order of address.
+// Gives a verdict on every address that's in the old listing or paired singly, in order of address.
 pub fn pair(old_site: Site, new_site: Site, pairings: manual.Pairings) -> Verdicts {
   claim every address, _ in old_site.pages { result.has(address) }
-  claim every address, _ in pairings { result.has(address) }
-  claim every address, _ in result { old_site.pages.has(address) or pairings.has(address) }
+  claim every address, _ in pairings.pages { result.has(address) }
+  claim every address, _ in result { old_site.pages.has(address) or pairings.pages.has(address) }
   claim every address, verdict in result { verdict.is_justified(address, new_site, pairings) }
 
   var settled = Map<Address, Address?>()
@@ -69,7 +83,7 @@ pub fn pair(old_site: Site, new_site: Site, pairings: manual.Pairings) -> Verdic
 
   guesses = matching.guesses(old_site, new_site, settled)
   var verdicts = Verdicts()
-  for address in (old_site.pages.keys() + pairings.keys()).sorted() {
+  for address in (old_site.pages.keys() + pairings.pages.keys()).sorted() {
     verdicts[address] = settle(address, new_site, pairings) else judge(guesses.get(address))
   }
 
@@ -80,8 +94,15 @@ pub fn pair(old_site: Site, new_site: Site, pairings: manual.Pairings) -> Verdic
 fn settle(address: Address, new_site: Site, pairings: manual.Pairings) -> Verdict? {
   if new_site.pages.has(address) { return :stays }
 
-  if pairings.get(address) is some(choice) {
+  if pairings.pages.get(address) is some(choice) {
     return if choice is :go(target) { :by_hand(target) } else { :dismissed }
+  }
+
+  if folders.first_fit(pairings.folders, address.path) is some(found) {
+    for outcome in [found.outcome_for(address), found.outcome] {
+      :go(target) = outcome else return :dismissed
+      if new_site.pages.has(target) { return :by_hand(target) }
+    }
   }
 
   folder = try folder_of_index(address)

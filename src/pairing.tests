@@ -1,5 +1,5 @@
 import ./listings { Entry }
-import ./samples { at, page, site }
+import ./samples { at, folder_pairing, page, site }
 
 const lapsang = "A black tea from Fujian that is dried over pinewood fires, and tastes of smoke."
 const kettle = "Cast in iron at Morioka, this kettle keeps water hot for an hour."
@@ -213,4 +213,48 @@ test "a page and its printable copy have the same successor" {
     [page("/kettle", "Kettle", kettle), page("/kettle?print=1", "Kettle", "Print. {kettle}")],
     [page("/p/1", "Kettle", kettle)],
   ) == ["/kettle /p/1", "/kettle?print=1 /p/1"]
+}
+
+// The page has the wording of /guides/lapsang/.
+fn verdict_under_folders(address: Str) -> Text {
+  new_addresses = [
+    "/journal/", "/journal/tea/", "/journal/tea/?page=2", "/journal/cups/?page=2", "/any/gone/",
+    "/any/2019/gone/", "/tag/news/", "/files/a/",
+  ]
+
+  new_site = site(new_addresses.map(text => page(text)) + [page("/guides/lapsang/", "", lapsang)])
+  pairings = manual.Pairings {
+    pages: Map.of_pairs([(at("/tag/spam/"), :stay), (at("/print/a/"), :go(at("/journal/")))]),
+    folders: [
+      "/files/*.html /pages/*/",
+      "/print/*/ -",
+      "/tag/*/ /journal/",
+      `/{n}/*/ /journal/*/`,
+      "/*/ /any/*/",
+    ].map(line => folder_pairing(line)),
+  }
+
+  match pair(site([page(address, "", lapsang)]), new_site, pairings)[at(address)] {
+    :by_hand(target) => "by hand {target.text()}"
+    :matched(guess) => "matched {guess.target.text()}"
+    :index_of(folder) => "index of {folder.text()}"
+    :dismissed => "dismissed"
+    :stays => "stays"
+    :doubted(_, _) | :nothing_alike => "unmatched"
+  }
+}
+
+test verdict_under_folders {
+  "/tag/news/"          => "stays"
+  "/tag/spam/"          => "dismissed"
+  "/print/a/"           => "by hand /journal/"
+  "/print/b/"           => "dismissed"
+  "/tag/tea/?page=2"    => "by hand /journal/"
+  "/2019/tea/"          => "by hand /journal/tea/"
+  "/2019/tea/?page=2"   => "by hand /journal/tea/?page=2"
+  "/2019/tea/?page=3"   => "by hand /journal/tea/"
+  "/2019/cups/?page=2"  => "by hand /journal/cups/?page=2"
+  "/2019/cups/"         => "matched /guides/lapsang/"
+  "/2019/gone/"         => "matched /guides/lapsang/"
+  "/files/a/index.html" => "index of /files/a/"
 }

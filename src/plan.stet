@@ -16,8 +16,11 @@ pub fn Plan.new(old_site: Site, new_site: Site, pairings: manual.Pairings) -> Pl
 
   // Every old page gets a verdict that the spec allows, and the rules carry it out.
   claim every address, _ in old_site.pages { result.verdicts.has(address) }
-  claim every address, _ in pairings { result.verdicts.has(address) }
-  claim every address, _ in result.verdicts { old_site.pages.has(address) or pairings.has(address) }
+  claim every address, _ in pairings.pages { result.verdicts.has(address) }
+  claim every address, _ in result.verdicts {
+    old_site.pages.has(address) or pairings.pages.has(address)
+  }
+
   claim every address, verdict in result.verdicts {
     verdict.is_justified(address, new_site, pairings)
       and result.rules.outcome_of(address) == verdict.outcome()
@@ -34,13 +37,13 @@ pub fn Plan.new(old_site: Site, new_site: Site, pairings: manual.Pairings) -> Pl
   }
 
   // Manual pairings always win.
-  claim every address, choice in pairings { result.rules.outcome_of(address) == choice }
+  claim every address, choice in pairings.pages { result.rules.outcome_of(address) == choice }
 
   // A folder is only sent to one page if most of the addresses that the files have there go to it.
   claim any listed: Map<Address, Outcome> {
     (every address: Address {
       is_listed =
-        old_site.pages.has(address) or new_site.pages.has(address) or pairings.has(address)
+        old_site.pages.has(address) or new_site.pages.has(address) or pairings.pages.has(address)
       listed.get(address) == if is_listed { result.rules.outcome_of(address) } else { none }
     }) and majority.backs_every_merge(result.rules.prefixes, listed)
   }
@@ -60,7 +63,7 @@ pub fn Plan.new(old_site: Site, new_site: Site, pairings: manual.Pairings) -> Pl
     if outcome is :go(target) { wanted.get(target) == :stay }
   }
 
-  list = Rules(wanted, compression.find_prefixes(wanted))
+  list = Rules(wanted, compression.find_prefixes(wanted, pairings.folders), pairings.folders)
   prove list.has_final_targets()
   Plan { verdicts, rules: list }
 }

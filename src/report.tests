@@ -67,7 +67,7 @@ test "an unmatched page that came close names its closest page" {
   text = "Cast in iron at Morioka."
   old_site = site([page("/a", text: text)])
   new_site = site([page("/b", text: text), page("/c", text: text)])
-  expect full(old_site, Plan(old_site, new_site, Map()))
+  expect full(old_site, Plan(old_site, new_site, manual.Pairings {}))
     .ends_with("  /a    another page fits as well (closest: /b)\n")
 }
 
