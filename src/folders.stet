@@ -113,6 +113,13 @@ pub fn FolderPairing.moves_on(self, landing: Destination?) -> Bool {
     and prefixes.moves_all(source, destination, target)
 }
 
+// Whether an address can only be passed on to a pairing for a deeper folder, as with `Prefixes`.
+pub spec fn only_go_deeper(pairings: [FolderPairing]) -> Bool {
+  every first in pairings {
+    every second in pairings { not second.moves_on(first.destination) }
+  }
+}
+
 // Whether a rule that the program found can't make a loop with the pairing.
 pub fn FolderPairing.allows(self, source: Shape, destination: Destination) -> Bool {
   if @moves_on(destination) { return false }

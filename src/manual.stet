@@ -1,31 +1,59 @@
 // Reads the pairings that the user made by hand.
-import ./addresses { Address, Outcome }
-import ./folders { FolderPairing }
+import ./addresses { Address, Outcome, any_number }
+import ./folders { FolderPairing, Pattern }
 import ./listings { BadLine, Site }
 
 // `pages` are the pairings for single addresses. Of `folders`, the first that fits applies.
 pub data Pairings { pages: Map<Address, Outcome> = Map(), folders: List<FolderPairing> = [] }
 
-// Whether each redirect leads from an address that's gone to one that exists.
+// What one line asks for.
+type Pairing = page(Address, Outcome) | folder(FolderPairing)
+
+spec fn Pairings.has(self, pairing: Pairing) -> Bool {
+  match pairing {
+    :page(source, choice) => @pages.get(source) == choice
+    :folder(folder) => @folders.has(folder)
+  }
+}
+
+// Whether each redirect leads from an address that's gone to one that exists, each page that a
+// folder is sent to exists, and no two folder pairings could make a loop.
 pub spec fn are_safe(pairings: Pairings, new_site: Site) -> Bool {
-  every source, choice in pairings.pages {
+  (every source, choice in pairings.pages {
     if choice is :go(target) {
       new_site.pages.has(target) and not new_site.pages.has(source)
     }
-  }
+  })
+    and (every folder in pairings.folders {
+      if folder.destination is some(:merged(target)) { new_site.pages.has(target) }
+    })
+    and folders.only_go_deeper(pairings.folders)
 }
 
 spec fn is_skipped(row: Str) -> Bool { row.is_blank() or row.trim().starts_with("#") }
 
-// What a line asks for, by README.md. An address that's paired with itself stays.
-spec fn stated(row: Str) -> (Address, Outcome)? {
+// What a line asks for, by README.md. An address or a folder that's paired with itself stays.
+spec fn stated(row: Str) -> Pairing? {
   opaque
   if is_skipped(row) { return none }
   [first, second] = row.words().list() else return none
+  if first.has('*') { return :folder(try stated_folder(first, second)) }
   source = (try addresses.read(first)).address
-  if second == "-" { return (source, :stay) }
+  if second == "-" { return :page(source, :stay) }
   target = (try addresses.read(second)).address
-  (source, if target == source { :stay } else { :go(target) })
+  :page(source, if target == source { :stay } else { :go(target) })
+}
+
+spec fn stated_folder(first: Str, second: Str) -> FolderPairing? {
+  source = try folders.read_pattern(first)
+  if second == "-" { return FolderPairing { source, destination: none } }
+  if not second.has('*') {
+    return FolderPairing { source, destination: :merged((try addresses.read(second)).address) }
+  }
+
+  target = try folders.read_pattern(second)
+  shape = try target.only_shape()
+  FolderPairing { source, destination: if target == source { none } else { :moved(shape) } }
 }
 
 // Whether README.md and NOTES.md allow this line, taken by itself.
@@ -36,11 +64,25 @@ spec fn is_allowed(row: Str, old_site: Site, new_site: Site) -> Bool {
   [first, second] = row.words().list() else return false
   source = addresses.read(first) else return false
   if source.host is some(host) and old_site.host is some(own) and host != own { return false }
+  if second.contains(any_number) { return false }
+  if first.has('*') { return is_allowed_folder(first, second, new_site) }
+  if first.contains(any_number) or second.has('*') { return false }
   if second == "-" { return true }
   target = addresses.read(second) else return false
   (target.host is none or target.host == new_site.host)
     and new_site.pages.has(target.address)
     and (source.address == target.address or not new_site.pages.has(source.address))
+}
+
+spec fn is_allowed_folder(first: Str, second: Str, new_site: Site) -> Bool {
+  folder = stated_folder(first, second) else return false
+  if second == "-" { return true }
+  target = addresses.read(second) else return false
+  (target.host is none or target.host == new_site.host) and match folder.destination {
+    some(:merged(page)) => new_site.pages.has(page) and not folder.source.names.is_empty()
+    some(:moved(shape)) => any address, _ in new_site.pages { shape.fits(address.path) }
+    none => true
+  }
 }
 
 // Whether the line begins with an address that may be on this host.
@@ -51,14 +93,23 @@ spec fn may_be_for(row: Str, host: Text) -> Bool {
 }
 
 spec fn contradict(row: Str, other_row: Str) -> Bool {
-  stated(row) is some((source, choice))
-    and stated(other_row) is some((other_source, other_choice))
-    and source == other_source
-    and choice != other_choice
+  match (stated(row), stated(other_row)) {
+    (some(:page(source, choice)), some(:page(other_source, other_choice))) => {
+      source == other_source and choice != other_choice
+    }
+    (some(:folder(folder)), some(:folder(other))) => clash(folder, other)
+    else => false
+  }
 }
 
-// Each line is `OLD NEW`, or `OLD -` for a page that mustn't be redirected. A pairing that no safe
-// rule could carry out is refused here, since it can't be overruled later.
+spec fn clash(folder: FolderPairing, other: FolderPairing) -> Bool {
+  (folder.source == other.source and folder.destination != other.destination)
+    or folder.moves_on(other.destination)
+    or other.moves_on(folder.destination)
+}
+
+// Each line is `OLD NEW`, or `OLD -` for what mustn't be redirected. A pairing that no safe rule
+// could carry out is refused here, since it can't be overruled later.
 pub fn read(text: Str, old_site: Site, new_site: Site) -> Pairings {
   spec rows = text.lines()
   claim if succeeds { are_safe(result, new_site) }
@@ -66,21 +117,32 @@ pub fn read(text: Str, old_site: Site, new_site: Site) -> Pairings {
   // No line is dropped or overruled by another, and no pairing is made up.
   claim if succeeds {
     every row in rows {
-      is_skipped(row)
-        or (stated(row) is some((source, choice)) and result.pages.get(source) == choice)
+      is_skipped(row) or (stated(row) is some(pairing) and result.has(pairing))
     }
   }
 
   claim if succeeds {
-    every source, choice in result.pages {
-      any row in rows { stated(row) == (source, choice) }
+    every pairing: Pairing {
+      if result.has(pairing) {
+        any row in rows { stated(row) == pairing }
+      }
+    }
+  }
+
+  // Each OLD is one rule, and the deepest folder comes first.
+  claim if succeeds { result.folders.all_distinct(folder => folder.source) }
+  claim if succeeds {
+    every at in 1..result.folders.size {
+      result.folders[at - 1].rank() <= result.folders[at].rank()
     }
   }
 
   // No page of this site is redirected or held back by a line for another one.
   claim if succeeds and old_site.host is some(host) {
-    every source, choice in result.pages {
-      any row in rows { stated(row) == (source, choice) and may_be_for(row, host) }
+    every pairing: Pairing {
+      if result.has(pairing) {
+        any row in rows { stated(row) == pairing and may_be_for(row, host) }
+      }
     }
   }
 
@@ -97,20 +159,49 @@ pub fn read(text: Str, old_site: Site, new_site: Site) -> Pairings {
 
   var pairings = Pairings {}
   for index, row in text.lines() {
-    invariant every source, choice in pairings.pages {
-      any earlier in rows[..index] { stated(earlier) == (source, choice) }
+    invariant every pairing: Pairing {
+      if pairings.has(pairing) {
+        any earlier in rows[..index] { stated(earlier) == pairing }
+      }
     }
 
     line = index + 1
-    (source, choice) = read_line(row, line, old_site, new_site) else continue
-    if pairings.pages.get(source) is some(earlier) and earlier != choice {
-      fail BadLine { line, message: "an earlier line pairs {source.text()} differently" }
-    }
+    match read_line(row, line, old_site, new_site) else continue {
+      :page(source, choice) => {
+        if pairings.pages.get(source) is some(earlier) and earlier != choice {
+          fail BadLine { line, message: "an earlier line pairs {source.text()} differently" }
+        }
 
-    pairings.pages[source] = choice
+        pairings.pages[source] = choice
+      }
+      :folder(folder) => {
+        for earlier in pairings.folders { refuse_clash(earlier, folder, line) }
+        pairings.folders.push_unique(folder)
+      }
+    }
   }
 
+  pairings.folders.sort_by(folder => folder.rank())
   pairings
+}
+
+fn refuse_clash(earlier: FolderPairing, folder: FolderPairing, line: Int) {
+  claim fails == clash(earlier, folder)
+  claim if fails BadLine { line: named, .. } { named == line }
+
+  if earlier.source == folder.source and earlier.destination != folder.destination {
+    fail BadLine { line, message: "an earlier line pairs {folder.source.text()} differently" }
+  }
+
+  if earlier.moves_on(folder.destination) { fail loop_between(folder, earlier, line) }
+  if folder.moves_on(earlier.destination) { fail loop_between(earlier, folder, line) }
+}
+
+fn loop_between(first: FolderPairing, second: FolderPairing, line: Int) -> BadLine {
+  BadLine {
+    line,
+    message: "{second.source.text()} takes in all that {first.source.text()} is moved to, which could make a loop",
+  }
 }
 
 // The characters that the pairings escape without need. A comment may be about any site.
@@ -121,15 +212,21 @@ pub fn needless_escapes(text: Str) -> Set<u8> {
 fn is_comment(row: Str) -> Bool { row.trim().starts_with("#") }
 
 // Returns none for a blank line or a comment.
-fn read_line(row: Str, line: Int, old_site: Site, new_site: Site) -> (Address, Outcome)? {
+fn read_line(row: Str, line: Int, old_site: Site, new_site: Site) -> Pairing? {
   claim succeeds == is_allowed(row, old_site, new_site)
   claim if fails BadLine { line: named, .. } { named == line }
   claim if succeeds {
     result == stated(row) and (result is none) == is_skipped(row)
   }
 
-  claim if succeeds and result is some((source, :go(target))) {
+  claim if succeeds and result is some(:page(source, :go(target))) {
     new_site.pages.has(target) and not new_site.pages.has(source)
+  }
+
+  claim if succeeds
+      and result is some(:folder(folder))
+      and folder.destination is some(:merged(target)) {
+    new_site.pages.has(target)
   }
 
   // If CR alone ended the lines, a comment would hide all of the pairings after it.
@@ -148,21 +245,23 @@ fn read_line(row: Str, line: Int, old_site: Site, new_site: Site) -> (Address, O
     fail BadLine { line, message: "{host} isn't the host in the old site's listing" }
   }
 
+  if second.contains(any_number) or (first.contains(any_number) and not first.has('*')) {
+    fail BadLine {
+      line,
+      message: `{n} can only be in an old address that has *. Write %7B for a real {`,
+    }
+  }
+
+  if first.has('*') { return :folder(read_folder(first, second, line, new_site)) }
+  if second.has('*') {
+    fail BadLine { line, message: "only the new address has *. Write %2A for a real one" }
+  }
+
   source = origin.address
-  if second == "-" { return (source, :stay) }
+  if second == "-" { return :page(source, :stay) }
 
-  // Otherwise a pairing with another site's home page would be taken for one with ours.
-  location = listings.read_location(second, line)
-  if location.host is some(host) and new_site.host != host {
-    fail BadLine { line, message: "{host} isn't the host in the new site's listing" }
-  }
-
-  target = location.address
-  if not new_site.pages.has(target) {
-    fail BadLine { line, message: "{target.text()} isn't in the new site's listing" }
-  }
-
-  if target == source { return (source, :stay) }
+  target = read_new_page(second, line, new_site)
+  if target == source { return :page(source, :stay) }
   if new_site.pages.has(source) {
     fail BadLine {
       line,
@@ -170,5 +269,63 @@ fn read_line(row: Str, line: Int, old_site: Site, new_site: Site) -> (Address, O
     }
   }
 
-  (source, :go(target))
+  :page(source, :go(target))
+}
+
+fn read_folder(first: Str, second: Str, line: Int, new_site: Site) -> FolderPairing {
+  claim succeeds == is_allowed_folder(first, second, new_site)
+  claim if fails BadLine { line: named, .. } { named == line }
+  claim if succeeds { result == stated_folder(first, second) }
+
+  source = read_pattern(first, line)
+  if second == "-" { return FolderPairing { source, destination: none } }
+
+  if not second.has('*') {
+    // That would turn every mistyped address into a redirect.
+    if source.names.is_empty() {
+      fail BadLine {
+        line,
+        message: "{source.text()} spans the whole site, so it can't go to one page",
+      }
+    }
+
+    return FolderPairing { source, destination: :merged(read_new_page(second, line, new_site)) }
+  }
+
+  _ = read_new_address(second, line, new_site)
+  target = read_pattern(second, line)
+  shape = target.only_shape() else panic("a new address with \{n} was refused")
+  if target == source { return FolderPairing { source, destination: none } }
+  if not new_site.pages.any((address, _) => shape.reading_of(address.path) is not none) {
+    fail BadLine { line, message: "{shape.text()} fits nothing in the new site's listing" }
+  }
+
+  FolderPairing { source, destination: :moved(shape) }
+}
+
+fn read_pattern(text: Str, line: Int) -> Pattern {
+  folders.read_pattern(text) else fail BadLine {
+    line,
+    message: `* has to be the whole last name before the ending, with no query, and {n} a whole name `
+      + `before that, as in /{n}/*.html. Write %2A or %7B for the real characters`,
+  }
+}
+
+fn read_new_page(text: Str, line: Int, new_site: Site) -> Address {
+  target = read_new_address(text, line, new_site)
+  if not new_site.pages.has(target) {
+    fail BadLine { line, message: "{target.text()} isn't in the new site's listing" }
+  }
+
+  target
+}
+
+fn read_new_address(text: Str, line: Int, new_site: Site) -> Address {
+  // Otherwise a pairing with another site's home page would be taken for one with ours.
+  location = listings.read_location(text, line)
+  if location.host is some(host) and new_site.host != host {
+    fail BadLine { line, message: "{host} isn't the host in the new site's listing" }
+  }
+
+  location.address
 }

@@ -1,4 +1,4 @@
-import ./samples { at, page, site }
+import ./samples { at, folder_pairing, page, site }
 
 fn old_site() -> Site { site([page("https://example.com/story")]) }
 fn new_site() -> Site { site([page("/about/"), page("https://example.com/shop/")]) }
@@ -68,4 +68,75 @@ test "a line is refused just if its old address couldn't be in the old listing" 
   } else {
     expect read("\n{line}", site([listed]), staging) fails BadLine { line: 2, .. }
   }
+}
+
+fn read_folders(text: Str) -> Pairings {
+  new_addresses = [
+    "https://example.com/news/", "/news/a/", "/news/old/a/", "/2020/a/", "/a*b.html?p=1",
+  ]
+  read(text, old_site(), site(new_addresses.map(address => page(address))))
+}
+
+test "each distinct folder pairing is kept once, in the order that it applies" {
+  lines = [
+    "\u{feff}/*.php -",
+    "/tag/*/ /news/",
+    "/print/*/ /print/*/",
+    "/print/*/ -",
+    "# /old/* /gone/",
+    `/{n}/{n}/*/ https://example.com/news/*/`,
+    "http://www.example.com/t%61g/*/ /news/#top",
+    "/%2A/%7Bn} /a%2Ab.html?p=1",
+  ]
+
+  expect read_folders(lines.join("\n")) == Pairings {
+    pages: Map.of_pairs([(at(`/*/{n}`), :go(at("/a*b.html?p=1")))]),
+    folders: [`/{n}/{n}/*/ /news/*/`, "/print/*/ -", "/tag/*/ /news/", "/*.php -"].map(
+      line => folder_pairing(line)
+    ),
+  }
+}
+
+// `lines` is separated by commas.
+fn folder_refusal(lines: Str) -> Text {
+  _ = read_folders(lines.replace(",", "\n")) catch e {
+    return "{e.line}: {e.message.cut(',').0.cut_text(". ").0}"
+  }
+
+  "accepted"
+}
+
+test folder_refusal {
+  "/a-*/ /news/"                             => "1: * has to be the whole last name before the ending"
+  "/a/*/ /news/a-*/"                         => "1: * has to be the whole last name before the ending"
+  "/a/*/?p=1 -"                              => "1: * has to be the whole last name before the ending"
+  "/a/*.php /*.html?p=1"                     => "1: * has to be the whole last name before the ending"
+  `/v{n}/*/ -`                               => "1: * has to be the whole last name before the ending"
+  "/a/ /news/*/"                             => "1: only the new address has *"
+  "/a/ /a*b.html?p=1"                        => "1: only the new address has *"
+  `/{n}/a/ -`                                => `1: {n} can only be in an old address that has *`
+  `/a/ /news/#{n}`                           => `1: {n} can only be in an old address that has *`
+  `/{n}/*/ /{n}/*/`                          => `1: {n} can only be in an old address that has *`
+  "/a/*/ /nwes/"                             => "1: /nwes/ isn't in the new site's listing"
+  "/a/*/ /news/*"                            => "1: /news/* fits nothing in the new site's listing"
+  "/a/*/ /news/a/*/"                         => "1: /news/a/*/ fits nothing in the new site's listing"
+  "/a/*.php /*.html"                         => "accepted"
+  "/a/*.php /a%2Ab.html?p=1"                 => "accepted"
+  "/*.php /news/"                            => "1: /*.php spans the whole site"
+  `/{n}/*.php /news/`                        => "accepted"
+  "https://other.example/a/*/ -"             => "1: other.example isn't the host in the old site's listing"
+  "/a/*/ https://other.example/news/"        => "1: other.example isn't the host in the new site's listing"
+  "/a/*/ https://other.example/a/*/"         => "1: other.example isn't the host in the new site's listing"
+  "/a/*/ /news/,,/a/*/ -"                    => "3: an earlier line pairs /a/*/ differently"
+  "/a/*/ /news/,/a/*.html -"                 => "accepted"
+  "/a/*/ /news/*/,/news/*/ /2020/*/"         => "2: /news/*/ takes in all that /a/*/ is moved to"
+  "/news/*/ /2020/*/,/a/*/ /news/old/*/"     => "2: /news/*/ takes in all that /a/*/ is moved to"
+  `/a/*/ /2020/*/,/{n}/*/ /news/*/`          => `2: /{n}/*/ takes in all that /a/*/ is moved to`
+  "/a/*/ /news/*/,/news/*/ /news/old/*/"     => "2: /news/*/ takes in all that /a/*/ is moved to"
+  "/a/*/ /news/old/*/,/news/*/ /news/old/*/" => "accepted"
+  `/a/*/ /2020/*/,/{n}/*/ /2020/*/`          => "accepted"
+  "/a/*/ /news/*/,/news/old/*/ /2020/*/"     => "accepted"
+  "/a/*/ /news/*/,/news/*.html /2020/*/"     => "accepted"
+  "/a/*/ /news/*/,/news/*/ /news/"           => "accepted"
+  "/a/*/ /news/*/,/news/*/ /news/*/"         => "accepted"
 }
