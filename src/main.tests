@@ -296,3 +296,230 @@ test "a line for another site changes no rule once it's commented out" with scen
     expect expected.exit_code == 0 and run_command(command) == expected
   })
 }
+
+test "a dated blog takes one rule, with exceptions for a renamed post and a deleted one"
+    with scenarios {
+  old_sheet = """
+    address,title,text,visits
+    /2019/,Archive,Everything written that year,7
+    /2019/05/12/tea/,Tea,Steep the leaves for four minutes,90
+    /2020/01/03/kettles/,Kettles,Descale with vinegar monthly,60
+    /2021/11/30/cups/,Porcelain cups,Thin porcelain keeps flavour bright and cools quickly,50
+    /2021/12/24/hours/,Christmas hours,Closed until January,40
+    """
+
+  new_sheet = """
+    address,title,text
+    /journal/,Latest,Recent stories
+    /journal/tea/,Brewing,Pour hot water slowly
+    /journal/kettles/,Kettles,Descale with vinegar monthly
+    /journal/porcelain/,Porcelain cups,Thin porcelain keeps flavour bright and cools quickly
+    """
+
+  lines = "/\{n}/\{n}/\{n}/*/ /journal/*/\n"
+  stdout = """
+    5 old pages: 0 at the same address, 3 redirected by 3 rules, 2 unmatched.
+
+    Rules (the first that fits applies):
+      /2021/11/30/cups/   -> /journal/porcelain/
+      /2021/12/24/hours/  no redirect: unmatched
+      /\{n}/\{n}/\{n}/*/     -> /journal/*/ (by hand)
+
+    Unmatched pages, by past visits:
+      40  /2021/12/24/hours/  Christmas hours  nothing like it
+       7  /2019/              Archive          nothing like it
+
+    """
+
+  with_example(() => {
+    expect run_on(old_sheet, new_sheet, lines) == CommandResult { stdout }
+  })
+}
+
+test "a folder goes to one page, but for a live page and those that are paired singly"
+    with scenarios {
+  old_sheet = """
+    address,title,text,visits
+    /tag/,Labels,Browse by label,9
+    /tag/cups/,Cups,Porcelain and stoneware,4
+    /tag/news/,News,Announcements,3
+    /tag/spam/,Spam,Junk,2
+    /tag/tea/,Brewing,Steep the leaves for four minutes,5
+    /tag/tea/?page=2,Older,Earlier entries,1
+    """
+
+  new_sheet = """
+    address,title,text
+    /journal/,Latest,Recent stories
+    /guides/brewing/,Brewing,Steep the leaves for four minutes
+    /shop/,Shop,Buy online
+    /tag/news/,News,Announcements
+    """
+
+  lines = "/tag/*/ /journal/\n/tag/cups/ /shop/\n/tag/spam/ -\n"
+  stdout = """
+    6 old pages: 1 at the same address, 3 redirected by 4 rules, 2 unmatched.
+
+    Rules (the first that fits applies):
+      /tag/cups/  -> /shop/
+      /tag/news/  no redirect: on the new site
+      /tag/spam/  no redirect: unmatched
+      /tag/*/     -> /journal/ (by hand)
+
+    Unmatched pages, by past visits:
+      9  /tag/       Labels  nothing like it
+      2  /tag/spam/  Spam    left unmatched by hand
+
+    """
+
+  with_example(() => {
+    expect run_on(old_sheet, new_sheet, lines) == CommandResult { stdout }
+  })
+}
+
+test "a folder pairing is one rule even if it fits no page, and comes before the rules that are found"
+    with scenarios {
+  old_sheet = """
+    address,title,text,visits
+    /blog/cups.html,Cups,Thin porcelain keeps flavour bright,30
+    /blog/kettles.html,Kettles,Descale with vinegar monthly,20
+    /blog/tea.html,Tea,Steep the leaves for four minutes,10
+    /blog/print/cups.html,Cups,Thin porcelain keeps flavour bright,1
+    /blog/print/tea.html,Tea,Steep the leaves for four minutes,2
+    """
+
+  new_sheet = """
+    address,title,text
+    /community/,Community,Talk with other drinkers
+    /journal/cups/,Cups,Thin porcelain keeps flavour bright
+    /journal/kettles/,Kettles,Descale with vinegar monthly
+    /journal/tea/,Tea,Steep the leaves for four minutes
+    """
+
+  lines = """
+    /forum/*.php /community/
+    /blog/print/*.html -
+    /forum/*.php /community/
+    """
+
+  stdout = """
+    5 old pages: 0 at the same address, 3 redirected by 3 rules, 2 unmatched.
+
+    Rules (the first that fits applies):
+      /blog/print/*.html  no redirect (by hand)
+      /forum/*.php        -> /community/ (by hand)
+      /blog/*.html        -> /journal/*/
+
+    Unmatched pages, by past visits:
+      2  /blog/print/tea.html   Tea   left unmatched by hand
+      1  /blog/print/cups.html  Cups  left unmatched by hand
+
+    """
+
+  with_example(() => {
+    expect run_on(old_sheet, new_sheet, lines) == CommandResult { stdout }
+  })
+}
+
+test "the first folder pairing that fits decides a page, with its query if that's listed"
+    with scenarios {
+  old_sheet = """
+    address,visits
+    /2018/tea/,1
+    /2019/05/tea/,2
+    /2019/tea/,3
+    /2020/tea/?page=2,4
+    /2020/tea/?utm_source=mail,5
+    /2021/drafts/tea/,6
+    /v2/tea/,7
+    """
+
+  new_sheet = """
+    address
+    /archive/tea/
+    /journal/tea/
+    /journal/tea/?page=2
+    /monthly/tea/
+    """
+
+  lines = """
+    /\{n}/*/ /journal/*/
+    /2019/*/ /archive/*/
+    /\{n}/\{n}/*/ /monthly/*/
+    /\{n}/drafts/*/ -
+    /v2/*/ -
+    """
+
+  stdout = """
+    old,new,verdict,visits,closest,wording,name,neighbors,runner_up
+    "/2018/tea/","/journal/tea/","paired by hand","1","","","","",""
+    "/2019/05/tea/","/monthly/tea/","paired by hand","2","","","","",""
+    "/2019/tea/","/archive/tea/","paired by hand","3","","","","",""
+    "/2020/tea/?page=2","/journal/tea/?page=2","paired by hand","4","","","","",""
+    "/2020/tea/?utm_source=mail","/journal/tea/","paired by hand","5","","","","",""
+    "/2021/drafts/tea/","","left unmatched by hand","6","","","","",""
+    "/v2/tea/","","left unmatched by hand","7","","","","",""
+
+    """
+
+  with_example(() => {
+    expect run_on(old_sheet, new_sheet, lines).exit_code == 0
+    expect run_command("old.csv new.csv -m manual.txt -f pairs") == CommandResult {
+      stdout,
+      stderr: "7 old pages: 0 at the same address, 5 redirected by 6 rules, 2 unmatched.\n",
+    }
+  })
+}
+
+test "a folder pairing for the root folder gets the note" with scenarios {
+  old_sheet = "address\n/about/\n/2019/05/12/kettles/\n/tea/\n"
+  new_sheet = "address\n/about/\n/blog/kettles/\n/blog/tea/\n"
+  lines = "/*/ /blog/*/\n/\{n}/\{n}/\{n}/*/ /blog/*/\n"
+  stdout = """
+    3 old pages: 1 at the same address, 2 redirected by 3 rules, 0 unmatched.
+    Note: /*/ spans the whole site. Check that the new listing has every such address, even those that no page links to.
+
+    Rules (the first that fits applies):
+      /about/          no redirect: on the new site
+      /\{n}/\{n}/\{n}/*/  -> /blog/*/ (by hand)
+      /*/              -> /blog/*/, except /blog/*/ (by hand)
+
+    """
+
+  with_example(() => {
+    expect run_on(old_sheet, new_sheet, lines) == CommandResult { stdout }
+  })
+}
+
+test "two folder pairings that could make a loop are refused" with scenarios {
+  old_sheet = "address\n/news/tea/\n/2020/cups/\n"
+  new_sheet = "address\n/2020/tea/\n/news/cups/\n"
+  lines = "/news/*/ /2020/*/\n# The dated posts are news now.\n/\{n}/*/ /news/*/\n"
+  message =
+    "manual.txt, line 3: /news/*/ takes in all that /\{n}/*/ is moved to, which could make a loop"
+  with_example(() => {
+    expect run_on(old_sheet, new_sheet, lines) == refused(1, message)
+  })
+}
+
+test "a new folder that fits nothing is refused" with scenarios {
+  old_sheet = "address\n/blog/tea.html\n"
+  new_sheet = "address\n/journal/tea/\n"
+  lines = "/print/*.html -\n/blog/*.html /jornal/*/\n"
+  message = "manual.txt, line 2: /jornal/*/ fits nothing in the new site's listing"
+  with_example(() => {
+    expect run_on(old_sheet, new_sheet, lines) == refused(1, message)
+  })
+}
+
+test "a * that's only part of a name is refused" with scenarios {
+  old_sheet = "address\n/blog/post-1.html\n"
+  new_sheet = "address\n/journal/\n"
+  lines = "/blog/post-*.html /journal/\n"
+  message =
+    "manual.txt, line 1: * has to be the whole last name before the ending, with no query, and "
+      + "\{n} a whole name before that, as in /\{n}/*.html. Write %2A or %7B for the real characters"
+  with_example(() => {
+    expect run_on(old_sheet, new_sheet, lines) == refused(1, message)
+  })
+}
