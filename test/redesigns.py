@@ -25,7 +25,8 @@ def printed(pairs, live, plain_files):
     """The text of each format, with every pair made by hand."""
 
     def written(address, file):
-        return f"https://example.com{plainest(address) if file in plain_files else address}"
+        spelled = plainest(address) if file in plain_files else address
+        return "https://example.com" + (spelled.replace("*", "%2A") if file == "manual" else spelled)
 
     for name, addresses in [("old", ["/", *pairs]), ("new", live)]:
         with open(name, "w") as listing:
