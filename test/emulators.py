@@ -60,9 +60,9 @@ def nginx(config):
 
 
 def report_rows(text):
-    """Each rule's source, its target unless it's an exception, and any shape that it spares."""
+    """Each rule's source, its target if it redirects, any shape that it spares, and any hand mark."""
     rows = text.partition("Rules (the first that fits applies):\n")[2].partition("\n\n")[0]
-    form = r"  (\S+) +(?:no redirect: .+|-> (\S+?)(?:, except (\S+))?)"
+    form = r"  (\S+) +(?:no redirect(?:: .+|(?= ))|-> (\S+?)(?:, except (\S+))?)( \(by hand\))?"
     return [re.fullmatch(form, row).groups() for row in rows.splitlines()]
 
 
@@ -80,26 +80,36 @@ def report(text):
     def source_pieces(cell):
         return cell and pieces(next_request(cell))
 
-    rules = [(source_pieces(a), pieces(b), source_pieces(c)) for a, b, c in report_rows(text)]
+    def folder_pattern(cell):
+        parts = next_request(cell).partition("*")[0].split("{n}")
+        return re.compile("[0-9]+".join(re.escape(plainest(part)) for part in parts))
+
+    rules = [
+        (source_pieces(a), folder_pattern(a), pieces(b), source_pieces(c), by_hand)
+        for a, b, c, by_hand in report_rows(text)
+    ]
 
     def follow(request):
         path, _, query = plainest(request).partition("?")
         stem, ending = split_ending(path)
         carried = f"?{query}" if query else ""
-        for source, target, spared in rules:
+        for source, folder, target, spared, by_hand in rules:
             if len(source) == 1:
                 own_path, _, own_query = source[0].partition("?")
                 if path != own_path or own_query and not f"{query}&".startswith(f"{own_query}&"):
                     continue
                 return target and target[0] + ("" if own_query or "?" in target[0] else carried)
 
-            names = stem.removeprefix(source[0])
-            if not stem.startswith(source[0]) or ending != source[1] or "" in names.split("/"):
+            start = folder.match(stem)
+            names = stem[start.end() :] if start else ""
+            if ending != source[1] or "" in names.split("/"):
                 continue
             if spared and path.startswith(spared[0]):
                 continue
+            if not target:
+                return None
             if len(target) == 1:
-                return target[0] + ("" if "?" in target[0] else carried)
+                return target[0] + ("" if by_hand or "?" in target[0] else carried)
             if split_ending(names.join(target))[1] == target[1]:
                 return names.join(target) + carried
 
