@@ -173,10 +173,7 @@ fn Search.new(wanted: Map<Address, Outcome>, by_hand: [FolderPairing]) -> Search
 
   // The families' heads are the addresses that count toward a majority, in another order.
   prove listed.map(entry => entry.address) == families.keys()
-  prove majority.counted(wanted).all_distinct(address => address)
-  prove every address in majority.counted(wanted) { families.has(address) }
-  prove every address in families.keys() { majority.counted(wanted).has(address) }
-  prove is_permutation(families.keys(), majority.counted(wanted))
+  proof heads_are_counted(families, wanted)
   Search { members: by_shape(listed), listed }
 }
 

@@ -1,4 +1,6 @@
 // What a folder pairing does. It's a prefix rule that the user wrote, whose folder may have `{n}`.
+part proofs/instances
+
 import ./addresses { Address, Outcome, any_number }
 import ./prefixes { Destination, Reading, Shape }
 
@@ -45,10 +47,15 @@ fn Pattern.as_written(self) -> Shape {
 
 // Of the shapes that the pattern stands for, the one whose folder the path starts with.
 fn Pattern.shape_at(self, path: Str) -> Shape? {
+  claim result?.folder.size == folder_size(@names, path)
+  claim if result is some(shape) { path.starts_with(shape.folder) and shape.ending == @ending }
+
   if not path.starts_with("/") { return none }
 
   var start = 1
-  for name in @names {
+  for at, name in @names {
+    invariant folder_size(@names[..at], path) == start
+
     end = start + (try path.bytes[start..].find('/'))
     if not name.fits(path.bytes[start..end]) { return none }
     start = end + 1
@@ -78,6 +85,8 @@ pub data Fit { reading: Reading, destination: Destination?, outcome: Outcome }
 
 // Returns none if the pairing passes the path by.
 pub fn FolderPairing.fit(self, path: Str) -> Fit? {
+  claim if result is some(found) { found.is_by(self, path) }
+
   reading = try (try @source.shape_at(path)).reading_of(path)
   outcome: Outcome = if @destination is some(destination) {
     :go(try destination.apply(Address { path }, reading))
@@ -88,7 +97,28 @@ pub fn FolderPairing.fit(self, path: Str) -> Fit? {
   Fit { reading, destination: @destination, outcome }
 }
 
+pub spec fn Fit.is_by(self, pairing: FolderPairing, path: Text) -> Bool {
+  @destination == pairing.destination
+    and pairing.source.shape_at(path) == @reading.shape
+    and match (@destination, @outcome) {
+      (some(destination), :go(target)) =>
+        prefixes.Fit { reading: @reading, destination, target }.leads_from(path)
+      (none, :stay) => true
+      else => false
+    }
+}
+
 pub fn first_fit(pairings: [FolderPairing], path: Str) -> Fit? {
+  claim if result is none {
+    every pairing in pairings { pairing.fit(path) is none }
+  }
+
+  claim if result is some(found) {
+    any at, pairing in pairings {
+      pairing.fit(path) == found and every earlier in pairings[..at] { earlier.fit(path) is none }
+    }
+  }
+
   for pairing in pairings {
     if pairing.fit(path) is some(found) { return found }
   }

@@ -30,6 +30,15 @@ pub spec fn are_safe(pairings: Pairings, new_site: Site) -> Bool {
     and folders.only_go_deeper(pairings.folders)
 }
 
+spec fn Pairing.leads_into(self, new_site: Site) -> Bool {
+  match self {
+    :page(source, choice) => if choice is :go(target) {
+      new_site.pages.has(target) and not new_site.pages.has(source)
+    }
+    :folder(folder) => if folder.destination is some(:merged(target)) { new_site.pages.has(target) }
+  }
+}
+
 spec fn is_skipped(row: Str) -> Bool { row.is_blank() or row.trim().starts_with("#") }
 
 // What a line asks for, by README.md. An address or a folder that's paired with itself stays.
@@ -93,19 +102,25 @@ spec fn may_be_for(row: Str, host: Text) -> Bool {
 }
 
 spec fn contradict(row: Str, other_row: Str) -> Bool {
-  match (stated(row), stated(other_row)) {
-    (some(:page(source, choice)), some(:page(other_source, other_choice))) => {
+  stated(row) is some(pairing) and stated(other_row) is some(other) and clash(pairing, other)
+}
+
+spec fn clash(first: Pairing, second: Pairing) -> Bool {
+  match (first, second) {
+    (:page(source, choice), :page(other_source, other_choice)) => {
       source == other_source and choice != other_choice
     }
-    (some(:folder(folder)), some(:folder(other))) => clash(folder, other)
+    (:folder(folder), :folder(other)) => {
+      (folder.source == other.source and folder.destination != other.destination)
+        or folder.moves_on(other.destination)
+        or other.moves_on(folder.destination)
+    }
     else => false
   }
 }
 
-spec fn clash(folder: FolderPairing, other: FolderPairing) -> Bool {
-  (folder.source == other.source and folder.destination != other.destination)
-    or folder.moves_on(other.destination)
-    or other.moves_on(folder.destination)
+spec fn Pairings.agree(self) -> Bool {
+  @folders.all_distinct(folder => folder.source) and folders.only_go_deeper(@folders)
 }
 
 // Each line is `OLD NEW`, or `OLD -` for what mustn't be redirected. A pairing that no safe rule
@@ -165,28 +180,66 @@ pub fn read(text: Str, old_site: Site, new_site: Site) -> Pairings {
       }
     }
 
-    line = index + 1
-    match read_line(row, line, old_site, new_site) else continue {
-      :page(source, choice) => {
-        if pairings.pages.get(source) is some(earlier) and earlier != choice {
-          fail BadLine { line, message: "an earlier line pairs {source.text()} differently" }
-        }
-
-        pairings.pages[source] = choice
-      }
-      :folder(folder) => {
-        for earlier in pairings.folders { refuse_clash(earlier, folder, line) }
-        pairings.folders.push_unique(folder)
-      }
+    invariant pairings.agree()
+    invariant every pairing: Pairing {
+      if pairings.has(pairing) { pairing.leads_into(new_site) }
     }
+
+    invariant every earlier in rows[..index] {
+      is_skipped(earlier) or (stated(earlier) is some(pairing) and pairings.has(pairing))
+    }
+
+    line = index + 1
+    pairings.add(read_line(row, line, old_site, new_site) else continue, line)
   }
 
-  pairings.folders.sort_by(folder => folder.rank())
+  pairings.sort()
+  prove every source, choice in pairings.pages { pairings.has(:page(source, choice)) }
+  prove every folder in pairings.folders { pairings.has(:folder(folder)) }
   pairings
 }
 
+fn Pairings.add(edit self, pairing: Pairing, line: Int) {
+  claim if fails BadLine { line: named, .. } {
+    named == line and any earlier: Pairing { (old self).has(earlier) and clash(earlier, pairing) }
+  }
+
+  claim if succeeds {
+    every other: Pairing { @has(other) == (other == pairing or (old self).has(other)) }
+  }
+
+  claim if succeeds and (old self).agree() { @agree() }
+
+  match pairing {
+    :page(source, choice) => {
+      if @pages.get(source) is some(earlier) and earlier != choice {
+        prove @has(:page(source, earlier))
+        fail BadLine { line, message: "an earlier line pairs {source.text()} differently" }
+      }
+
+      @pages[source] = choice
+    }
+    :folder(folder) => {
+      for earlier in @folders {
+        prove @has(:folder(earlier))
+        refuse_clash(earlier, folder, line)
+      }
+
+      @folders.push_unique(folder)
+    }
+  }
+}
+
+fn Pairings.sort(edit self) {
+  claim every pairing: Pairing { @has(pairing) == (old self).has(pairing) }
+  claim if (old self).agree() { @agree() }
+  claim every at in 1..@folders.size { @folders[at - 1].rank() <= @folders[at].rank() }
+
+  @folders.sort_by(folder => folder.rank())
+}
+
 fn refuse_clash(earlier: FolderPairing, folder: FolderPairing, line: Int) {
-  claim fails == clash(earlier, folder)
+  claim fails == clash(:folder(earlier), :folder(folder))
   claim if fails BadLine { line: named, .. } { named == line }
 
   if earlier.source == folder.source and earlier.destination != folder.destination {
@@ -219,15 +272,7 @@ fn read_line(row: Str, line: Int, old_site: Site, new_site: Site) -> Pairing? {
     result == stated(row) and (result is none) == is_skipped(row)
   }
 
-  claim if succeeds and result is some(:page(source, :go(target))) {
-    new_site.pages.has(target) and not new_site.pages.has(source)
-  }
-
-  claim if succeeds
-      and result is some(:folder(folder))
-      and folder.destination is some(:merged(target)) {
-    new_site.pages.has(target)
-  }
+  claim if succeeds and result is some(pairing) { pairing.leads_into(new_site) }
 
   // If CR alone ended the lines, a comment would hide all of the pairings after it.
   if row.trim().has('\r') {

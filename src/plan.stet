@@ -1,6 +1,7 @@
 // Joins the steps, from two listings to a list of redirects.
 import ./addresses { Address, Outcome }
 import ./compression
+import ./folders
 import ./listings { Site, Visits }
 import ./majority
 import ./manual
@@ -39,7 +40,23 @@ pub fn Plan.new(old_site: Site, new_site: Site, pairings: manual.Pairings) -> Pl
   // Manual pairings always win.
   claim every address, choice in pairings.pages { result.rules.outcome_of(address) == choice }
 
-  // A folder is only sent to one page if most of the addresses that the files have there go to it.
+  // Each folder pairing is a rule, and the first that fits decides for a path that no file has.
+  claim result.rules.by_hand == pairings.folders
+  claim every address: Address {
+    if is_in_no_file(address.path, old_site, new_site, pairings)
+        and folders.first_fit(pairings.folders, address.path) is some(found) {
+      result.rules.outcome_of(address) == match (found.destination, found.outcome) {
+        (some(:moved(_)), :go(moved)) =>
+          Outcome.go(Address { path: moved.path, params: address.params })
+        (some(:merged(page)), _) => Outcome.go(page)
+        else => Outcome.stay
+      }
+    }
+  } by {
+    rules.has_no_page_rule(result.rules, address, address.params.size)
+  }
+
+  // A rule that's found only sends a folder to one page if most of its listed addresses go there.
   claim any listed: Map<Address, Outcome> {
     (every address: Address {
       is_listed =
@@ -66,6 +83,17 @@ pub fn Plan.new(old_site: Site, new_site: Site, pairings: manual.Pairings) -> Pl
   list = Rules(wanted, compression.find_prefixes(wanted, pairings.folders), pairings.folders)
   prove list.has_final_targets()
   Plan { verdicts, rules: list }
+}
+
+spec fn is_in_no_file(
+  path: Text,
+  old_site: Site,
+  new_site: Site,
+  pairings: manual.Pairings,
+) -> Bool {
+  (every address, _ in old_site.pages { address.path != path })
+    and (every address, _ in new_site.pages { address.path != path })
+    and every address, _ in pairings.pages { address.path != path }
 }
 
 fn wanted_outcomes(verdicts: Verdicts, new_site: Site) -> Map<Address, Outcome> {

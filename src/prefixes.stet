@@ -141,8 +141,12 @@ pub fn fit(prefixes: Prefixes, path: Str) -> Fit? {
 }
 
 pub spec fn Fit.is_for(self, prefixes: Prefixes, path: Text) -> Bool {
+  prefixes.get(@reading.shape) == @destination and @leads_from(path)
+}
+
+pub spec fn Fit.leads_from(self, path: Text) -> Bool {
   source = @reading.shape
-  prefixes.get(source) == @destination and @reading.spells(path) and match @destination {
+  @reading.spells(path) and match @destination {
     :merged(target) => @target == target
     :moved(target) => {
       Reading { shape: target, names: @reading.names }.spells(@target.path)

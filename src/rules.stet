@@ -76,8 +76,24 @@ pub spec fn Rules.steps_left(self, address: Address) -> Int {
 
   // A page rule or a merge can be followed by one more rule, for the query that it carried along.
   if page_outcome_within(@pages, address, address.params.size) is not none { return 2 }
-  found = prefixes.fit(@prefixes, address.path) else return 2
+  found = @wider_fit(address.path) else return 2
   if found.destination is :merged(_) { 2 } else { 3 + found.reading.names.size }
+}
+
+// The folder pairing or other prefix rule that redirects the path, unless a page rule comes first.
+spec fn Rules.wider_fit(self, path: Text) -> prefixes.Fit? {
+  found = folders.first_fit(@by_hand, path) else return prefixes.fit(@prefixes, path)
+  :go(target) = found.outcome else return none
+  prefixes.Fit { reading: found.reading, destination: try found.destination, target }
+}
+
+// Whether no move, of either kind, takes in all of the addresses that another leads to.
+pub spec fn Rules.only_go_deeper(self) -> Bool {
+  prefixes.only_go_deeper(@prefixes)
+    and folders.only_go_deeper(@by_hand)
+    and every source, destination in @prefixes {
+      every pairing in @by_hand { pairing.allows(source, destination) }
+    }
 }
 
 // Whether each page that a rule names as its target is left alone.
@@ -85,6 +101,9 @@ pub spec fn Rules.has_final_targets(self) -> Bool {
   (every _, outcome in @pages {
     if outcome is :go(target) { @outcome_of(target) is :stay }
   })
+    and (every pairing in @by_hand {
+      if pairing.destination is some(:merged(target)) { @outcome_of(target) is :stay }
+    })
     and every _, destination in @prefixes {
       if destination is :merged(target) { @outcome_of(target) is :stay }
     }
@@ -125,6 +144,15 @@ spec fn page_outcome_within(
 ) -> Outcome? {
   if not 0 <= count <= address.params.size { return none }
   outcome_at(pages, address, count) else page_outcome_within(pages, address, count - 1)
+}
+
+// A page rule is only for its own path.
+pub proof fn has_no_page_rule(rules: Rules, address: Address, count: Int) {
+  claim if every source, _ in rules.pages { source.path != address.path } {
+    page_outcome_within(rules.pages, address, count) is none
+  }
+
+  if count >= 0 { has_no_page_rule(rules, address, count - 1) }
 }
 
 proof fn ignores_longer_query(

@@ -14,6 +14,22 @@ spec fn outcomes_that_fit(listed: [Listed], shape: Shape) -> [Outcome] {
   listed.filter(entry => shape.fits(entry.address.path)).map(entry => entry.wanted)
 }
 
+proof fn heads_are_counted(families: Map<Address, List<Address>>, wanted: Map<Address, Outcome>) {
+  require every head, _ in families {
+    wanted.has(head) and not majority.only_adds_parameters(head, wanted)
+  }
+
+  require every address, _ in wanted {
+    majority.only_adds_parameters(address, wanted) or families.has(address)
+  }
+
+  claim is_permutation(families.keys(), majority.counted(wanted))
+
+  prove majority.counted(wanted).all_distinct(address => address)
+  prove every address in majority.counted(wanted) { families.has(address) }
+  prove every address in families.keys() { majority.counted(wanted).has(address) }
+}
+
 proof fn same_outcomes(listed: [Listed], wanted: Map<Address, Outcome>, shape: Shape) {
   require is_permutation(listed.map(entry => entry.address), majority.counted(wanted))
   require every entry in listed { wanted.get(entry.address) == entry.wanted }

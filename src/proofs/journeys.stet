@@ -2,7 +2,7 @@
 part of rules
 
 pub proof fn journeys_end(rules: Rules, address: Address) {
-  require rules.has_final_targets(), prefixes.only_go_deeper(rules.prefixes)
+  require rules.has_final_targets(), rules.only_go_deeper()
   claim if rules.outcome_of(address) is :go(next) {
     0 <= rules.steps_left(next) < rules.steps_left(address)
   }
@@ -10,11 +10,12 @@ pub proof fn journeys_end(rules: Rules, address: Address) {
   :go(next) = rules.outcome_of(address) else return
   if page_outcome_within(rules.pages, address, address.params.size) is not none {
     page_rule_nearly_ends(rules, address, address.params.size)
-  } else if prefixes.fit(rules.prefixes, address.path) is some(first) {
+  } else if rules.wider_fit(address.path) is some(first) {
     if first.destination is :merged(target) {
       query_adds_one_step(rules, target, address)
-    } else if prefixes.fit(rules.prefixes, next.path) is some(second) {
-      names_get_shorter(rules.prefixes, address.path, first, second)
+    } else if rules.wider_fit(next.path) is some(second) {
+      takes_no_landing(rules, address.path, first, second)
+      names_get_shorter(address.path, first, second)
     }
   }
 }
@@ -54,16 +55,37 @@ proof fn query_rule_ends(rules: Rules, page: Address, address: Address, count: I
   claim match page_outcome_within(rules.pages, address, count) {
     some(:go(next)) => rules.outcome_of(next) is :stay
     some(:stay) => true
-    none => prefixes.fit(rules.prefixes, page.path) is none
+    none => rules.wider_fit(page.path) is none
   }
 
   if count > 0 { query_rule_ends(rules, page, address, count - 1) }
 }
 
+spec fn takes_landing(second: prefixes.Fit, first: prefixes.Fit) -> Bool {
+  first.destination is :moved(landing)
+    and prefixes.moves_all(second.reading.shape, second.destination, landing)
+}
+
+// Either rule may be a folder pairing or one that was found.
+proof fn takes_no_landing(rules: Rules, path: Text, first: prefixes.Fit, second: prefixes.Fit) {
+  require rules.only_go_deeper()
+  require rules.wider_fit(path) == first, rules.wider_fit(first.target.path) == second
+  claim first.leads_from(path) and second.leads_from(first.target.path)
+  claim not takes_landing(second, first)
+
+  :moved(landing) = first.destination else return
+  found = folders.first_fit(rules.by_hand, first.target.path) else return
+  prove every pairing in rules.by_hand {
+    if found.is_by(pairing, first.target.path) { not takes_landing(second, first) }
+  } by {
+    folders.sees_landing(pairing, first.target.path, found, landing)
+  }
+}
+
 // Of two moves in a row, the second is for a deeper folder than the first one led to.
-proof fn names_get_shorter(rules: Prefixes, path: Text, first: prefixes.Fit, second: prefixes.Fit) {
-  require prefixes.only_go_deeper(rules)
-  require first.is_for(rules, path), second.is_for(rules, first.target.path)
+proof fn names_get_shorter(path: Text, first: prefixes.Fit, second: prefixes.Fit) {
+  require first.leads_from(path), second.leads_from(first.target.path)
+  require not takes_landing(second, first)
   claim if first.destination is :moved(_) and second.destination is :moved(_) {
     second.reading.names.size < first.reading.names.size
   }
