@@ -1,4 +1,4 @@
-import ./prefixes { Shape }
+import ./prefixes { Destination, Shape }
 import ./rules { Rule }
 import ./samples { at, page, site }
 
@@ -23,6 +23,20 @@ type Fate = moved(Place) | merged(Place) | kept | deleted
 data Section { place: Place, fate: Fate, last_page: u8 } where last_page <= 5
 type Sections = List<Section> where it.size <= 8
 
+// A folder pairing, whose OLD has `{n}` below the place's folder if it's numbered.
+data FolderLine { place: Place, is_numbered: Bool, fate: Fate }
+type FolderLines = List<FolderLine> where it.size <= 6
+
+fn FolderLine.text(self) -> Text {
+  source = @place.address(if @is_numbered { `{n}/*` } else { "*" })
+  match @fate {
+    :moved(place) => "{source} {place.address("*")}"
+    :merged(place) => "{source} {place.address("all")}"
+    :kept => "{source} {source}"
+    :deleted => "{source} -"
+  }
+}
+
 fn Place.address(self, name: Str) -> Text { "{@folder.path}{name}{@tail.text}" }
 
 // Runs the printed list as README.md describes it, calling nothing of the rules module's.
@@ -38,26 +52,45 @@ fn first_match(listed: [Rule], address: Address) -> Outcome {
         :go(target) = outcome else return :stay
         return :go(if source.params.is_empty() { carried(target, address) } else { target })
       }
-      :by_hand(_) => panic("these redesigns have no folder pairings")
-      :prefix(source, destination) => {
-        names = star(source, address.path) else continue
-        match destination {
-          :merged(target) => return :go(carried(target, address))
-          :moved(target) => {
-            is_subfolder =
-              target.folder.starts_with(source.folder) and target.ending == source.ending
-            if is_subfolder and star(target, address.path) is not none { continue }
-            return :go(Address {
-              path: target.folder + names + target.ending,
-              params: address.params,
-            })
-          }
-        }
+      :by_hand(pairing) => {
+        source = with_own_digits(pairing.source, address.path)
+        if star(source, address.path) is none { continue }
+        destination = pairing.destination else return :stay
+        if destination is :merged(target) { return :go(target) }
+        return :go(redirected(source, destination, address) else continue)
       }
+      :prefix(source, destination) =>
+        return :go(redirected(source, destination, address) else continue)
     }
   }
 
   :stay
+}
+
+fn redirected(source: Shape, destination: Destination, address: Address) -> Address? {
+  names = try star(source, address.path)
+  match destination {
+    :merged(target) => carried(target, address)
+    :moved(target) => {
+      is_subfolder = target.folder.starts_with(source.folder) and target.ending == source.ending
+      if is_subfolder and star(target, address.path) is not none { return none }
+      Address { path: target.folder + names + target.ending, params: address.params }
+    }
+  }
+}
+
+// Fills in each `{n}` where the path has a number in its place.
+fn with_own_digits(pattern: folders.Pattern, path: Str) -> Shape {
+  written = pattern.text()
+  (folder, some(ending)) = written.cut('*') else panic("a pattern has a *")
+  var names = folder.split('/').map(name => copy name)
+  for index, own in path.split('/').list() {
+    if index < names.size and names[index] == `{n}` and own.to_u64() is not none {
+      names[index] = own
+    }
+  }
+
+  Shape { folder: names.join("/"), ending }
 }
 
 // No generated name has a dot of its own.
@@ -97,18 +130,27 @@ fn Redesign.new(sections: [Section]) -> Redesign {
   Redesign { fates, new_addresses }
 }
 
-fn Redesign.plan(self) -> Plan {
+// A folder line that's a mistake is left out.
+fn Redesign.plan(self, folder_lines: [FolderLine]) -> Plan {
   new_site = site(@new_addresses.keys().map(address => page(address)))
   old_site = site(@fates.keys().map(address => page(address)))
-  lines = @fates.map((source, target) => "{source} {target else "-"}").join("\n")
+  var lines = ""
+  for line in folder_lines {
+    longer = "{lines}{line.text()}\n"
+    _ = manual.read(longer, old_site, new_site) catch _ { continue }
+    lines = longer
+  }
+
+  lines += @fates.map((source, target) => "{source} {target else "-"}").join("\n")
   Plan(old_site, new_site, manual.read(lines, old_site, new_site))
 }
 
 test "the printed list takes each page where it belongs, and leaves the rest alone" (
   sections: Sections,
+  folder_lines: FolderLines,
 ) {
   redesign = Redesign(sections)
-  listed = redesign.plan().rules.in_order()
+  listed = redesign.plan(folder_lines).rules.in_order()
   for address in redesign.new_addresses { expect first_match(listed, at(address)) == :stay }
   for source, target in redesign.fates {
     expect first_match(listed, at(source))
@@ -118,12 +160,13 @@ test "the printed list takes each page where it belongs, and leaves the rest alo
 
 test "the printed list does what the rules do for any visitor, whose journey ends" (
   sections: Sections,
+  folder_lines: FolderLines,
 ) {
-  rules = Redesign(sections).plan().rules
+  rules = Redesign(sections).plan(folder_lines).rules
   listed = rules.in_order()
   for folder in Folder.all {
     for tail in Tail.all {
-      for name in ["0", "all", "x", "b/0", "a/b/x"] {
+      for name in ["0", "all", "x", "b/0", "a/b/x", "7/x"] {
         start = Place { folder, tail }.address(name)
         for visited in [start, start + if start.has('?') { "&utm" } else { "?p=1&utm" }] {
           var address = at(visited)
