@@ -56,6 +56,59 @@ if it would redirect an address that is. It's also refused if OLD names a host a
 names a different one, though scheme, port, case and `www.` make no difference. If the old listing has
 only paths, there's nothing to compare with, so **OLD's host is ignored,** whichever site it names.
 
+## Pairing a whole folder
+
+A pairing whose OLD has `*` is for a folder, including the pages that your crawl missed. Say that a
+blog's posts moved from `/2019/05/12/slug/` to `/journal/slug/`, and its tag pages and print versions
+are gone. These lines keep each post's name, send every tag to one page, and redirect no print version:
+
+    /{n}/{n}/{n}/*/  /journal/*/
+    /tag/*/          /journal/
+    /print/*.html    -
+
+`*` means what it does in the rules, below. In OLD's folder, `{n}` stands for one name made only of
+digits. A folder that's paired with itself is like `-`. However many posts there are, only those that
+were renamed or deleted need a rule of their own:
+
+    out/redirects example/blog/old.csv example/blog/new.csv --manual example/blog/manual.txt
+
+```
+7 old pages: 0 at the same address, 5 redirected by 5 rules, 2 unmatched.
+
+Rules (the first that fits applies):
+  /2021/11/30/cups/   -> /journal/porcelain/
+  /2021/12/24/hours/  no redirect: unmatched
+  /{n}/{n}/{n}/*/     -> /journal/*/ (by hand)
+  /print/*.html       no redirect (by hand)
+  /tag/*/             -> /journal/ (by hand)
+
+Unmatched pages, by past visits:
+  40  /2021/12/24/hours/  Christmas hours  nothing like it
+   2  /print/tea.html     Tea              left unmatched by hand
+```
+
+Each distinct folder pairing is one rule, even if it fits no listed page. They come after the page
+rules and before the prefix rules that the program finds. The deepest folder is first, and then OLD's
+ASCII order decides. One that keeps names carries the visitor's query along, and one to a single page
+drops it.
+
+An address on the new site stays, and a pairing for a single address wins. For any other listed page,
+the first folder pairing that fits decides, whatever the wording. One that keeps names leads to the new
+address with the old one's query if the new listing has that, and else without it. If it has neither,
+the page is judged as though no folder pairing fitted it.
+
+The rules about hosts apply here too, and these are refused:
+
+- A `*` that isn't the whole last name before the ending, a `*` in NEW alone, or an address with `*`
+  and a query.
+- `{n}` anywhere but as a whole name in a folder pairing's old folder. Write `%2A` or `%7B` for the
+  real characters.
+- A NEW that fits nothing in the new listing.
+- Sending the root folder to one page.
+- The same OLD with two different NEWs.
+- Two pairings that keep names, where one's OLD takes in the whole of the other's NEW, unless that's
+  within the subfolder that it leaves alone. That could make a loop.
+
 ## How pages are paired
 
 A candidate gets up to 100 points for rare words in common, 30 for its title and address, and 30 for
@@ -77,13 +130,14 @@ folder if that still exists.
 The first rule that fits applies. `*` stands for one or more names, up to the address's ending, which
 is a slash, an extension or nothing. So `/blog/*.html` fits `/blog/2019/tea.html`, and `/blog/*` fits
 `/blog/tea`, but neither fits `/blog/tea/` or `/blog/tea.jpg`. "No redirect" is an exception to a
-later rule.
+later rule. A move into a folder's own subfolder leaves that subfolder alone, and a rule that drops an
+ending passes by a name with a dot of its own.
 
-A rule that sends a folder to one page, such as `/team/*.html -> /about/`, is made only if more than
-half of the addresses that it fits are redirected to that page. Each address in either listing or in
-the manual pairings counts once, even if it's unmatched, exists on the new site or is taken first by
-another rule. One that only adds parameters to another, such as `/a?utm_source=mail` beside `/a`, is
-left out. A rule that keeps each page's name needs no majority.
+The program only makes a rule that sends a folder to one page, such as `/team/*.html -> /about/`, if
+more than half of the addresses that it fits are redirected to that page. Each address that's in either
+listing or is paired singly counts once, even if it's unmatched, exists on the new site or is taken
+first by another rule. One that only adds parameters to another, such as `/a?utm_source=mail` beside
+`/a`, is left out. A folder pairing needs no majority, and nor does a rule that keeps each page's name.
 
 ## What's proved, and what's tested
 
@@ -93,12 +147,15 @@ accepts, whenever a run finishes:
 - Every matched old address goes to its chosen page, which is in the new listing and isn't redirected
   again.
 - No rule captures an address in the new listing.
-- No rule sends a folder to one page unless more than half of its addresses, counted as above, go there.
+- No rule that the program finds sends a folder to one page unless more than half of its addresses,
+  counted as above, go there.
 - No visitor is sent round in circles, from any address and with any query. An address that's in
   neither listing may take several steps.
-- Manual pairings always win. Every line of the file counts, apart from blank lines and comments, and
-  no pairing is made up. The file is refused just if it has a mistake, and the line that's named has
-  one.
+- Pairings for single addresses always win. Every line of the file counts, apart from blank lines and
+  comments, and no pairing is made up. The file is refused just if it has a mistake, and the line that's
+  named has one.
+- Each distinct folder pairing is one rule. The first that fits decides a listed page as described
+  above, and decides every address whose path is in none of the files.
 - If the old listing names a host, no pairing comes from a line whose old address names another.
 - Any other old page is redirected only if it's an index file whose folder still exists, or its points
   and its tests for lookalikes and names meet the bar above.
@@ -108,21 +165,25 @@ accepts, whenever a run finishes:
 **The proofs stop before anything is printed.** The report and the servers' text are only tested, by
 small emulators in test/ that use Python's regular expressions. They try each pair of endings, each
 way that two folders can nest, each punctuation mark in each part of a rule, and random redesigns
-with page rules, merges and queries. All three formats have to take each listed address where it
-belongs, agree on nearby addresses that nobody listed, stay on the visitor's host and come to an end.
-The Apache and nginx formats **haven't been run on the real servers,** so try them on a staging site.
-Each server limits the length of a line, which a very long address in a non-Latin script may pass.
+with page rules, folder pairings, merges and queries. All three formats have to take each listed
+address where it belongs, agree on nearby addresses that nobody listed, stay on the visitor's host and
+come to an end. The Apache and nginx formats **haven't been run on the real servers,** so try them on a
+staging site. Each server limits the length of a line, which a very long address in a non-Latin script
+may pass.
 
 These are only tested too:
 
 - Reading the listings, reading an address there or in a manual pairing, and telling when two
   spellings are the same address or the same host.
+- Reading `*` and `{n}`, which addresses a folder pairing fits, which of two comes first, and which two
+  count as a possible loop. The scripts compare those with a plain model. That no loop gets through is
+  proved.
 - That a comment among the manual pairings doesn't change which spellings the servers' rules accept.
 - Finding a page's candidates, working out their points and the tests for lookalikes and names, and
   carrying those to the page's verdict. So it isn't proved that a page with a good successor is
   matched at all. A page that was removed can still be matched with a near copy of itself, or with a
   huge page that has nearly all of its words.
 - That the list is short, that a folder with a majority gets its rule if that saves a line, and that a
-  rule does to an unlisted address what "What the rules mean" says.
+  rule that the program finds does to an unlisted address what "What the rules mean" says.
 
 One thing that the proofs rely on is checked as the program runs: a rule's folder ends with a slash.

@@ -68,9 +68,9 @@ for name, pages, links in [("old", old, old_links), ("new", new, new_links)]:
             listing.write(json.dumps({**page, "links": menu + links[address]}) + "\n")
 
 
-def run(output_format):
+def run(output_format, *options):
     started = time.monotonic()
-    command = [os.environ["PROGRAM"], "old", "new", "--format", output_format]
+    command = [os.environ["PROGRAM"], "old", "new", "--format", output_format, *options]
     output = subprocess.run(command, check=True, stdout=subprocess.PIPE, text=True).stdout
     print(f"{output_format}: {time.monotonic() - started:.1f} s")
     return output
@@ -87,6 +87,23 @@ assert len(missed) <= PAGE_COUNT // 100
 
 config = run("nginx")
 assert config.count("$1") == len(sidebars), "each section has one prefix rule"
+follow = emulators.nginx(config)
+for address in rng.sample(addresses, 200):
+    assert follow(address) == chosen[address], address
+for address in rng.sample(list(new), 200):
+    assert follow(address) is None, address
+
+# A folder pairing takes the place of each section's rule, and many more fit no listed page.
+with open("manual", "w") as manual:
+    manual.writelines(f"/s{n}/*.html /section{n}/*/\n" for n in range(len(sidebars)))
+    manual.writelines(f"/x{n}/{{n}}/*/ /section0/*/\n" for n in range(PAGE_COUNT // 10))
+rows = list(csv.DictReader(run("pairs", "--manual", "manual").splitlines()))
+by_hand = {row["old"]: row["new"] for row in rows if row["verdict"] == "paired by hand"}
+assert by_hand == {address: truth[address] for address in old if fates[address] == "moved"}
+
+chosen = {row["old"]: row["new"] or None for row in rows}
+config = run("nginx", "--manual", "manual")
+assert config.count("$1") == len(sidebars) + PAGE_COUNT // 10
 follow = emulators.nginx(config)
 for address in rng.sample(addresses, 200):
     assert follow(address) == chosen[address], address

@@ -1,0 +1,3 @@
+/{n}/{n}/{n}/*/  /journal/*/
+/tag/*/          /journal/
+/print/*.html    -
