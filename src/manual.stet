@@ -30,6 +30,7 @@ pub spec fn are_safe(pairings: Pairings, new_site: Site) -> Bool {
     and folders.only_go_deeper(pairings.folders)
 }
 
+// What `are_safe` asks of each pairing by itself.
 spec fn Pairing.leads_into(self, new_site: Site) -> Bool {
   match self {
     :page(source, choice) => if choice is :go(target) {
@@ -119,6 +120,7 @@ spec fn clash(first: Pairing, second: Pairing) -> Bool {
   }
 }
 
+// Whether no two folder pairings have the same OLD, or could make a loop.
 spec fn Pairings.agree(self) -> Bool {
   @folders.all_distinct(folder => folder.source) and folders.only_go_deeper(@folders)
 }
@@ -180,6 +182,7 @@ pub fn read(text: Str, old_site: Site, new_site: Site) -> Pairings {
       }
     }
 
+    // Each line has been checked against those before it.
     invariant pairings.agree()
     invariant every pairing: Pairing {
       if pairings.has(pairing) { pairing.leads_into(new_site) }
@@ -220,11 +223,7 @@ fn Pairings.add(edit self, pairing: Pairing, line: Int) {
       @pages[source] = choice
     }
     :folder(folder) => {
-      for earlier in @folders {
-        prove @has(:folder(earlier))
-        refuse_clash(earlier, folder, line)
-      }
-
+      for earlier in @folders { refuse_clash(earlier, folder, line) }
       @folders.push_unique(folder)
     }
   }

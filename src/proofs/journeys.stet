@@ -15,6 +15,8 @@ pub proof fn journeys_end(rules: Rules, address: Address) {
       query_adds_one_step(rules, target, address)
     } else if rules.wider_fit(next.path) is some(second) {
       takes_no_landing(rules, address.path, first, second)
+
+      // This is why a chain of moves ends.
       names_get_shorter(address.path, first, second)
     }
   }
