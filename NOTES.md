@@ -1,5 +1,10 @@
 # Notes
 
+## Open questions
+- A folder paired with itself is like `-`, but a NEW that fits nothing is a mistake, and so is `{n}` in
+  NEW. Which wins? For now `/a/*/ /a/*/` is accepted even if the new listing has nothing there, and
+  `/{n}/*/ /{n}/*/` is refused.
+
 ## Rules that must always hold
 1. Every matched old address reaches its chosen page in one step.
 2. No rule takes a visitor away from an address that exists on the new site.
@@ -61,8 +66,6 @@
 - A folder pairing doesn't fit the subfolder that it leaves alone or a dotted name that it passes by, so
   a later rule may take those. `/{n}/*/ /2020/*/` leaves /2020/ alone in that way.
 - Folder pairings are compared and put in order as the report spells them, without a host.
-- A folder that's paired with itself needn't have a page in the new listing, just as with `-`. One with
-  `{n}` can't be paired with itself, since NEW can't have `{n}`.
 - Two pairings that could make a loop are refused even if a deeper pairing would break it.
 - A listed page whose query is dropped by a pairing that keeps names gets a page rule, since the
   folder's rule would carry the query along.
