@@ -1,13 +1,13 @@
 # Notes
 
 ## Open questions
-- A folder paired with itself is like `-`, but a NEW that fits nothing is a mistake, and so is `{n}` in
-  NEW. Which wins? For now `/a/*/ /a/*/` is accepted even if the new listing has nothing there, and
-  `/{n}/*/ /{n}/*/` is refused.
+- What should `/shop/ gone` do if /shop/ is in the new listing? A 410 would break rule 2, and ignoring
+  the line would break rule 4. For now it's refused, as a redirect from there is, though `/shop/ -` is
+  accepted.
 
 ## Rules that must always hold
 1. Every matched old address reaches its chosen page in one step.
-2. No rule takes a visitor away from an address that exists on the new site.
+2. No rule takes a visitor away from an address that exists on the new site, or answers it with a 410.
 3. A page without a convincing successor stays unmatched, and no prefix rule sweeps it along.
 4. My manual pairings always win. A folder pairing only gives way to an address on the new site, to
    a pairing for a single address, or where it would send a listed page to a missing one.
@@ -20,6 +20,9 @@
    in the report and on both servers.
 10. No folder pairing redirects an address on the new site, sends a listed page to a missing one, or
     sends anyone round in circles.
+11. A page that's "gone by hand" gets a 410, in the report and on both servers.
+12. Nothing gets a 410 unless a `gone` line fits it.
+13. Changing `-` to `gone` never changes where anyone is redirected.
 
 ## Other rules
 - Two addresses are the same if they differ only in scheme, host, port, fragment, dot segments or
@@ -46,8 +49,8 @@
   when more parameters follow, and drops them.
 - The program makes a prefix rule of its own only if that shortens the list, counting its exceptions,
   and for the deepest folder that saves as much. An address that a folder pairing fits adds nothing to
-  that saving or those exceptions, but still counts in a majority. A folder may be merged into one
-  page, but the whole site may not.
+  that saving or those exceptions, but still counts in a majority. A `gone` line counts as `-` in all
+  of that. A folder may be merged into one page, but the whole site may not.
 - Where a folder lacks the majority to be merged, one inside it may still have it. The count leaves out
   what `*` can't stand for, such as /team/ itself for `/team/*/`. An address only adds parameters to
   another if they come after that one's own, and /about/?id=1 isn't the same page as /about/.
@@ -69,3 +72,8 @@
 - Two pairings that could make a loop are refused even if a deeper pairing would break it.
 - A listed page whose query is dropped by a pairing that keeps names gets a page rule, since the
   folder's rule would carry the query along.
+- A folder that's paired with itself is accepted whatever the new listing has there. `{n}` in NEW is
+  always refused, even in `/{n}/*/ /{n}/*/`.
+- In a folder that's gone, a listed page that adds parameters to a live page or to a single `-` address
+  is gone too, as a folder's redirect would take it. With a query that isn't listed, those are left alone.
+- An address that nobody listed may be redirected to one that's gone.
