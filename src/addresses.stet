@@ -10,8 +10,8 @@ pub Address is Ordered
 // An address as it was found in a file. `host` is none if the text didn't name one.
 pub data Location { host: Text? = none, address: Address }
 
-// What happens to a visitor who asks for an address.
-pub type Outcome = stay | go(Address)
+// What happens to a visitor who asks for an address. `gone` is the answer 410 Gone.
+pub type Outcome = stay | gone | go(Address)
 
 // The two parts of an address differ in which characters have a meaning of their own. A delimiter
 // is never the same as its escape: `a%2Fb` is one name, and `a/b` is two.

@@ -14,7 +14,7 @@ import ./plan { Plan }
 data Options {
   old_listing: cli.File,     // the old site's pages, as JSON Lines or a .csv file
   new_listing: cli.File,     // the new site's pages
-  pairings: cli.File?,       // pairings of your own: OLD NEW or OLD - on each line
+  pairings: cli.File?,       // pairings of your own: OLD NEW, OLD - or OLD gone on each line
   format: Format = :report,  // what to print
 }
 

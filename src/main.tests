@@ -523,3 +523,40 @@ test "a * that's only part of a name is refused" with scenarios {
     expect run_on(old_sheet, new_sheet, lines) == refused(1, message)
   })
 }
+
+test "a page that adds parameters to a gone address is judged by itself" with scenarios {
+  old_sheet = """
+    address,title,text,visits
+    /item.php,Items,catalogue listing browse,8
+    /item.php?id=1,Kettle,cast iron kettle enamel lining trivet,20
+    /item.php?id=2,Whisk,bamboo prongs matcha froth,9
+    """
+
+  new_sheet = """
+    address,title,text
+    /,Home,welcome
+    /shop/kettle/,Kettle,cast iron kettle enamel lining trivet
+    """
+
+  lines = """
+    /item.php gone
+    """
+
+  stdout = """
+    3 old pages: 0 at the same address, 1 redirected by 3 rules, 2 unmatched.
+
+    Rules (the first that fits applies):
+      /item.php?id=1  -> /shop/kettle/
+      /item.php?id=2  no redirect: unmatched
+      /item.php       gone
+
+    Unmatched pages, by past visits:
+      9  /item.php?id=2  Whisk  nothing like it
+      8  /item.php       Items  gone by hand
+
+    """
+
+  with_example(() => {
+    expect run_on(old_sheet, new_sheet, lines) == CommandResult { stdout }
+  })
+}

@@ -16,14 +16,10 @@ spec fn Pairings.has(self, pairing: Pairing) -> Bool {
   }
 }
 
-// Whether each redirect leads from an address that's gone to one that exists, each page that a
-// folder is sent to exists, and no two folder pairings could make a loop.
+// Whether each single address on the new site stays, each page that an address or a folder is sent
+// to exists, and no two folder pairings could make a loop.
 pub spec fn are_safe(pairings: Pairings, new_site: Site) -> Bool {
-  (every source, choice in pairings.pages {
-    if choice is :go(target) {
-      new_site.pages.has(target) and not new_site.pages.has(source)
-    }
-  })
+  (every source, choice in pairings.pages { Pairing.page(source, choice).leads_into(new_site) })
     and (every folder in pairings.folders {
       if folder.destination is some(:merged(target)) { new_site.pages.has(target) }
     })
@@ -33,9 +29,9 @@ pub spec fn are_safe(pairings: Pairings, new_site: Site) -> Bool {
 // What `are_safe` asks of each pairing by itself.
 spec fn Pairing.leads_into(self, new_site: Site) -> Bool {
   match self {
-    :page(source, choice) => if choice is :go(target) {
-      new_site.pages.has(target) and not new_site.pages.has(source)
-    }
+    :page(_, :stay) => true
+    :page(source, :gone) => not new_site.pages.has(source)
+    :page(source, :go(target)) => new_site.pages.has(target) and not new_site.pages.has(source)
     :folder(folder) => if folder.destination is some(:merged(target)) { new_site.pages.has(target) }
   }
 }
@@ -50,6 +46,7 @@ spec fn stated(row: Str) -> Pairing? {
   if first.has('*') { return :folder(try stated_folder(first, second)) }
   source = (try addresses.read(first)).address
   if second == "-" { return :page(source, :stay) }
+  if second == "gone" { return :page(source, :gone) }
   target = (try addresses.read(second)).address
   :page(source, if target == source { :stay } else { :go(target) })
 }
@@ -78,6 +75,7 @@ spec fn is_allowed(row: Str, old_site: Site, new_site: Site) -> Bool {
   if first.has('*') { return is_allowed_folder(first, second, new_site) }
   if first.contains(any_number) or second.has('*') { return false }
   if second == "-" { return true }
+  if second == "gone" { return not new_site.pages.has(source.address) }
   target = addresses.read(second) else return false
   (target.host is none or target.host == new_site.host)
     and new_site.pages.has(target.address)
@@ -125,8 +123,8 @@ spec fn Pairings.agree(self) -> Bool {
   @folders.all_distinct(folder => folder.source) and folders.only_go_deeper(@folders)
 }
 
-// Each line is `OLD NEW`, or `OLD -` for what mustn't be redirected. A pairing that no safe rule
-// could carry out is refused here, since it can't be overruled later.
+// Each line is `OLD NEW`, `OLD -` for what mustn't be redirected, or `OLD gone` for a 410. A
+// pairing that no safe rule could carry out is refused here, since it can't be overruled later.
 pub fn read(text: Str, old_site: Site, new_site: Site) -> Pairings {
   spec rows = text.lines()
   claim if succeeds { are_safe(result, new_site) }
@@ -304,16 +302,19 @@ fn read_line(row: Str, line: Int, old_site: Site, new_site: Site) -> Pairing? {
   source = origin.address
   if second == "-" { return :page(source, :stay) }
 
-  target = read_new_page(second, line, new_site)
-  if target == source { return :page(source, :stay) }
-  if new_site.pages.has(source) {
-    fail BadLine {
-      line,
-      message: "{source.text()} exists on the new site, so it can't be redirected",
-    }
+  choice: Outcome = if second == "gone" {
+    :gone
+  } else {
+    :go(read_new_page(second, line, new_site))
   }
 
-  :page(source, :go(target))
+  if choice == :go(source) { return :page(source, :stay) }
+  if new_site.pages.has(source) {
+    fate = if choice is :gone { "gone" } else { "redirected" }
+    fail BadLine { line, message: "{source.text()} exists on the new site, so it can't be {fate}" }
+  }
+
+  :page(source, choice)
 }
 
 fn read_folder(first: Str, second: Str, line: Int, new_site: Site) -> FolderPairing {

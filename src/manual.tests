@@ -37,6 +37,14 @@ test refusal {
   "/a /a"                                 => "2: /a isn't in the new site's listing"
   "/shop/ /about/"                        => "2: /shop/ exists on the new site, so it can't be redirected"
   "/team.html -"                          => "2: an earlier line pairs /team.html differently"
+  "/team.html gone"                       => "2: an earlier line pairs /team.html differently"
+  "/a gone\n/a -"                         => "3: an earlier line pairs /a differently"
+  "/a gone\n/a gone"                      => "accepted"
+  "/shop/ gone"                           => "2: /shop/ exists on the new site, so it can't be gone"
+  "/shop/?p=1 gone"                       => "accepted"
+  "/a /gone"                              => "2: /gone isn't in the new site's listing"
+  "/a Gone"                               => `2: "Gone" isn't an address that begins with one /, http:// or https://`
+  "https://other.example/a gone"          => "2: other.example isn't the host in the old site's listing"
   "/a"                                    => "2: expected an old address, and then a new address or -"
   "# Sale\r/sale -\r"                     => "2: a line has to end with LF or CR LF"
   "# Sale\r\n/sale -\r\n"                 => "accepted"

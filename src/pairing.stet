@@ -9,6 +9,7 @@ pub type Verdict =
   | stays  // The address exists on the new site.
   | by_hand(Address)
   | dismissed  // The user asked for no redirect.
+  | gone       // The user asked for a 410.
   | matched(Guess)
   | index_of(Address)  // The page was the index file of a folder that still exists.
   | doubted(Guess, Doubt)
@@ -20,11 +21,12 @@ pub fn Verdict.outcome(self) -> Outcome {
   match self {
     :by_hand(target) | :index_of(target) => :go(target)
     :matched(guess) => :go(guess.target)
+    :gone => :gone
     :stays | :dismissed | :doubted(_, _) | :nothing_alike => :stay
   }
 }
 
-pub fn Verdict.is_unmatched(self) -> Bool { @outcome() is :stay and self is not :stays }
+pub fn Verdict.is_unmatched(self) -> Bool { @outcome() is not :go(_) and self is not :stays }
 
 // Whether the spec allows this verdict on the address.
 pub spec fn Verdict.is_justified(
@@ -94,9 +96,7 @@ pub fn pair(old_site: Site, new_site: Site, pairings: manual.Pairings) -> Verdic
 fn settle(address: Address, new_site: Site, pairings: manual.Pairings) -> Verdict? {
   if new_site.pages.has(address) { return :stays }
 
-  if pairings.pages.get(address) is some(choice) {
-    return if choice is :go(target) { :by_hand(target) } else { :dismissed }
-  }
+  if pairings.pages.get(address) is some(choice) { return asked_for(choice) }
 
   if folders.first_fit(pairings.folders, address.path) is some(found) {
     for outcome in [found.outcome_for(address), found.outcome] {
@@ -107,6 +107,14 @@ fn settle(address: Address, new_site: Site, pairings: manual.Pairings) -> Verdic
 
   folder = try folder_of_index(address)
   if new_site.pages.has(folder) { :index_of(folder) } else { none }
+}
+
+fn asked_for(choice: Outcome) -> Verdict {
+  match choice {
+    :stay => :dismissed
+    :gone => :gone
+    :go(target) => :by_hand(target)
+  }
 }
 
 fn judge(best: Guess?) -> Verdict {

@@ -239,6 +239,7 @@ fn verdict_under_folders(address: Str) -> Text {
     :matched(guess) => "matched {guess.target.text()}"
     :index_of(folder) => "index of {folder.text()}"
     :dismissed => "dismissed"
+    :gone => "gone"
     :stays => "stays"
     :doubted(_, _) | :nothing_alike => "unmatched"
   }

@@ -128,7 +128,7 @@ fn wanted_outcomes(verdicts: Verdicts, new_site: Site) -> Map<Address, Outcome> 
 // The most visited come first, and ties are in order of address.
 pub fn Plan.unmatched(self, old_site: Site) -> List<Unmatched> {
   claim every address, verdict in @verdicts {
-    if verdict.outcome() is :stay and verdict is not :stays {
+    if verdict.outcome() is not :go(_) and verdict is not :stays {
       any page in result { page.address == address }
     }
   }
@@ -136,7 +136,7 @@ pub fn Plan.unmatched(self, old_site: Site) -> List<Unmatched> {
   // It has no page that's redirected or still exists, and no page twice.
   claim every page in result {
     @verdicts.get(page.address) == page.verdict
-      and page.verdict.outcome() is :stay
+      and page.verdict.outcome() is not :go(_)
       and page.verdict is not :stays
   }
 

@@ -56,6 +56,7 @@ pub fn summary(plan: Plan) -> Text {
 fn rule_row(rule: Rule, verdicts: Verdicts) -> List<Text> {
   match rule {
     :page(source, :go(target)) => [source.text(), "-> {target.text()}"]
+    :page(source, :gone) => [source.text(), "gone"]
     :page(source, :stay) => {
       is_unmatched = verdicts.get(source) is some(verdict) and verdict.is_unmatched()
       [source.text(), "no redirect: {if is_unmatched { "unmatched" } else { "on the new site" }}"]
@@ -148,6 +149,7 @@ fn describe(verdict: Verdict) -> Text {
     :stays => "same address"
     :by_hand(_) => "paired by hand"
     :dismissed => "left unmatched by hand"
+    :gone => "gone by hand"
     :matched(_) => "matched"
     :index_of(_) => "index of its folder"
     :doubted(_, doubt) => doubt.reason

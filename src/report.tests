@@ -3,7 +3,7 @@ import ./manual
 import ./matching { Evidence, Guess }
 import ./samples { at, folder_pairing, page, site }
 
-type Fate = kept | paired | dismissed | lost
+type Fate = kept | paired | dismissed | gone | lost
 
 // Each row of the report's last table, as its visits and its address.
 fn unmatched_rows(report: Str) -> List<Text> {
@@ -23,10 +23,11 @@ test "the report shows each unmatched page once, by visits, and counts every pag
       :kept => new_pages.push(page(address))
       :paired => lines += "{address} /\n"
       :dismissed => lines += "{address} -\n"
+      :gone => lines += "{address} gone\n"
       :lost => {}
     }
 
-    if fate is :dismissed | :lost { expected.push((-Int(visits), address)) }
+    if fate is :dismissed | :gone | :lost { expected.push((-Int(visits), address)) }
   }
 
   old_site = site(old_pages)

@@ -54,3 +54,10 @@ test "a folder pairing comes after its exceptions, and before a deeper rule that
     :prefix(deeper, :merged(at("/archive"))),
   ]
 }
+
+test "a 410 fits queries as a redirect does, and needs no second rule for them" {
+  rules = Rules(outcomes(["/a gone", "/a?p=1 gone", "/a?p=2 -", "/b?p=1 gone"]), Map())
+  expect rules.pages == outcomes(["/a gone", "/a?p=2 -", "/b?p=1 gone"])
+  expect rules.follow(at(each("/a?p=1", "/a?utm", "/b?p=1&utm"))) == :gone
+  expect rules.follow(at(each("/a?p=2&utm", "/a/", "/b", "/b?p=12", "/b?utm&p=1"))) == :stay
+}

@@ -28,11 +28,18 @@ pub fn site(entries: [Entry]) -> Site {
   builder.finish()
 }
 
-// Each line is `OLD NEW`, or `OLD -` for an address that has to stay.
+// Each line is `OLD NEW`, `OLD gone`, or `OLD -` for an address that has to stay.
 pub fn outcomes(lines: [Str]) -> Map<Address, Outcome> {
   Map.of(lines, line => {
     (source, some(target)) = line.cut(' ') else panic("a line has two words")
-    (at(source), if target == "-" { Outcome.stay } else { Outcome.go(at(target)) })
+    (
+      at(source),
+      match target {
+        "-" => Outcome.stay
+        "gone" => Outcome.gone
+        else => Outcome.go(at(target))
+      },
+    )
   })
 }
 

@@ -4,8 +4,10 @@ import ./patterns
 import ./prefixes { Destination }
 import ./rules { Rule }
 
-// A rule as both servers need it. `target` is none for an exception.
-data Directive { pattern: Text, target: Target? }
+// A rule as both servers need it.
+data Directive { pattern: Text, answer: Answer }
+
+type Answer = exception | gone | redirect(Target)
 
 // `after_names` is none unless what `*` stood for goes after `start`.
 data Target { start: Text, after_names: Text? = none, keeps_query: Bool }
@@ -15,16 +17,19 @@ pub fn apache(listed: [Rule], writer: patterns.Writer) -> Text {
   for index, rule in listed {
     directive = directive_for(rule, writer)
     text += "\nRewriteCond %\{THE_REQUEST} ^\\S+\\s{directive.pattern}\\s\n"
-    text += if directive.target is some(target) {
-      // A plain % before a digit would be taken for a group.
-      location = target.write("%1", part => part.replace("%", "\\%"))
+    text += match directive.answer {
+      :redirect(target) => {
+        // A plain % before a digit would be taken for a group.
+        location = target.write("%1", part => part.replace("%", "\\%"))
 
-      // Apache keeps the visitor's query unless there's a new one, which may be empty.
-      needs_empty_query = not target.keeps_query and not location.has('?')
-      "RewriteRule ^ {location}{if needs_empty_query { "?" } else { "" }} [R=301,L,NE]\n"
-    } else {
+        // Apache keeps the visitor's query unless there's a new one, which may be empty.
+        needs_empty_query = not target.keeps_query and not location.has('?')
+        "RewriteRule ^ {location}{if needs_empty_query { "?" } else { "" }} [R=301,L,NE]\n"
+      }
+      :gone => "RewriteRule ^ - [G]\n"
+
       // This skips only our rules. L would skip the site's own too, which may serve the page.
-      "RewriteRule ^ - [S={listed.size - index - 1}]\n"
+      :exception => "RewriteRule ^ - [S={listed.size - index - 1}]\n"
     }
   }
 
@@ -35,11 +40,13 @@ pub fn nginx(listed: [Rule], writer: patterns.Writer) -> Text {
   var text = "# For nginx. Include this in the server block, after its own rewrite and set lines.\n"
   for rule in listed {
     directive = directive_for(rule, writer)
-    action = if directive.target is some(target) {
-      location = target.write("$1", part => copy part)
-      "return 301 \"{location}{if target.keeps_query { "$is_args$args" } else { "" }}\""
-    } else {
-      "break"
+    action = match directive.answer {
+      :redirect(target) => {
+        location = target.write("$1", part => copy part)
+        "return 301 \"{location}{if target.keeps_query { "$is_args$args" } else { "" }}\""
+      }
+      :gone => "return 410"
+      :exception => "break"
     }
 
     text += "if ($request_uri ~ \"^{directive.pattern}$\") \{ {action}; }\n"
@@ -52,21 +59,23 @@ fn directive_for(rule: Rule, writer: patterns.Writer) -> Directive {
   match rule {
     :page(source, outcome) => Directive {
       pattern: writer.for_page(source),
-      target: if outcome is :go(target) {
-        fixed(target, may_keep_query: source.params.is_empty())
-      } else {
-        none
+      answer: match outcome {
+        :go(target) => :redirect(fixed(target, may_keep_query: source.params.is_empty()))
+        :gone => :gone
+        :stay => :exception
       },
     }
     :by_hand(pairing) => Directive {
       pattern: writer.for_pairing(pairing),
-      target: pairing.destination.map(
-        destination => target_for(destination, merge_keeps_query: false)
-      ),
+      answer: if pairing.destination is some(destination) {
+        :redirect(target_for(destination, merge_keeps_query: false))
+      } else {
+        :exception
+      },
     }
     :prefix(source, destination) => Directive {
       pattern: writer.for_prefix(source, destination),
-      target: target_for(destination, merge_keeps_query: true),
+      answer: :redirect(target_for(destination, merge_keeps_query: true)),
     }
   }
 }

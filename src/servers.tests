@@ -16,3 +16,11 @@ test "a folder pairing to one page drops the query" {
   expect nginx(listed, writer).ends_with(`{ return 301 "/community/"; }` + "\n")
   expect apache(listed, writer).ends_with("RewriteRule ^ /community/? [R=301,L,NE]\n")
 }
+
+test "a page that's gone gets a 410" {
+  writer = patterns.Writer { needless_escapes: Set() }
+  listed: List<Rule> = [:page(Address { path: "/offer" }, :gone)]
+  expect nginx(listed, writer).lines()[1]
+    == `if ($request_uri ~ "^/offer(?:\?\S*)?$") { return 410; }`
+  expect apache(listed, writer).ends_with("RewriteRule ^ - [G]\n")
+}

@@ -56,7 +56,7 @@ proof fn query_rule_ends(rules: Rules, page: Address, address: Address, count: I
   require page.params.is_empty(), address.path == page.path, 0 <= count <= address.params.size
   claim match page_outcome_within(rules.pages, address, count) {
     some(:go(next)) => rules.outcome_of(next) is :stay
-    some(:stay) => true
+    some(:stay | :gone) => true
     none => rules.wider_fit(page.path) is none
   }
 
