@@ -13,6 +13,11 @@ pub data Location { host: Text? = none, address: Address }
 // What happens to a visitor who asks for an address. `gone` is the answer 410 Gone.
 pub type Outcome = stay | gone | go(Address)
 
+// What would happen with `-` in place of `gone`.
+pub fn Outcome.without_gone(self) -> Outcome {
+  if self is :gone { :stay } else { self }
+}
+
 // The two parts of an address differ in which characters have a meaning of their own. A delimiter
 // is never the same as its escape: `a%2Fb` is one name, and `a/b` is two.
 pub table Part | delimiters: Str | punctuation: Str {

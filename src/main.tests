@@ -560,3 +560,43 @@ test "a page that adds parameters to a gone address is judged by itself" with sc
     expect run_on(old_sheet, new_sheet, lines) == CommandResult { stdout }
   })
 }
+
+test "a page that's gone comes before the rule that's found for its folder" with scenarios {
+  old_sheet = """
+    address,title,text,visits
+    /blog/oak.html,Oak,acorn tannin quartersawn medullary,10
+    /blog/ash.html,Ash,pale springy handles dieback,20
+    /blog/elm.html,Elm,interlocked coffins waterproof burr,30
+    /blog/yew.html,Yew,longbow poisonous churchyard orange,40
+    /blog/fir.html,Fir,douglas resin beams softwood,50
+    """
+
+  new_sheet = """
+    address,title,text
+    /journal/oak/,Oak,acorn tannin quartersawn medullary
+    /journal/ash/,Ash,pale springy handles dieback
+    /journal/elm/,Elm,interlocked coffins waterproof burr
+    /journal/yew/,Yew,longbow poisonous churchyard orange
+    /journal/fir/,Fir,douglas resin beams softwood
+    """
+
+  lines = """
+    /blog/yew.html gone
+    """
+
+  stdout = """
+    5 old pages: 0 at the same address, 4 redirected by 2 rules, 1 unmatched.
+
+    Rules (the first that fits applies):
+      /blog/yew.html  gone
+      /blog/*.html    -> /journal/*/
+
+    Unmatched pages, by past visits:
+      40  /blog/yew.html  Yew  gone by hand
+
+    """
+
+  with_example(() => {
+    expect run_on(old_sheet, new_sheet, lines) == CommandResult { stdout }
+  })
+}

@@ -61,7 +61,8 @@ pub fn Plan.new(old_site: Site, new_site: Site, pairings: manual.Pairings) -> Pl
     (every address: Address {
       is_listed =
         old_site.pages.has(address) or new_site.pages.has(address) or pairings.pages.has(address)
-      listed.get(address) == if is_listed { result.rules.outcome_of(address) } else { none }
+      outcome = result.rules.outcome_of(address)
+      listed.get(address) == if is_listed { outcome.without_gone() } else { none }
     }) and majority.backs_every_merge(result.rules.prefixes, listed)
   }
 
@@ -80,7 +81,9 @@ pub fn Plan.new(old_site: Site, new_site: Site, pairings: manual.Pairings) -> Pl
     if outcome is :go(target) { wanted.get(target) == :stay }
   }
 
-  list = Rules(wanted, compression.find_prefixes(wanted, pairings.folders), pairings.folders)
+  // The search sees `gone` as `-`, so that it can't change where anyone is redirected.
+  found = compression.find_prefixes(without_gone(wanted), pairings.folders)
+  list = Rules(wanted, found, pairings.folders)
   prove list.has_final_targets()
   Plan { verdicts, rules: list }
 }
@@ -123,6 +126,10 @@ fn wanted_outcomes(verdicts: Verdicts, new_site: Site) -> Map<Address, Outcome> 
   }
 
   wanted
+}
+
+fn without_gone(wanted: Map<Address, Outcome>) -> Map<Address, Outcome> {
+  Map.of(wanted.keys(), address => (address, wanted[address].without_gone()))
 }
 
 // The most visited come first, and ties are in order of address.

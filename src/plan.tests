@@ -197,3 +197,14 @@ test "unmatched pages come by visits, and then by address" {
   plan = Plan(old_site, new_site, manual.read("/paired /kept\n/d -", old_site, new_site))
   expect plan.unmatched(old_site).map(page => page.address.text()) == ["/d", "/b", "/c", "/a"]
 }
+
+// With a row of its own either way, a page that's gone would make the rule look cheaper.
+test "a gone page counts against a prefix rule as one with - does" {
+  word = each("-", "gone")
+  new_site = site(["/b/1", "/b/2", "/b/3"].map(address => page(address)))
+  lines = "/a/1 /b/1\n/a/2 /b/2\n/a/3 /b/3\n/a/x {word}\n"
+  for (more, count) in [("", 1), ("/a/y {word}", 0)] {
+    plan = Plan(new_site, new_site, manual.read(lines + more, new_site, new_site))
+    expect plan.rules.prefixes.size == count
+  }
+}
