@@ -10,8 +10,14 @@ pub type Name = exact(Text) | number
 // each shape that has digits in place of `{n}`.
 pub data Pattern { names: List<Name>, ending: Text }
 
-// `destination` is none for no redirect.
-pub data FolderPairing { source: Pattern, destination: Destination? }
+// A folder pairing's NEW, which is `-`, `gone` or where its pages go.
+pub type Action = stay | gone | redirect(Destination)
+
+pub data FolderPairing { source: Pattern, action: Action }
+
+pub fn FolderPairing.destination(self) -> Destination? {
+  if @action is :redirect(destination) { destination } else { none }
+}
 
 // Returns none unless the text is an address whose one `*` is the whole last name before the
 // ending, with no query, and with `{n}` only as whole names of the folder.
@@ -73,7 +79,7 @@ fn Name.fits(self, name: [u8]) -> Bool {
 
 // The subfolder that the pairing moves pages into, and so leaves alone.
 pub fn FolderPairing.spared(self) -> Shape? {
-  some(:moved(target)) = @destination else return none
+  :redirect(:moved(target)) = @action else return none
   prefixes.spared(try @source.shape_at(target.folder), :moved(target))
 }
 
@@ -88,22 +94,22 @@ pub fn FolderPairing.fit(self, path: Str) -> Fit? {
   claim if result is some(found) { found.is_by(self, path) }
 
   reading = try (try @source.shape_at(path)).reading_of(path)
-  outcome: Outcome = if @destination is some(destination) {
-    :go(try destination.apply(Address { path }, reading))
-  } else {
-    :stay
+  outcome: Outcome = match @action {
+    :stay => :stay
+    :gone => :gone
+    :redirect(destination) => :go(try destination.apply(Address { path }, reading))
   }
 
-  Fit { reading, destination: @destination, outcome }
+  Fit { reading, destination: @destination(), outcome }
 }
 
 pub spec fn Fit.is_by(self, pairing: FolderPairing, path: Text) -> Bool {
-  @destination == pairing.destination
+  @destination == pairing.destination()
     and pairing.source.shape_at(path) == @reading.shape
-    and match (@destination, @outcome) {
-      (some(destination), :go(target)) =>
+    and match (pairing.action, @outcome) {
+      (:redirect(destination), :go(target)) =>
         prefixes.Fit { reading: @reading, destination, target }.leads_from(path)
-      (none, :stay) => true
+      (:stay, :stay) | (:gone, :gone) => true
       else => false
     }
 }
@@ -138,7 +144,7 @@ pub fn Fit.outcome_for(self, visited: Address) -> Outcome {
 // Whether the pairing keeps names, and takes in all that another rule which does so leads to. Those
 // two could make a loop.
 pub fn FolderPairing.moves_on(self, landing: Destination?) -> Bool {
-  (some(destination), some(:moved(target))) = (@destination, landing) else return false
+  (:redirect(destination), some(:moved(target))) = (@action, landing) else return false
   @source.shape_at(target.folder) is some(source)
     and prefixes.moves_all(source, destination, target)
 }
@@ -146,12 +152,12 @@ pub fn FolderPairing.moves_on(self, landing: Destination?) -> Bool {
 // Whether an address can only be passed on to a pairing for a deeper folder, as with `Prefixes`.
 pub spec fn only_go_deeper(pairings: [FolderPairing]) -> Bool {
   every first in pairings {
-    every second in pairings { not second.moves_on(first.destination) }
+    every second in pairings { not second.moves_on(first.destination()) }
   }
 }
 
 // Whether a rule that the program found can't make a loop with the pairing.
 pub fn FolderPairing.allows(self, source: Shape, destination: Destination) -> Bool {
   if @moves_on(destination) { return false }
-  not (@destination is some(:moved(target)) and prefixes.moves_all(source, destination, target))
+  not (@action is :redirect(:moved(target)) and prefixes.moves_all(source, destination, target))
 }

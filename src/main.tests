@@ -600,3 +600,84 @@ test "a page that's gone comes before the rule that's found for its folder" with
     expect run_on(old_sheet, new_sheet, lines) == CommandResult { stdout }
   })
 }
+
+test "a page needs no row of its own in a folder that's gone" with scenarios {
+  old_sheet = """
+    address,title,text,visits
+    /about.html,About,joinery workshop oak ash harbour founded,90
+    /offer.html,Spring offer,voucher discount march april ends,30
+    /pills/cheap/,Cheap pills,pharmacy tablets order,7
+    /pills/fast/now/,Fast pills,overnight shipping,12
+    """
+
+  new_sheet = """
+    address,title,text
+    /,Home,welcome
+    /about/,About,joinery workshop oak ash harbour founded
+    """
+
+  lines = """
+    /offer.html gone
+    /pills/*/ gone
+    /pills/cheap/ gone
+    """
+
+  stdout = """
+    4 old pages: 0 at the same address, 1 redirected by 3 rules, 3 unmatched.
+
+    Rules (the first that fits applies):
+      /about.html  -> /about/
+      /offer.html  gone
+      /pills/*/    gone (by hand)
+
+    Unmatched pages, by past visits:
+      30  /offer.html       Spring offer  gone by hand
+      12  /pills/fast/now/  Fast pills    gone by hand
+       7  /pills/cheap/     Cheap pills   gone by hand
+
+    """
+
+  with_example(() => {
+    expect run_on(old_sheet, new_sheet, lines) == CommandResult { stdout }
+  })
+}
+
+test "a root folder that's gone gets the note, and deeper pairings come first" with scenarios {
+  old_sheet = """
+    address,title,visits
+    /cart.asp,Cart,6
+    /help/returns.asp,Returns,4
+    /print/terms.asp,Terms,2
+    """
+
+  new_sheet = """
+    address
+    /
+    /support/
+    """
+
+  lines = """
+    /*.asp gone
+    /help/*.asp /support/
+    /print/*.asp -
+    """
+
+  stdout = """
+    3 old pages: 0 at the same address, 1 redirected by 3 rules, 2 unmatched.
+    Note: /*.asp spans the whole site. Check that the new listing has every such address, even those that no page links to.
+
+    Rules (the first that fits applies):
+      /help/*.asp   -> /support/ (by hand)
+      /print/*.asp  no redirect (by hand)
+      /*.asp        gone (by hand)
+
+    Unmatched pages, by past visits:
+      6  /cart.asp         Cart   gone by hand
+      2  /print/terms.asp  Terms  left unmatched by hand
+
+    """
+
+  with_example(() => {
+    expect run_on(old_sheet, new_sheet, lines) == CommandResult { stdout }
+  })
+}

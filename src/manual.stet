@@ -21,7 +21,7 @@ spec fn Pairings.has(self, pairing: Pairing) -> Bool {
 pub spec fn are_safe(pairings: Pairings, new_site: Site) -> Bool {
   (every source, choice in pairings.pages { Pairing.page(source, choice).leads_into(new_site) })
     and (every folder in pairings.folders {
-      if folder.destination is some(:merged(target)) { new_site.pages.has(target) }
+      if folder.action is :redirect(:merged(target)) { new_site.pages.has(target) }
     })
     and folders.only_go_deeper(pairings.folders)
 }
@@ -32,7 +32,7 @@ spec fn Pairing.leads_into(self, new_site: Site) -> Bool {
     :page(_, :stay) => true
     :page(source, :gone) => not new_site.pages.has(source)
     :page(source, :go(target)) => new_site.pages.has(target) and not new_site.pages.has(source)
-    :folder(folder) => if folder.destination is some(:merged(target)) { new_site.pages.has(target) }
+    :folder(folder) => if folder.action is :redirect(:merged(target)) { new_site.pages.has(target) }
   }
 }
 
@@ -53,14 +53,16 @@ spec fn stated(row: Str) -> Pairing? {
 
 spec fn stated_folder(first: Str, second: Str) -> FolderPairing? {
   source = try folders.read_pattern(first)
-  if second == "-" { return FolderPairing { source, destination: none } }
+  if second == "-" { return FolderPairing { source, action: :stay } }
+  if second == "gone" { return FolderPairing { source, action: :gone } }
   if not second.has('*') {
-    return FolderPairing { source, destination: :merged((try addresses.read(second)).address) }
+    page = (try addresses.read(second)).address
+    return FolderPairing { source, action: :redirect(:merged(page)) }
   }
 
   target = try folders.read_pattern(second)
   shape = try target.only_shape()
-  FolderPairing { source, destination: if target == source { none } else { :moved(shape) } }
+  FolderPairing { source, action: if target == source { :stay } else { :redirect(:moved(shape)) } }
 }
 
 // Whether README.md and NOTES.md allow this line, taken by itself.
@@ -84,12 +86,12 @@ spec fn is_allowed(row: Str, old_site: Site, new_site: Site) -> Bool {
 
 spec fn is_allowed_folder(first: Str, second: Str, new_site: Site) -> Bool {
   folder = stated_folder(first, second) else return false
-  if second == "-" { return true }
+  if second is "-" | "gone" { return true }
   target = addresses.read(second) else return false
-  (target.host is none or target.host == new_site.host) and match folder.destination {
-    some(:merged(page)) => new_site.pages.has(page) and not folder.source.names.is_empty()
-    some(:moved(shape)) => any address, _ in new_site.pages { shape.fits(address.path) }
-    none => true
+  (target.host is none or target.host == new_site.host) and match folder.action {
+    :redirect(:merged(page)) => new_site.pages.has(page) and not folder.source.names.is_empty()
+    :redirect(:moved(shape)) => any address, _ in new_site.pages { shape.fits(address.path) }
+    :stay | :gone => true
   }
 }
 
@@ -110,9 +112,9 @@ spec fn clash(first: Pairing, second: Pairing) -> Bool {
       source == other_source and choice != other_choice
     }
     (:folder(folder), :folder(other)) => {
-      (folder.source == other.source and folder.destination != other.destination)
-        or folder.moves_on(other.destination)
-        or other.moves_on(folder.destination)
+      (folder.source == other.source and folder.action != other.action)
+        or folder.moves_on(other.destination())
+        or other.moves_on(folder.destination())
     }
     else => false
   }
@@ -239,12 +241,12 @@ fn refuse_clash(earlier: FolderPairing, folder: FolderPairing, line: Int) {
   claim fails == clash(:folder(earlier), :folder(folder))
   claim if fails BadLine { line: named, .. } { named == line }
 
-  if earlier.source == folder.source and earlier.destination != folder.destination {
+  if earlier.source == folder.source and earlier.action != folder.action {
     fail BadLine { line, message: "an earlier line pairs {folder.source.text()} differently" }
   }
 
-  if earlier.moves_on(folder.destination) { fail loop_between(folder, earlier, line) }
-  if folder.moves_on(earlier.destination) { fail loop_between(earlier, folder, line) }
+  if earlier.moves_on(folder.destination()) { fail loop_between(folder, earlier, line) }
+  if folder.moves_on(earlier.destination()) { fail loop_between(earlier, folder, line) }
 }
 
 fn loop_between(first: FolderPairing, second: FolderPairing, line: Int) -> BadLine {
@@ -323,7 +325,8 @@ fn read_folder(first: Str, second: Str, line: Int, new_site: Site) -> FolderPair
   claim if succeeds { result == stated_folder(first, second) }
 
   source = read_pattern(first, line)
-  if second == "-" { return FolderPairing { source, destination: none } }
+  if second == "-" { return FolderPairing { source, action: :stay } }
+  if second == "gone" { return FolderPairing { source, action: :gone } }
 
   if not second.has('*') {
     // That would turn every mistyped address into a redirect.
@@ -334,18 +337,19 @@ fn read_folder(first: Str, second: Str, line: Int, new_site: Site) -> FolderPair
       }
     }
 
-    return FolderPairing { source, destination: :merged(read_new_page(second, line, new_site)) }
+    page = read_new_page(second, line, new_site)
+    return FolderPairing { source, action: :redirect(:merged(page)) }
   }
 
   _ = read_new_address(second, line, new_site)
   target = read_pattern(second, line)
   shape = target.only_shape() else panic("a new address with \{n} was refused")
-  if target == source { return FolderPairing { source, destination: none } }
+  if target == source { return FolderPairing { source, action: :stay } }
   if not new_site.pages.any((address, _) => shape.reading_of(address.path) is not none) {
     fail BadLine { line, message: "{shape.text()} fits nothing in the new site's listing" }
   }
 
-  FolderPairing { source, destination: :moved(shape) }
+  FolderPairing { source, action: :redirect(:moved(shape)) }
 }
 
 fn read_pattern(text: Str, line: Int) -> Pattern {

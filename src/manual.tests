@@ -136,6 +136,14 @@ test folder_refusal {
   "/a/*/ https://other.example/news/"        => "1: other.example isn't the host in the new site's listing"
   "/a/*/ https://other.example/a/*/"         => "1: other.example isn't the host in the new site's listing"
   "/a/*/ /news/,,/a/*/ -"                    => "3: an earlier line pairs /a/*/ differently"
+  "/a/*/ gone,/a/*/ -"                       => "2: an earlier line pairs /a/*/ differently"
+  "/a/*/ /a/*/,/a/*/ gone"                   => "2: an earlier line pairs /a/*/ differently"
+  "/a/*/ gone,/a/*/ /news/"                  => "2: an earlier line pairs /a/*/ differently"
+  "/a/*/ gone,/a/*/ gone"                    => "accepted"
+  "/*/ gone"                                 => "accepted"
+  "/a/*/ /news/*/,/news/*/ gone"             => "accepted"
+  "/a/*/?p=1 gone"                           => "1: * has to be the whole last name before the ending"
+  "https://other.example/a/*/ gone"          => "1: other.example isn't the host in the old site's listing"
   "/a/*/ /news/,/a/*.html -"                 => "accepted"
   "/a/*/ /news/*/,/news/*/ /2020/*/"         => "2: /news/*/ takes in all that /a/*/ is moved to"
   "/news/*/ /2020/*/,/a/*/ /news/old/*/"     => "2: /news/*/ takes in all that /a/*/ is moved to"

@@ -41,6 +41,7 @@ pub spec fn Verdict.is_justified(
   }
 
   if folders.first_fit(pairings.folders, address.path) is some(found) {
+    if found.outcome is :gone { return self is :gone }
     :go(page) = found.outcome else return self is :dismissed
     with_query = Address { path: page.path, params: address.params }
     if found.destination is some(:moved(_)) and new_site.pages.has(with_query) {
@@ -100,7 +101,7 @@ fn settle(address: Address, new_site: Site, pairings: manual.Pairings) -> Verdic
 
   if folders.first_fit(pairings.folders, address.path) is some(found) {
     for outcome in [found.outcome_for(address), found.outcome] {
-      :go(target) = outcome else return :dismissed
+      :go(target) = outcome else return asked_for(outcome)
       if new_site.pages.has(target) { return :by_hand(target) }
     }
   }

@@ -219,7 +219,7 @@ test "a page and its printable copy have the same successor" {
 fn verdict_under_folders(address: Str) -> Text {
   new_addresses = [
     "/journal/", "/journal/tea/", "/journal/tea/?page=2", "/journal/cups/?page=2", "/any/gone/",
-    "/any/2019/gone/", "/tag/news/", "/files/a/",
+    "/any/2019/gone/", "/tag/news/", "/files/a/", "/shop/a/", "/shop/kept.html",
   ]
 
   new_site = site(new_addresses.map(text => page(text)) + [page("/guides/lapsang/", "", lapsang)])
@@ -228,6 +228,7 @@ fn verdict_under_folders(address: Str) -> Text {
     folders: [
       "/files/*.html /pages/*/",
       "/print/*/ -",
+      "/shop/*.html gone",
       "/tag/*/ /journal/",
       `/{n}/*/ /journal/*/`,
       "/*/ /any/*/",
@@ -257,5 +258,8 @@ test verdict_under_folders {
   "/2019/cups/?page=2"  => "by hand /journal/cups/?page=2"
   "/2019/cups/"         => "matched /guides/lapsang/"
   "/2019/gone/"         => "matched /guides/lapsang/"
+  "/shop/b.html?p=1"    => "gone"
+  "/shop/a/index.html"  => "gone"
+  "/shop/kept.html"     => "stays"
   "/files/a/index.html" => "index of /files/a/"
 }

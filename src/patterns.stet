@@ -34,7 +34,7 @@ pub fn Writer.for_pairing(self, pairing: FolderPairing) -> Text {
     }
   }
 
-  pattern + @after_folder(pairing.source.ending, pairing.destination)
+  pattern + @after_folder(pairing.source.ending, pairing.destination())
 }
 
 fn Writer.outside(self, spared: Shape?) -> Text {

@@ -49,6 +49,7 @@ pub fn Plan.new(old_site: Site, new_site: Site, pairings: manual.Pairings) -> Pl
         (some(:moved(_)), :go(moved)) =>
           Outcome.go(Address { path: moved.path, params: address.params })
         (some(:merged(page)), _) => Outcome.go(page)
+        (none, :gone) => Outcome.gone
         else => Outcome.stay
       }
     }

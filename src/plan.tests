@@ -49,13 +49,14 @@ fn first_match(listed: [Rule], address: Address) -> Outcome {
           continue
         }
 
-        :go(target) = outcome else return :stay
+        :go(target) = outcome else return outcome
         return :go(if source.params.is_empty() { carried(target, address) } else { target })
       }
       :by_hand(pairing) => {
         source = with_own_digits(pairing.source, address.path)
         if star(source, address.path) is none { continue }
-        destination = pairing.destination else return :stay
+        if pairing.action is :gone { return :gone }
+        :redirect(destination) = pairing.action else return :stay
         if destination is :merged(target) { return :go(target) }
         return :go(redirected(source, destination, address) else continue)
       }

@@ -39,12 +39,12 @@ pub fn summary(plan: Plan) -> Text {
   var text = "{plan.verdicts.size.with_noun("old page", "old pages")}: "
   text += "{kept.with_commas()} at the same address, {redirected.with_commas()} redirected by "
   text += "{rule_count.with_noun("rule", "rules")}, {unmatched.with_commas()} unmatched."
-  var redirecting = Set.of(plan.rules.by_hand.filter_map(pairing => {
-    if pairing.destination is none { none } else { pairing.source.only_shape() }
+  var capturing = Set.of(plan.rules.by_hand.filter_map(pairing => {
+    if pairing.action is :stay { none } else { pairing.source.only_shape() }
   }))
 
-  redirecting.extend(plan.rules.prefixes.keys())
-  for shape in redirecting {
+  capturing.extend(plan.rules.prefixes.keys())
+  for shape in capturing {
     if shape.folder != "/" { continue }
     text += "\nNote: {shape.text()} spans the whole site. Check that the new listing has every such "
     text += "address, even those that no page links to."
@@ -62,8 +62,13 @@ fn rule_row(rule: Rule, verdicts: Verdicts) -> List<Text> {
       [source.text(), "no redirect: {if is_unmatched { "unmatched" } else { "on the new site" }}"]
     }
     :by_hand(pairing) => {
-      action = pairing.destination.map(destination => arrow(destination, pairing.spared()))
-      [pairing.source.text(), "{action else "no redirect"} (by hand)"]
+      action: Text = match pairing.action {
+        :stay => "no redirect"
+        :gone => "gone"
+        :redirect(destination) => arrow(destination, pairing.spared())
+      }
+
+      [pairing.source.text(), "{action} (by hand)"]
     }
     :prefix(shape, destination) => [
       shape.text(),

@@ -76,6 +76,7 @@ fn row_for(line: Str) -> Text { rule_row(:by_hand(folder_pairing(line)), Map()).
 
 test row_for {
   `/tag/*/ /journal/`    => `/tag/*/ -> /journal/ (by hand)`
+  `/pills/*/ gone`       => `/pills/*/ gone (by hand)`
   `/print/*.html -`      => `/print/*.html no redirect (by hand)`
   `/{n}/*/ /journal/*/`  => `/{n}/*/ -> /journal/*/ (by hand)`
   `/{n}/*/ /2020/old/*/` => `/{n}/*/ -> /2020/old/*/, except /2020/old/*/ (by hand)`

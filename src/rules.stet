@@ -102,7 +102,7 @@ pub spec fn Rules.has_final_targets(self) -> Bool {
     if outcome is :go(target) { @outcome_of(target) is :stay }
   })
     and (every pairing in @by_hand {
-      if pairing.destination is some(:merged(target)) { @outcome_of(target) is :stay }
+      if pairing.action is :redirect(:merged(target)) { @outcome_of(target) is :stay }
     })
     and every _, destination in @prefixes {
       if destination is :merged(target) { @outcome_of(target) is :stay }

@@ -43,17 +43,19 @@ pub fn outcomes(lines: [Str]) -> Map<Address, Outcome> {
   })
 }
 
-// The line is `OLD NEW` or `OLD -`, and isn't checked against any listing.
+// The line is `OLD NEW`, `OLD -` or `OLD gone`, and isn't checked against any listing.
 pub fn folder_pairing(line: Str) -> FolderPairing {
   (first, some(second)) = line.cut(' ') else panic("a line has two words")
   FolderPairing {
     source: folders.read_pattern(first) else panic("a test's pattern is valid"),
-    destination: if folders.read_pattern(second)?.only_shape() is some(target) {
-      :moved(target)
+    action: if folders.read_pattern(second)?.only_shape() is some(target) {
+      :redirect(:moved(target))
     } else if second == "-" {
-      none
+      :stay
+    } else if second == "gone" {
+      :gone
     } else {
-      :merged(at(second))
+      :redirect(:merged(at(second)))
     },
   }
 }

@@ -67,10 +67,10 @@ fn directive_for(rule: Rule, writer: patterns.Writer) -> Directive {
     }
     :by_hand(pairing) => Directive {
       pattern: writer.for_pairing(pairing),
-      answer: if pairing.destination is some(destination) {
-        :redirect(target_for(destination, merge_keeps_query: false))
-      } else {
-        :exception
+      answer: match pairing.action {
+        :redirect(destination) => :redirect(target_for(destination, merge_keeps_query: false))
+        :gone => :gone
+        :stay => :exception
       },
     }
     :prefix(source, destination) => Directive {
