@@ -681,3 +681,96 @@ test "a root folder that's gone gets the note, and deeper pairings come first" w
     expect run_on(old_sheet, new_sheet, lines) == CommandResult { stdout }
   })
 }
+
+const offer_lines: Str = """
+  /offer.html gone
+  /sale/\{n}/*/ gone
+  /sale/2019/rugs/ -
+  /sale/2020/chairs/ /shop/
+  /go.php?to=pills gone
+  """
+
+fn run_on_offers(manual_lines: Str, format: Str) -> CommandResult {
+  old_sheet = """
+    address,visits
+    /offer.html,30
+    /sale/2019/lamps/,5
+    /sale/2019/rugs/,4
+    /sale/2020/chairs/,3
+    """
+
+  write_file("old.csv", old_sheet)
+  write_file("new.csv", "address\n/\n/shop/\n")
+  write_file("manual.txt", manual_lines)
+  run_command("old.csv new.csv -m manual.txt -f {format}")
+}
+
+const offer_summary: Str =
+  "5 old pages: 0 at the same address, 1 redirected by 5 rules, 4 unmatched.\n"
+
+test "the pairs say which pages are gone by hand" with scenarios {
+  stdout = """
+    old,new,verdict,visits,closest,wording,name,neighbors,runner_up
+    "/go.php?to=pills","","gone by hand","0","","","","",""
+    "/offer.html","","gone by hand","30","","","","",""
+    "/sale/2019/lamps/","","gone by hand","5","","","","",""
+    "/sale/2019/rugs/","","left unmatched by hand","4","","","","",""
+    "/sale/2020/chairs/","/shop/","paired by hand","3","","","","",""
+
+    """
+
+  with_example(() => {
+    expect run_on_offers(offer_lines, "pairs") == CommandResult { stdout, stderr: offer_summary }
+  })
+}
+
+test "Apache's rules for pages that are gone" with scenarios {
+  stdout = """
+    # For Apache 2.4. Put these at the top of the site's .htaccess.
+    RewriteEngine On
+
+    RewriteCond %\{THE_REQUEST} ^\\S+\\s/go\\.php\\?to=pills(?:&\\S*)?\\s
+    RewriteRule ^ - [G]
+
+    RewriteCond %\{THE_REQUEST} ^\\S+\\s/offer\\.html(?:\\?\\S*)?\\s
+    RewriteRule ^ - [G]
+
+    RewriteCond %\{THE_REQUEST} ^\\S+\\s/sale/2019/rugs/(?:\\?\\S*)?\\s
+    RewriteRule ^ - [S=2]
+
+    RewriteCond %\{THE_REQUEST} ^\\S+\\s/sale/2020/chairs/(?:\\?\\S*)?\\s
+    RewriteRule ^ /shop/ [R=301,L,NE]
+
+    RewriteCond %\{THE_REQUEST} ^\\S+\\s/sale/[0-9]+/((?:[^/?\\s\\x5c]+/)*[^/?\\s\\x5c]+)/(?:\\?\\S*)?\\s
+    RewriteRule ^ - [G]
+
+    """
+
+  with_example(() => {
+    expect run_on_offers(offer_lines, "apache") == CommandResult { stdout, stderr: offer_summary }
+  })
+}
+
+test "nginx's rules for pages that are gone" with scenarios {
+  stdout = """
+    # For nginx. Include this in the server block, after its own rewrite and set lines.
+    if ($request_uri ~ "^/go\\.php\\?to=pills(?:&\\S*)?$") \{ return 410; }
+    if ($request_uri ~ "^/offer\\.html(?:\\?\\S*)?$") \{ return 410; }
+    if ($request_uri ~ "^/sale/2019/rugs/(?:\\?\\S*)?$") \{ break; }
+    if ($request_uri ~ "^/sale/2020/chairs/(?:\\?\\S*)?$") \{ return 301 "/shop/$is_args$args"; }
+    if ($request_uri ~ "^/sale/[0-9]+/((?:[^/?\\s\\x5c]+/)*[^/?\\s\\x5c]+)/(?:\\?\\S*)?$") \{ return 410; }
+
+    """
+
+  with_example(() => {
+    expect run_on_offers(offer_lines, "nginx") == CommandResult { stdout, stderr: offer_summary }
+  })
+}
+
+test "the same old address with gone and with - is refused" with scenarios {
+  lines = "/offer.html gone\n/offer.html gone\n/sale/*/ gone\n/sale/*/ -\n"
+  with_example(() => {
+    expect run_on_offers(lines, "report")
+      == refused(1, "manual.txt, line 4: an earlier line pairs /sale/*/ differently")
+  })
+}
