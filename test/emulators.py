@@ -1,11 +1,14 @@
 """Follows the rules that the program prints, as each server's manual or README.md describes them.
 
 `apache`, `nginx` and `report` each take that format's text, and return a function from a request's
-path and query to where it's redirected, or to None. A line of any other form is an error.
+path and query to where it's redirected, to GONE for a 410, or to None. A line of any other form is an
+error.
 """
 import re
 
 from browser import next_request, plainest
+
+GONE = "gone"
 
 
 def directives(config):
@@ -18,7 +21,7 @@ def apache(config):
     rules = []
     for condition, rule in zip(lines[::2], lines[1::2], strict=True):
         pattern = re.fullmatch(r"RewriteCond %\{THE_REQUEST\} (\S+)", condition)[1]
-        target, flags = re.fullmatch(r"RewriteRule \^ (\S+) \[(R=301,L,NE|S=\d+)\]", rule).groups()
+        target, flags = re.fullmatch(r"RewriteRule \^ (\S+) \[(R=301,L,NE|G|S=\d+)\]", rule).groups()
         rules.append((re.compile(pattern), target, flags))
 
     def follow(request):
@@ -26,6 +29,9 @@ def apache(config):
             found = pattern.search(f"GET {request} HTTP/1.1")
             if not found:
                 continue
+            if flags == "G":
+                assert target == "-"
+                return GONE
             if target == "-":
                 assert index + int(flags[2:]) == len(rules) - 1, "it must skip exactly our rules"
                 return None
@@ -41,12 +47,12 @@ def apache(config):
 
 
 def nginx(config):
-    form = r'if \(\$request_uri ~ "([^"]+)"\) \{ (?:break|return 301 "([^"\\]+)"); \}'
+    form = r'if \(\$request_uri ~ "([^"]+)"\) \{ (?:break|return (410)|return 301 "([^"\\]+)"); \}'
     rules = []
     for line in directives(config):
-        pattern, target = re.fullmatch(form, line).groups()
+        pattern, is_gone, target = re.fullmatch(form, line).groups()
         assert not re.search(r"\\[\\'trn]", pattern), "nginx would unescape this"
-        rules.append((re.compile(pattern), target))
+        rules.append((re.compile(pattern), GONE if is_gone else target))
 
     def follow(request):
         query = request.partition("?")[2]
@@ -60,10 +66,11 @@ def nginx(config):
 
 
 def report_rows(text):
-    """Each rule's source, its target if it redirects, any shape that it spares, and any hand mark."""
+    """Each rule's source, its target or GONE if it has one, any shape that it spares, and any hand mark."""
     rows = text.partition("Rules (the first that fits applies):\n")[2].partition("\n\n")[0]
-    form = r"  (\S+) +(?:no redirect(?:: .+|(?= ))|-> (\S+?)(?:, except (\S+))?)( \(by hand\))?"
-    return [re.fullmatch(form, row).groups() for row in rows.splitlines()]
+    form = r"  (\S+) +(?:no redirect(?:: .+|(?= ))|(gone)|-> (/\S*?)(?:, except (\S+))?)( \(by hand\))?"
+    cells = [re.fullmatch(form, row).groups() for row in rows.splitlines()]
+    return [(source, gone or target, *rest) for source, gone, target, *rest in cells]
 
 
 def split_ending(path):
@@ -98,6 +105,8 @@ def report(text):
                 own_path, _, own_query = source[0].partition("?")
                 if path != own_path or own_query and not f"{query}&".startswith(f"{own_query}&"):
                     continue
+                if target == [GONE]:
+                    return GONE
                 return target and target[0] + ("" if own_query or "?" in target[0] else carried)
 
             start = folder.match(stem)
@@ -108,6 +117,8 @@ def report(text):
                 continue
             if not target:
                 return None
+            if target == [GONE]:
+                return GONE
             if len(target) == 1:
                 return target[0] + ("" if by_hand or "?" in target[0] else carried)
             if split_ending(names.join(target))[1] == target[1]:

@@ -1,5 +1,5 @@
 #!/usr/bin/env python3
-"""Compares the built program, $PROGRAM, with a plain model of folder pairings.
+"""Compares the built program, $PROGRAM, with a plain model of folder pairings and of `gone`.
 
 The model follows README.md's words. A line is a pair of OLD and NEW, and no page has any wording.
 An argument sets the number of random redesigns.
@@ -16,7 +16,7 @@ import sys
 
 import emulators
 from browser import next_request, plainest, spellings
-from emulators import split_ending
+from emulators import GONE, split_ending
 
 FORMATS = [emulators.report, emulators.apache, emulators.nginx]
 ENDINGS = ["", "/", ".html"]
@@ -44,7 +44,7 @@ def takes_in(shape, other):
 
 
 def leads_to(line, path):
-    """A path, None for no redirect, or PASSED_BY."""
+    """A path, None for no redirect, GONE or PASSED_BY."""
     old, new = line
     names = star(old, path)
     if names is None:
@@ -64,6 +64,11 @@ def first_fit(lines, address):
             return [target + mark + query if keeps_names(line) else target, target]
 
 
+def is_single_for(source, address):
+    """Whether the address is this one, with or without more parameters."""
+    return address == source or address.startswith(source + ("&" if "?" in source else "?"))
+
+
 def first_mistake(lines, live):
     def moves_on(line, other):
         is_spared = takes_in(*line) and takes_in(line[1], other[1])
@@ -73,7 +78,7 @@ def first_mistake(lines, live):
         old, new = line
         if keeps_names(line) and not any(star(new, address.partition("?")[0]) for address in live):
             return number
-        if "*" not in new and new != "-" and (new not in live or old.startswith("/*")):
+        if "*" not in new and new not in ("-", GONE) and (new not in live or old.startswith("/*")):
             return number
         for other in lines[: number - 1]:
             if other[0] == old and other[1] != new and {other[1], new} != {"-", old}:
@@ -88,13 +93,57 @@ def run(output_format):
     return subprocess.run(command, capture_output=True, text=True)
 
 
+def write_manual(pairings):
+    with open("manual", "w") as manual:
+        manual.writelines(f"{a} {b or '-'}\n" for a, b in pairings)
+
+
+def stepper(texts):
+    """A function from a request to its answer, which every format has to agree on."""
+    followers = [read(text) for read, text in zip(FORMATS, texts)]
+
+    @functools.cache
+    def step(request):
+        answers = [follow(request) for follow in followers]
+        ends = {a if a in (None, GONE) else plainest(next_request(a)) for a in answers}
+        assert len(ends) == 1, f"{request} leads to {answers}\n{texts[0]}"
+        return ends.pop()
+
+    return step
+
+
+def check_gone(lines, singles, wanted, unlisted, texts):
+    """Checks just who gets a 410, and that with - for gone, everyone is redirected as before."""
+    write_manual((a, None if b == GONE else b) for a, b in [*lines, *singles.items()])
+    dashed_texts = [run(read.__name__).stdout for read in FORMATS]
+    step, dashed_step = stepper(texts), stepper(dashed_texts)
+    tagged = [address + ("&" if "?" in address else "?") + "utm" for address in wanted]
+    for address in map(plainest, [*wanted, *tagged, *unlisted]):
+        context = f"{address}\n{texts[0]}"
+        is_gone = step(address) == GONE
+        assert dashed_step(address) == (None if is_gone else step(address)), context
+
+        nearest = max((a for a in wanted if is_single_for(a, address)), key=len, default=None)
+        expected = wanted[nearest] if nearest else (first_fit(lines, address) or [None])[0]
+        assert is_gone == (expected == GONE), context
+        if is_gone:
+            by_folder = any(leads_to(line, address.partition("?")[0]) == GONE for line in lines)
+            sources = [plainest(a) for a, b in singles.items() if b == GONE]
+            assert by_folder or any(is_single_for(a, address) for a in sources), context
+
+    found = [
+        [rule for rule in emulators.report_rows(text) if "*" in rule[0] and not rule[3]]
+        for text in [texts[0], dashed_texts[0]]
+    ]
+    assert found[0] == found[1], texts[0]
+
+
 def check(lines, old, live, unlisted, singles={}):
     """Returns the rows of the report's rules, or None if the lines are rightly refused."""
     for name, addresses in [("old.csv", old), ("new.csv", live)]:
         with open(name, "w") as listing:
             csv.writer(listing).writerows([address] for address in ["address", *addresses])
-    with open("manual", "w") as manual:
-        manual.writelines(f"{a} {b or '-'}\n" for a, b in [*lines, *singles.items()])
+    write_manual([*lines, *singles.items()])
 
     pairs = run("pairs")
     if number := first_mistake(lines, live):
@@ -107,25 +156,19 @@ def check(lines, old, live, unlisted, singles={}):
     rows = {plainest(row["old"]): row for row in csv.DictReader(pairs.stdout.splitlines())}
     assert rows.keys() == set(map(plainest, [*old, *singles]))
     wanted = dict.fromkeys(live)
+    chosen = {plainest(source): target for source, target in singles.items()}
     for address in rows.keys() - live:
-        choices = [singles[address]] if address in singles else first_fit(lines, address) or []
+        choices = [chosen[address]] if address in chosen else first_fit(lines, address) or []
         choices = [choice and plainest(choice) for choice in choices]
-        choices = [choice for choice in choices if choice in (None, *live)]
-        wanted[address] = plainest(rows[address]["new"]) or None
+        choices = [choice for choice in choices if choice in (None, GONE, *live)]
+        is_gone = rows[address]["verdict"] == "gone by hand"
+        wanted[address] = plainest(rows[address]["new"]) or (GONE if is_gone else None)
         assert rows[address]["verdict"].endswith("by hand") == bool(choices), (lines, address)
         assert not choices or wanted[address] == choices[0], (lines, address)
-        assert wanted[address] in (None, *live)
+        assert is_gone or wanted[address] in (None, *live)
 
     texts = [run(read.__name__).stdout for read in FORMATS]
-    followers = [read(text) for read, text in zip(FORMATS, texts)]
-
-    @functools.cache
-    def step(request):
-        locations = [follow(request) for follow in followers]
-        ends = {location and plainest(next_request(location)) for location in locations}
-        assert len(ends) == 1, f"{request} leads to {locations}\n{texts[0]}"
-        return ends.pop()
-
+    step = stepper(texts)
     for address, target in wanted.items():
         for request in spellings(address):
             assert step(request) == target, f"{request} leads to {step(request)}\n{texts[0]}"
@@ -135,9 +178,12 @@ def check(lines, old, live, unlisted, singles={}):
         if plainest(address).partition("?")[0] not in paths and (ends := first_fit(lines, address)):
             assert step(address) == (ends[0] and plainest(ends[0])), f"{address}\n{texts[0]}"
         visited = [address]
-        while end := step(visited[-1]):
+        while (end := step(visited[-1])) not in (None, GONE):
             visited.append(end)
             assert len(visited) <= 10, f"sent round in circles: {visited}\n{texts[0]}"
+
+    if GONE in [*(new for _, new in lines), *singles.values()]:
+        check_gone(lines, singles, wanted, unlisted, texts)
 
     rules = emulators.report_rows(texts[0])
     assert sum(bool(rule[3]) for rule in rules) == len({line[0] for line in lines})
@@ -168,7 +214,7 @@ def check_each_shape():
         old = [f"{folder}{name}{before}" for name in ["tea", "gone", "kept"]]
         live = [f"{target}tea{after}", old[2]]
         unlisted = around({folder, target, *(source.replace("{n}", n) for n in ["7", "7a", "a7"])})
-        for new in [f"{target}*{after}"] + ([live[0], "-"] if before == after else []):
+        for new in [f"{target}*{after}"] + ([live[0], "-", GONE] if before == after else []):
             rules = check([(f"{source}*{before}", new)], old, live, unlisted)
             assert rules or (source, new) == ("/", live[0])
 
@@ -181,13 +227,17 @@ def check_each_character():
         unlisted = [*spellings(f"/a{text}/1/x.{text}?p"), *spellings(f"/c{text}/x?p")]
         assert check(lines, [f"/a{text}/2/y.{text}"], [f"/b{text}/y.x{text}", f"/d?{text}"], unlisted)
 
+        old = [f"/a{text}/2/y{text}.{text}", f"/c{text}", f"/d?{text}"]
+        singles = dict.fromkeys(old[1:], GONE)
+        assert check([(lines[0][0], GONE)], old, ["/d"], unlisted, singles)
+
     assert check([("/%7Bn%7D/*", "/b/*")], ["/1/y"], ["/b/y"], ["/%7Bn%7D/x", "/1/x"])
     assert check([("/{n}/*", "/b/*")], ["/%32019/y"], ["/b/y"], ["/%7Bn%7D/x", "/%32x/x"])
     for read in FORMATS:
         assert read(run(read.__name__).stdout)("/%32019/y") == "/b/y"
 
 
-def check_tangle(rng):
+def check_tangle(rng, has_gone):
     """With so few folders, pairings overlap each other and the rules that the program finds."""
     folders = rng.sample(["/", "/a/", "/1/", "/2/", "/a/1/", "/1/a/", "/1/2/", "/1/2/a/"], 5)
     tails = rng.sample(ENDINGS, rng.randint(1, 2))
@@ -211,6 +261,13 @@ def check_tangle(rng):
         source = "".join("{n}" if c.isdigit() and rng.random() < 0.5 else c for c in shape())
         lines.append((source, rng.choice([shape(), shape(), shape(), "-", rng.choice(sorted(live))])))
 
+    if has_gone:
+        lines = [(a, rng.choice([b, b, GONE])) for a, b in lines]
+        for source in rng.choices([*singles, *sorted(live), page(), page()], k=rng.randint(1, 8)):
+            for query in rng.sample(["", "?p=1", "?p=1&q"], rng.randint(1, 3)):
+                choice = rng.choice([GONE, GONE, None, rng.choice(sorted(live))])
+                singles[source.partition("?")[0] + query] = choice
+
     singles = {source: target for source, target in singles.items() if source not in live}
     old = sorted({page() for _ in range(20)})
     return check(lines, old, sorted(live), around(folders), singles)
@@ -219,9 +276,9 @@ def check_tangle(rng):
 check_each_shape()
 check_each_character()
 seen = collections.Counter()
-for seed in range(TANGLE_COUNT):
-    rules = check_tangle(random.Random(seed))
+for seed, has_gone in itertools.product(range(TANGLE_COUNT), [False, True]):
+    rules = check_tangle(random.Random(seed), has_gone)
     has_found = rules and any("*" in rule[0] and not rule[3] for rule in rules)
-    seen["refused" if not rules else "with found rules" if has_found else "without"] += 1
+    seen[has_gone, "refused" if not rules else "with found rules" if has_found else "without"] += 1
 print(dict(seen))
-assert len(seen) == 3
+assert len(seen) == 6
