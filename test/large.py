@@ -109,3 +109,23 @@ for address in rng.sample(addresses, 200):
     assert follow(address) == chosen[address], address
 for address in rng.sample(list(new), 200):
     assert follow(address) is None, address
+
+# Half of the sections are gone, and so is each deleted page. With - in their place, the pairs are alike.
+sources = [f"/s{n}/*.html" for n in range(0, len(sidebars), 2)]
+sources += [address for address in old if fates[address] == "deleted"]
+sheets = []
+for word in ["-", "gone"]:
+    with open("manual", "w") as manual:
+        manual.writelines(f"{source} {word}\n" for source in sources)
+    sheets.append(run("pairs", "--manual", "manual"))
+assert sheets[1] == sheets[0].replace("left unmatched by hand", "gone by hand")
+
+chosen = {row["old"]: row["new"] or None for row in csv.DictReader(sheets[1].splitlines())}
+for n, address in enumerate(addresses):
+    if fates[address] == "deleted" or n % 2 == 0 and fates[address] != "kept":
+        chosen[address] = emulators.GONE
+follow = emulators.nginx(run("nginx", "--manual", "manual"))
+for address in rng.sample(addresses, 200):
+    assert follow(address) == chosen[address], address
+for address in rng.sample(list(new), 200):
+    assert follow(address) is None, address
