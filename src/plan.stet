@@ -40,6 +40,17 @@ pub fn Plan.new(old_site: Site, new_site: Site, pairings: manual.Pairings) -> Pl
   // Manual pairings always win.
   claim every address, choice in pairings.pages { result.rules.outcome_of(address) == choice }
 
+  // A page gets a 410 just if it's gone by hand, and no address does unless a `gone` line fits it.
+  claim every address, verdict in result.verdicts {
+    (result.rules.outcome_of(address) is :gone) == (verdict is :gone)
+  }
+
+  claim every address: Address {
+    if result.rules.outcome_of(address) is :gone { has_gone_line(address, pairings) }
+  } by {
+    rules.gone_has_page_rule(result.rules, address, address.params.size)
+  }
+
   // Each folder pairing is a rule, and the first that fits decides for a path that no file has.
   claim result.rules.by_hand == pairings.folders
   claim every address: Address {
@@ -89,6 +100,15 @@ pub fn Plan.new(old_site: Site, new_site: Site, pairings: manual.Pairings) -> Pl
   Plan { verdicts, rules: list }
 }
 
+spec fn has_gone_line(address: Address, pairings: manual.Pairings) -> Bool {
+  (any source, choice in pairings.pages {
+    choice is :gone and source.path == address.path and source.params.is_prefix_of(address.params)
+  })
+    or any folder in pairings.folders {
+      folder.action is :gone and folder.fit(address.path) is not none
+    }
+}
+
 spec fn is_in_no_file(
   path: Text,
   old_site: Site,
@@ -130,6 +150,8 @@ fn wanted_outcomes(verdicts: Verdicts, new_site: Site) -> Map<Address, Outcome> 
 }
 
 fn without_gone(wanted: Map<Address, Outcome>) -> Map<Address, Outcome> {
+  claim every address: Address { result.get(address) == wanted.get(address)?.without_gone() }
+
   Map.of(wanted.keys(), address => (address, wanted[address].without_gone()))
 }
 

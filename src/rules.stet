@@ -155,6 +155,19 @@ pub proof fn has_no_page_rule(rules: Rules, address: Address, count: Int) {
   if count >= 0 { has_no_page_rule(rules, address, count - 1) }
 }
 
+// A page rule's 410 is only for its own address, with or without further parameters.
+pub proof fn gone_has_page_rule(rules: Rules, address: Address, count: Int) {
+  claim if page_outcome_within(rules.pages, address, count) is some(:gone) {
+    any source, outcome in rules.pages {
+      outcome is :gone
+        and source.path == address.path
+        and source.params.is_prefix_of(address.params)
+    }
+  }
+
+  if count >= 0 { gone_has_page_rule(rules, address, count - 1) }
+}
+
 proof fn ignores_longer_query(
   before: Map<Address, Outcome>,
   after: Map<Address, Outcome>,
