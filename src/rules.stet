@@ -1,5 +1,5 @@
 // The list of redirects, and what running it does.
-part proofs/journeys
+part proofs/gone, proofs/journeys
 
 import ./addresses { Address, Outcome }
 import ./folders { FolderPairing }
@@ -25,6 +25,7 @@ pub fn Rules.new(
   claim every address, outcome in wanted { result.outcome_of(address) == outcome }
   claim every source, outcome in result.pages { wanted.get(source) == outcome }
   claim identical(result.prefixes, old prefixes) and result.by_hand == by_hand
+  claim every source, _ in result.pages { result.wider_outcome(source) != wanted[source] }
 
   var rules = Rules { pages: Map(), by_hand, prefixes }
 
@@ -32,6 +33,9 @@ pub fn Rules.new(
   sources = wanted.keys().sorted_by(address => address.params.size)
   for at, source in sources {
     invariant every done in sources[..at] { rules.outcome_of(done) == wanted[done] }
+    invariant every done, _ in rules.pages {
+      sources[..at].has(done) and rules.wider_outcome(done) != wanted[done]
+    }
 
     if rules.follow(source) != wanted[source] { rules.add(source, wanted[source]) }
   }
@@ -53,6 +57,14 @@ fn Rules.add(edit self, source: Address, outcome: Outcome) {
     ignores_longer_query(old @pages, @pages, source, other, other.params.size)
   }
 
+  claim every other: Address {
+    if other.params.size <= source.params.size {
+      @wider_outcome(other) == (old self).wider_outcome(other)
+    }
+  } by {
+    ignores_longer_query(old @pages, @pages, source, other, other.params.size - 1)
+  }
+
   @pages[source] = outcome
 }
 
@@ -60,6 +72,15 @@ fn Rules.add(edit self, source: Address, outcome: Outcome) {
 pub spec fn Rules.outcome_of(self, address: Address) -> Outcome {
   if page_outcome_within(@pages, address, address.params.size) is some(outcome) { return outcome }
   prefix_outcome(@by_hand, @prefixes, address)
+}
+
+// What would become of the address without a page rule of its own.
+pub spec fn Rules.wider_outcome(self, address: Address) -> Outcome {
+  @outcome_within(address, address.params.size - 1)
+}
+
+spec fn Rules.outcome_within(self, address: Address, count: Int) -> Outcome {
+  page_outcome_within(@pages, address, count) else prefix_outcome(@by_hand, @prefixes, address)
 }
 
 spec fn prefix_outcome(by_hand: List<FolderPairing>, rules: Prefixes, address: Address) -> Outcome {
@@ -155,19 +176,6 @@ pub proof fn has_no_page_rule(rules: Rules, address: Address, count: Int) {
   if count >= 0 { has_no_page_rule(rules, address, count - 1) }
 }
 
-// A page rule's 410 is only for its own address, with or without further parameters.
-pub proof fn gone_has_page_rule(rules: Rules, address: Address, count: Int) {
-  claim if page_outcome_within(rules.pages, address, count) is some(:gone) {
-    any source, outcome in rules.pages {
-      outcome is :gone
-        and source.path == address.path
-        and source.params.is_prefix_of(address.params)
-    }
-  }
-
-  if count >= 0 { gone_has_page_rule(rules, address, count - 1) }
-}
-
 proof fn ignores_longer_query(
   before: Map<Address, Outcome>,
   after: Map<Address, Outcome>,
@@ -175,7 +183,7 @@ proof fn ignores_longer_query(
   other: Address,
   count: Int,
 ) {
-  require other != source, other.params.size <= source.params.size
+  require other != source or count < source.params.size, other.params.size <= source.params.size
   require every key: Address { key == source or after.get(key) == before.get(key) }
   claim page_outcome_within(after, other, count) == page_outcome_within(before, other, count)
 
