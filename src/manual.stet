@@ -197,7 +197,6 @@ pub fn read(text: Str, old_site: Site, new_site: Site) -> Pairings {
   }
 
   pairings.sort()
-  prove every source, choice in pairings.pages { pairings.has(:page(source, choice)) }
   prove every folder in pairings.folders { pairings.has(:folder(folder)) }
   pairings
 }

@@ -93,6 +93,13 @@ pub fn Plan.new(old_site: Site, new_site: Site, pairings: manual.Pairings) -> Pl
     if outcome is :go(target) { wanted.get(target) == :stay }
   }
 
+  // This only makes the proof quicker.
+  prove every address, outcome in wanted {
+    if outcome is :gone {
+      pairings.pages.get(address) == :gone or has_gone_folder(address.path, pairings)
+    }
+  }
+
   // The search sees `gone` as `-`, so that it can't change where anyone is redirected.
   found = compression.find_prefixes(without_gone(wanted), pairings.folders)
   list = Rules(wanted, found, pairings.folders)
@@ -103,10 +110,11 @@ pub fn Plan.new(old_site: Site, new_site: Site, pairings: manual.Pairings) -> Pl
 spec fn has_gone_line(address: Address, pairings: manual.Pairings) -> Bool {
   (any source, choice in pairings.pages {
     choice is :gone and source.path == address.path and source.params.is_prefix_of(address.params)
-  })
-    or any folder in pairings.folders {
-      folder.action is :gone and folder.fit(address.path) is not none
-    }
+  }) or has_gone_folder(address.path, pairings)
+}
+
+spec fn has_gone_folder(path: Text, pairings: manual.Pairings) -> Bool {
+  any folder in pairings.folders { folder.action is :gone and folder.fit(path) is not none }
 }
 
 spec fn is_in_no_file(
