@@ -50,17 +50,18 @@ A file whose name ends in `.csv` has columns with those names instead, and blank
 **List everything that the new site serves,** even pages that nothing links to, such as
 `/wp-login.php`. The rules can only keep clear of the addresses that they're told about.
 
-**Manual pairings** have `OLD NEW` on each line, or `OLD -` for no redirect, and `#` begins a comment
-line. Write a space in an address as `%20`. A pairing is refused if NEW isn't in the new listing, or
-if it would redirect an address that is. It's also refused if OLD names a host and the old listing
-names a different one, though scheme, port, case and `www.` make no difference. If the old listing has
-only paths, there's nothing to compare with, so **OLD's host is ignored,** whichever site it names.
+**Manual pairings** have `OLD NEW` on each line, `OLD -` for no redirect or `OLD gone` for a 410, and
+`#` begins a comment line. Write a space in an address as `%20`. A pairing is refused if NEW isn't in
+the new listing, or if it would redirect an address that is, or calls that address gone. It's also
+refused if OLD names a host and the old listing names a different one, though scheme, port, case and
+`www.` make no difference. If the old listing has only paths, there's nothing to compare with, so
+**OLD's host is ignored,** whichever site it names.
 
 ## Pairing a whole folder
 
 A pairing whose OLD has `*` is for a folder, including the pages that your crawl missed. Say that a
 blog's posts moved from `/2019/05/12/slug/` to `/journal/slug/`, and its tag pages and print versions
-are gone. These lines keep each post's name, send every tag to one page, and redirect no print version:
+were dropped. These lines keep each post's name, send every tag to one page, and redirect no print version:
 
     /{n}/{n}/{n}/*/  /journal/*/
     /tag/*/          /journal/
@@ -109,6 +110,23 @@ The rules about hosts apply here too, and these are refused:
 - Two pairings that keep names, where one's OLD takes in the whole of the other's NEW, unless that's
   within the subfolder that it leaves alone. That could make a loop.
 
+## Pages that are gone for good
+
+With `-`, the new site answers by itself, usually with a 404. To have the server answer 410 Gone, as for
+the spam that a hacked site leaves in search engines, write `gone` in lower case in place of NEW:
+
+    /offer.html  gone
+    /pills/*/    gone
+
+A `gone` line fits queries as a redirect does, and takes its place in the order as `-` does. So an
+address on the new site stays, and `-` still means no redirect and no 410, even inside a folder that's
+gone. A listed page that adds parameters to a single gone address is still judged by itself. The root
+folder may be gone, and the same OLD with `gone` and with anything else is refused.
+
+These pages are listed as unmatched, and are "gone by hand". Each line is a rule, except that a single
+address needs none if a wider rule already gives it a 410. The program finds the same prefix rules as it
+would with `-`.
+
 ## How pages are paired
 
 A candidate gets up to 100 points for rare words in common, 30 for its title and address, and 30 for
@@ -156,6 +174,10 @@ accepts, whenever a run finishes:
   named has one.
 - Each distinct folder pairing is one rule. The first that fits decides a listed page as described
   above, and decides every address whose path is in none of the files.
+- A page that's "gone by hand" gets a 410, and no address gets one unless a `gone` line fits it.
+- Given the same pairs and the same found rules, changing `-` to `gone` doesn't change where any address
+  is redirected. That the program does find the same pairs and rules is only tested.
+- No page rule repeats what a wider rule already does to its address.
 - If the old listing names a host, no pairing comes from a line whose old address names another.
 - Any other old page is redirected only if it's an index file whose folder still exists, or its points
   and its tests for lookalikes and names meet the bar above.
@@ -167,9 +189,10 @@ small emulators in test/ that use Python's regular expressions. They try each pa
 way that two folders can nest, each punctuation mark in each part of a rule, and random redesigns
 with page rules, folder pairings, merges and queries. All three formats have to take each listed
 address where it belongs, agree on nearby addresses that nobody listed, stay on the visitor's host and
-come to an end. The Apache and nginx formats **haven't been run on the real servers,** so try them on a
-staging site. Each server limits the length of a line, which a very long address in a non-Latin script
-may pass.
+come to an end. They have to give a 410 just where a plain model does, and to redirect everyone alike
+with `-` in place of `gone`. The Apache and nginx formats **haven't been run on the real servers,** so
+try them on a staging site. Each server limits the length of a line, which a very long address in a
+non-Latin script may pass.
 
 These are only tested too:
 
