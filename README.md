@@ -159,30 +159,41 @@ first by another rule. One that only adds parameters to another, such as `/a?utm
 
 ## What's proved, and what's tested
 
-These are proved of the program's own form of the rules, for any two sites and any pairings that it
-accepts, whenever a run finishes:
+These are proved of the rules before they're printed, for any two sites and any manual pairings that
+the program accepts, whenever a run finishes:
 
 - Every matched old address goes to its chosen page, which is in the new listing and isn't redirected
   again.
-- No rule captures an address in the new listing.
+- No address in the new listing is redirected or gets a 410.
 - No rule that the program finds sends a folder to one page unless more than half of its addresses,
   counted as above, go there.
-- No visitor is sent round in circles, from any address and with any query. An address that's in
-  neither listing may take several steps.
-- Pairings for single addresses always win. Every line of the file counts, apart from blank lines and
-  comments, and no pairing is made up. The file is refused just if it has a mistake, and the line that's
-  named has one.
+- These rules send no visitor round in circles, from any address and with any query. An address that's
+  in neither listing may take several steps, and may end at a 404 or a 410.
+- Pairings for single addresses always win. Every line of your manual pairings counts, apart from blank
+  lines and comments, and no pairing is made up.
+- Your manual pairings are refused if they have a mistake, and only then. The line that's named has one.
 - Each distinct folder pairing is one rule. The first that fits decides a listed page as described
   above, and decides every address whose path is in none of the files.
 - A page that's "gone by hand" gets a 410, and no address gets one unless a `gone` line fits it.
-- Given the same pairs and the same found rules, changing `-` to `gone` doesn't change where any address
-  is redirected. That the program does find the same pairs and rules is only tested.
+- Changing `-` to `gone` doesn't change where any address is redirected, provided that the program
+  still finds the same pairs and prefix rules. That it does is only tested.
 - No page rule repeats what a wider rule already does to its address.
 - If the old listing names a host, no pairing comes from a line whose old address names another.
-- Any other old page is redirected only if it's an index file whose folder still exists, or its points
-  and its tests for lookalikes and names meet the bar above.
+- An old page that you didn't pair by hand is redirected only if it's an index file whose folder still
+  exists, or its best candidate is convincing, as "How pages are paired" defines that.
 - The list of unmatched pages has each of them once and no other page, with the visits that the
   listing gave it, the most visited first.
+
+**An address includes its query,** so a live page with a query added counts as another address. With
+`/*/ gone`, a live /about/ stays, but `/about/?utm_source=mail` gets a 410 if it's in the old listing
+and not the new one.
+
+**It isn't proved that a page's successor is the right one,** or that a page with a good successor is
+matched at all, so read `--format pairs` before you launch. Finding the candidates, working out their
+points and checking for lookalikes and names are only tested, as is carrying those to the page's
+verdict. A page that was removed can be matched with a near copy of itself, or with a huge page that has
+nearly all of its words. REVIEWS.md has two more ways that this goes wrong today: in a large catalog of
+similar pages, and when much of a listing is spam or pictures.
 
 **The proofs stop before anything is printed.** The report and the servers' text are only tested, by
 small emulators in test/ that use Python's regular expressions. They try each pair of endings, each
@@ -198,14 +209,10 @@ These are only tested too:
 
 - Reading the listings, reading an address there or in a manual pairing, and telling when two
   spellings are the same address or the same host.
-- Reading `*` and `{n}`, which addresses a folder pairing fits, which of two comes first, and which two
-  count as a possible loop. The scripts compare those with a plain model. That no loop gets through is
-  proved.
+- Reading `*` and `{n}`, which addresses a folder pairing fits, which of two pairings comes first, and
+  which two are refused as a possible loop. The scripts compare those with a plain model. That no loop
+  gets through is proved.
 - That a comment among the manual pairings doesn't change which spellings the servers' rules accept.
-- Finding a page's candidates, working out their points and the tests for lookalikes and names, and
-  carrying those to the page's verdict. So it isn't proved that a page with a good successor is
-  matched at all. A page that was removed can still be matched with a near copy of itself, or with a
-  huge page that has nearly all of its words.
 - That the list is short, that a folder with a majority gets its rule if that saves a line, and that a
   rule that the program finds does to an unlisted address what "What the rules mean" says.
 
