@@ -774,3 +774,70 @@ test "the same old address with gone and with - is refused" with scenarios {
       == refused(1, "manual.txt, line 4: an earlier line pairs /sale/*/ differently")
   })
 }
+
+// Returns nginx's rules after their heading, and then the summary.
+fn nginx_for(old_sheet: Str, new_sheet: Str, manual_lines: Str = "") -> List<Text> {
+  expect run_on(old_sheet, new_sheet, manual_lines).exit_code == 0
+  run = run_command("old.csv new.csv -m manual.txt -f nginx")
+  (run.stdout.lines()[1..] + run.stderr.lines()).map(line => copy line)
+}
+
+test "posts go to their new pages, and not to the pictures that are named after them"
+    with scenarios {
+  old_sheet = """
+    address,title
+    /blog/brewing-sencha.html,Brewing sencha
+    /blog/seasoning-kettles.html,Seasoning kettles
+    /blog/storing-oolong.html,Storing oolong
+    """
+
+  new_sheet = """
+    address,title,text
+    /journal/brewing-sencha/,Brewing sencha,Let boiled water cool for five minutes and pour it gently over two spoons of leaves. Wait sixty seconds before serving.
+    /journal/seasoning-kettles/,Seasoning kettles,Simmer spent leaves in cast iron until a dark film forms inside. Dry the pot on low heat after every use.
+    /journal/storing-oolong/,Storing oolong,Keep an airtight tin away from sunlight and strong smells. Roasted kinds last several years but greener ones fade by spring.
+    /uploads/brewing-sencha.jpg,,
+    /uploads/seasoning-kettles.PNG,,
+    /uploads/storing-oolong.pdf,,
+    """
+
+  stdout = """
+    3 old pages: 0 at the same address, 3 redirected by 1 rule, 0 unmatched.
+
+    Rules (the first that fits applies):
+      /blog/*.html  -> /journal/*/
+
+    """
+
+  with_example(() => {
+    expect run_on(old_sheet, new_sheet) == CommandResult { stdout }
+  })
+}
+
+test "a page only goes to a file without text by hand, but a file may go to either" with scenarios {
+  old_sheet = """
+    address
+    /blog/bamboo-matcha-whisk.html
+    /img/blue-glazed-teapot.jpg
+    /files/wholesale-price-list.pdf
+    /terms.html
+    """
+
+  new_sheet = """
+    address
+    /
+    /uploads/bamboo-matcha-whisk.jpg
+    /uploads/blue-glazed-teapot.jpg
+    /wholesale-price-list/
+    /uploads/conditions.pdf
+    """
+
+  with_example(() => {
+    expect nginx_for(old_sheet, new_sheet, "/terms.html /uploads/conditions.pdf\n") == [
+      `if ($request_uri ~ "^/files/wholesale-price-list\.pdf(?:\?\S*)?$") { return 301 "/wholesale-price-list/$is_args$args"; }`,
+      `if ($request_uri ~ "^/img/blue-glazed-teapot\.jpg(?:\?\S*)?$") { return 301 "/uploads/blue-glazed-teapot.jpg$is_args$args"; }`,
+      `if ($request_uri ~ "^/terms\.html(?:\?\S*)?$") { return 301 "/uploads/conditions.pdf$is_args$args"; }`,
+      "4 old pages: 0 at the same address, 3 redirected by 3 rules, 1 unmatched.",
+    ]
+  })
+}
