@@ -60,6 +60,27 @@ pub fn Address.split_ending(self) -> (Str, Str) {
   (@path[..at], @path[at..])
 }
 
+// An ending of letters and digits, in lower case and without its dot. That of /v1.2 has no letter,
+// and is only part of a name.
+pub fn Address.extension(self) -> Text? {
+  claim if @path.ends_with("/") { result is none }
+
+  name = try @split_ending().1.strip_prefix(".")
+  is_extension = name.bytes.any(byte => byte.is_letter())
+    and name.bytes.all(byte => byte.is_letter() or byte.is_digit())
+  if is_extension { name.lower_ascii() } else { none }
+}
+
+// Tells a picture, a PDF or the like from a page. Files have too many extensions to list.
+pub fn Address.is_file(self) -> Bool {
+  @extension() is some(name) and not page_extensions.has(name)
+}
+
+const page_extensions: List<Text> = [
+  "html", "htm", "shtml", "shtm", "xhtml", "phtml", "php", "php3", "php4", "php5", "asp", "aspx",
+  "jsp", "jspx", "jsf", "cfm", "cfml", "cgi", "pl", "do", "action",
+]
+
 // Reads a whole http or https address, or a path that begins with one slash. After two, the first
 // name could be meant as a host or as a folder.
 pub fn read(text: Str) -> Location? {

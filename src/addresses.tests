@@ -68,3 +68,21 @@ test ending {
   "/v1.2/notes"      => ""
   "/v1.2.html?a=b.c" => ".html"
 }
+
+fn is_a_file(text: Str) -> Bool? { read(text)?.address.is_file() }
+
+test is_a_file {
+  "/a.jpg"             => true
+  "/a.PDF?page=2"      => true
+  "/a.tar.gz"          => true
+  "/a.7z"              => true
+  "/a.woff2"           => true
+  "/a"                 => false
+  "/a."                => false
+  "/a.jpg/"            => false
+  "/a.HTML"            => false
+  "/a.Aspx"            => false
+  "/get.php?f=a.pdf"   => false
+  "/notes/v1.2"        => false
+  "/st.ives-lifeboats" => false
+}

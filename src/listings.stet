@@ -38,6 +38,11 @@ data Draft { title: Text = "", text: Text = "", links: List<Text> = [], visits: 
 // An address that isn't listed has no recorded visits.
 pub fn Site.visits(self, address: Address) -> Visits { @pages.get(address)?.visits else 0 }
 
+// Whether this is a file, such as a picture, that's listed without text.
+pub fn is_bare_file(address: Address, page: Page) -> Bool {
+  address.is_file() and page.text.is_blank()
+}
+
 // Reads JSON Lines, with an object for each page.
 pub fn read(listing: Str) -> Site {
   var builder = Builder.new()

@@ -37,6 +37,17 @@ pub fn Plan.new(old_site: Site, new_site: Site, pairings: manual.Pairings) -> Pl
     }
   }
 
+  // Nobody who asks for an old page gets a file without text, unless a manual pairing fits it.
+  claim every address, _ in result.verdicts {
+    if result.rules.outcome_of(address) is :go(target)
+        and new_site.pages.get(target) is some(page)
+        and listings.is_bare_file(target, page) {
+      address.is_file()
+        or pairings.pages.has(address)
+        or folders.first_fit(pairings.folders, address.path) is not none
+    }
+  }
+
   // Manual pairings always win.
   claim every address, choice in pairings.pages { result.rules.outcome_of(address) == choice }
 
