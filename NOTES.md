@@ -4,6 +4,9 @@
 - What should `/shop/ gone` do if /shop/ is in the new listing? A 410 would break rule 2, and ignoring
   the line would break rule 4. For now it's refused, as a redirect from there is, though `/shop/ -` is
   accepted.
+- Should rule 14 cover pages that aren't in the old listing? If you pair several pages of a folder with
+  files, the program may write those pairs as one prefix rule, which also fits pages that nobody listed.
+  For now it may, as with any other pairs.
 
 ## Rules that must always hold
 1. Every matched old address reaches its chosen page in one step.
@@ -23,6 +26,7 @@
 11. A page that's "gone by hand" gets a 410, in the report and on both servers.
 12. Nothing gets a 410 unless a `gone` line fits it.
 13. Changing `-` to `gone` never changes where anyone is redirected.
+14. No page goes to a file without text unless I paired them.
 
 ## Other rules
 - Two addresses are the same if they differ only in scheme, host, port, fragment, dot segments or

@@ -143,6 +143,15 @@ neighbors' successors are tried too. The best one is convincing if:
 Several old pages may have the same successor. An index file, such as `/shop/index.html`, goes to its
 folder if that still exists.
 
+**A file that's listed without text,** such as a picture, is no candidate for a page, though you may pair
+them by hand. An old file may go to a file or a page. An address is a file if its path ends in a dot and
+then only letters and digits, with at least one letter, unless that ending is one of these, in any case:
+
+    .html .htm .shtml .shtm .xhtml .phtml .php .php3 .php4 .php5
+    .asp .aspx .jsp .jspx .jsf .cfm .cfml .cgi .pl .do .action
+
+So `/v1.2` and `/get.php?file=a.pdf` are pages, but `/team/ann.lee` is taken for a file.
+
 ## What the rules mean
 
 The first rule that fits applies. `*` stands for one or more names, up to the address's ending, which
@@ -181,6 +190,8 @@ the program accepts, whenever a run finishes:
 - If the old listing names a host, no pairing comes from a line whose old address names another.
 - An old page that you didn't pair by hand is redirected only if it's an index file whose folder still
   exists, or its best candidate is convincing, as "How pages are paired" defines that.
+- No page in the old listing goes to a file that's listed without text, unless a manual pairing fits it.
+  Telling files from pages is only tested.
 - The list of unmatched pages has each of them once and no other page, with the visits that the
   listing gave it, the most visited first.
 

@@ -40,7 +40,7 @@ pub fn Site.visits(self, address: Address) -> Visits { @pages.get(address)?.visi
 
 // Whether this is a file, such as a picture, that's listed without text.
 pub fn is_bare_file(address: Address, page: Page) -> Bool {
-  address.is_file() and page.text.is_blank()
+  page.text.is_blank() and address.is_file()
 }
 
 // Reads JSON Lines, with an object for each page.

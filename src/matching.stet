@@ -68,6 +68,12 @@ pub fn Guess.doubt(self) -> Doubt? {
   none
 }
 
+// Whether a guess may send the address there. Only an old file may go to a file without text.
+pub fn may_follow(address: Address, target: Address, new_site: Site) -> Bool {
+  new_site.pages.get(target) is some(page)
+    and (not listings.is_bare_file(target, page) or address.is_file())
+}
+
 // Has an entry for each old page that shares any distinctive wording with a new one. `settled` has
 // the old addresses whose successor, or lack of one, doesn't depend on a guess.
 pub fn guesses(
@@ -75,7 +81,7 @@ pub fn guesses(
   new_site: Site,
   settled: Map<Address, Address?>,
 ) -> Map<Address, Guess> {
-  claim every _, guess in result { new_site.pages.has(guess.target) }
+  claim every address, guess in result { may_follow(address, guess.target, new_site) }
 
   indexes = Indexes {
     bodies: wording.Index(old_site, new_site, body_of),
@@ -84,7 +90,10 @@ pub fn guesses(
     last_names: wording.Index(old_site, new_site, (address, _) => last_name_of(address)),
   }
 
-  var shortlists = parallel.filled_by(old_site.pages.size, page => indexes.shortlist(page))
+  var shortlists = parallel.filled_by(old_site.pages.size, page => {
+    indexes.shortlist(page, with_bare_files: old_site.pages.key_at(page).is_file())
+  })
+
   crowded = shortlists.map(candidates => is_crowded(candidates))
 
   graphs = neighbors.Graphs(old_site, new_site)
@@ -149,8 +158,9 @@ fn Indexes.is_misnamed(self, old_site: Site, old_page: Int, new_page: Int) -> Bo
     or @last_names.is_nested(old_page, new_page))
 }
 
-fn Indexes.shortlist(self, old_page: Int) -> List<Candidate> {
-  var pages = @bodies.search(old_page, shortlist_size) + @names.search(old_page, shortlist_size)
+fn Indexes.shortlist(self, old_page: Int, with_bare_files: Bool) -> List<Candidate> {
+  var pages = @bodies.search(old_page, shortlist_size, with_bare_files)
+    + @names.search(old_page, shortlist_size, with_bare_files)
   pages.sort()
   pages.dedup()
   pages.map(page => @candidate(old_page, page))
@@ -201,10 +211,23 @@ fn choose(
   old_site: Site,
   new_site: Site,
 ) -> Map<Address, Guess> {
-  claim every _, guess in result { new_site.pages.has(guess.target) }
+  claim every address, guess in result { may_follow(address, guess.target, new_site) }
 
   var claimants = Map<Int, List<Claimant>>()
-  for page, candidates in shortlists {
+  for page, shortlist in shortlists {
+    invariant every target, group in claimants {
+      every claimant in group {
+        old_site.pages.keys().get(claimant.page) is some(source)
+          and new_site.pages.keys().get(target) is some(successor)
+          and may_follow(source, successor, new_site)
+      }
+    }
+
+    // A page's pictures are among its neighbors, so they may have been added to its shortlist.
+    address = old_site.pages.key_at(page)
+    candidates = shortlist.filter(
+      candidate => may_follow(address, new_site.pages.key_at(candidate.page), new_site)
+    )
     (best, runner_up) = best_of(candidates) else continue
     claimants.get_or_insert(best.page, [])
       .push(Claimant { page, evidence: best.evidence, runner_up })

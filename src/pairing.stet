@@ -57,7 +57,9 @@ pub spec fn Verdict.is_justified(
 
   match (self, @outcome()) {
     (:matched(guess), :go(target)) => {
-      guess.doubt() is none and target == guess.target and new_site.pages.has(target)
+      guess.doubt() is none
+        and target == guess.target
+        and matching.may_follow(address, target, new_site)
     }
     (:doubted(guess, _), :stay) => guess.doubt() is not none
     (:nothing_alike, :stay) => true

@@ -13,12 +13,15 @@ const search_budget = 2000
 pub type Index {
   old_pages: List<Profile>,
   new_pages: List<Profile>,
-  rarity: List<F64>,  // For each word, from 0 for the template's to 1 for one page's own.
-  postings: List<List<Posting>>,  // For each word, the new pages that have it.
+  rarity: List<F64>,         // For each word, from 0 for the template's to 1 for one page's own.
+  postings: List<Postings>,  // For each word, the new pages that have it.
 }
 
 // A page's distinctive words, in order. The squares of their weights add up to 1.
 type Profile = List<Term>
+
+// Files without text are kept apart, so that they can't crowd a page's successor out of a search.
+data Postings { pages: List<Posting> = [], bare_files: List<Posting> = [] }
 
 data Term { word: Int, weight: F64 }
 data Posting { page: Int, weight: F64 }
@@ -39,10 +42,13 @@ pub fn Index.new(old_site: Site, new_site: Site, text_of: fn(Address, Page) -> T
 
   old_pages = parallel.map(old_tallies, tallies => profile(tallies, rarity))
   new_pages = parallel.map(new_tallies, tallies => profile(tallies, rarity))
-  var postings = List.filled(vocabulary.size, List<Posting>())
+  var postings = List.filled(vocabulary.size, Postings {})
   for page, terms in new_pages {
+    is_bare_file = listings.is_bare_file(new_site.pages.key_at(page), new_site.pages.value_at(page))
     for term in terms {
-      postings[term.word].push(Posting { page, weight: term.weight })
+      edit both = postings[term.word]
+      edit list = if is_bare_file { both.bare_files } else { both.pages }
+      list.push(Posting { page, weight: term.weight })
     }
   }
 
@@ -87,19 +93,29 @@ fn profile(tallies: [Tally], rarity: [F64]) -> Profile {
 }
 
 // Returns at most `count` new pages that share the most of this old page's rarest words.
-pub fn Index.search(self, old_page: Int, count: Size) -> List<Int> {
+pub fn Index.search(self, old_page: Int, count: Size, with_bare_files: Bool = false) -> List<Int> {
   var overlaps = Map<Int, F64>(), budget = search_budget
-  for term in @old_pages[old_page].sorted_by(term => @postings[term.word].size) {
-    budget -= @postings[term.word].size
+  for term in @old_pages[old_page].sorted_by(term => @postings[term.word].size(with_bare_files)) {
+    postings = @postings[term.word]
+    budget -= postings.size(with_bare_files)
     if budget < 0 { break }
-    for posting in @postings[term.word] {
-      overlaps.get_or_insert(posting.page, 0.0) += term.weight * (term.weight + posting.weight)
-    }
+    add_overlaps(edit overlaps, term, postings.pages)
+    if with_bare_files { add_overlaps(edit overlaps, term, postings.bare_files) }
   }
 
   var ranked = overlaps.into_list()
   ranked.sort_by(((page, overlap)) => (-overlap, page))
   ranked.first_items(count).map(((page, _)) => page)
+}
+
+fn Postings.size(self, with_bare_files: Bool) -> Int {
+  @pages.size + if with_bare_files { @bare_files.size } else { 0 }
+}
+
+fn add_overlaps(edit overlaps: Map<Int, F64>, term: Term, postings: [Posting]) {
+  for posting in postings {
+    overlaps.get_or_insert(posting.page, 0.0) += term.weight * (term.weight + posting.weight)
+  }
 }
 
 // Returns a number from 0 to 1. Half of it is how alike the pages are as wholes. The other half is
