@@ -841,3 +841,66 @@ test "a page only goes to a file without text by hand, but a file may go to eith
     ]
   })
 }
+
+test "spam that's gone doesn't get removed pages matched on their footer" with scenarios {
+  count = each(40, 300)
+  footer = "Quay Tea Limited, 14 Harbour Road, Falmouth, Cornwall. Telephone 01326 555012. "
+    + "Open Monday to Saturday, nine until five."
+  old_sheet = """
+    address,title,text
+    /lapsang.html,Lapsang,"Smoked over pinewood fires. {footer}"
+    /sencha.html,Sencha,"Steamed green needles from Shizuoka. {footer}"
+    /kettle.html,Kettle,"Cast iron with enamel lining. {footer}"
+    /whisk.html,Whisk,"Bamboo prongs for frothing matcha. {footer}"
+    /vacancy.html,Vacancy,"Weekend barista wanted. {footer}"
+    {List.filled_by(count, n => "/pills/p{n}/,Pills,Cheap tablets {n}").join("\n")}
+    """
+
+  new_sheet = """
+    address,title,text
+    /shop/lapsang/,Lapsang,Smoked over pinewood fires.
+    /shop/sencha/,Sencha,Steamed green needles from Shizuoka.
+    /shop/kettle/,Kettle,Cast iron with enamel lining.
+    /contact/,Contact,"{footer}"
+    """
+
+  with_example(() => {
+    expect nginx_for(old_sheet, new_sheet, "/pills/*/ gone\n") == [
+      `if ($request_uri ~ "^/kettle\.html(?:\?\S*)?$") { return 301 "/shop/kettle/$is_args$args"; }`,
+      `if ($request_uri ~ "^/lapsang\.html(?:\?\S*)?$") { return 301 "/shop/lapsang/$is_args$args"; }`,
+      `if ($request_uri ~ "^/sencha\.html(?:\?\S*)?$") { return 301 "/shop/sencha/$is_args$args"; }`,
+      `if ($request_uri ~ "^/pills/((?:[^/?\s\x5c]+/)*[^/?\s\x5c]+)/(?:\?\S*)?$") { return 410; }`,
+      "{count + 5} old pages: 0 at the same address, 3 redirected by 4 rules, {count + 2} unmatched.",
+    ]
+  })
+}
+
+test "pictures don't get a removed page matched on the site's name" with scenarios {
+  pictures = List.filled_by(30, n => "/img/p{n}.jpg,").join("\n")
+  old_sheet = """
+    address,title
+    /,"Quay Tea Company, Falmouth"
+    /p/lapsang.html,"Lapsang | Quay Tea Company, Falmouth"
+    /p/sencha.html,"Sencha | Quay Tea Company, Falmouth"
+    /p/kettle.html,"Kettle | Quay Tea Company, Falmouth"
+    /p/whisk.html,"Whisk | Quay Tea Company, Falmouth"
+    {pictures}
+    """
+
+  new_sheet = """
+    address,title
+    /,"Quay Tea Company, Falmouth"
+    /shop/lapsang/,"Lapsang | Quay Tea Company, Falmouth"
+    /shop/sencha/,"Sencha | Quay Tea Company, Falmouth"
+    /shop/kettle/,"Kettle | Quay Tea Company, Falmouth"
+    {pictures}
+    """
+
+  with_example(() => {
+    expect nginx_for(old_sheet, new_sheet) == [
+      `if ($request_uri ~ "^/p/whisk\.html(?:\?\S*)?$") { break; }`,
+      `if ($request_uri ~ "^/p/((?:[^/?\s\x5c]+/)*[^/?\s\x5c]+)\.html(?:\?\S*)?$") { return 301 "/shop/$1/$is_args$args"; }`,
+      "35 old pages: 31 at the same address, 3 redirected by 2 rules, 1 unmatched.",
+    ]
+  })
+}
