@@ -27,6 +27,8 @@
 12. Nothing gets a 410 unless a `gone` line fits it.
 13. Changing `-` to `gone` never changes where anyone is redirected.
 14. No page goes to a file without text unless I paired them.
+15. A template stays a template, however many rows I add that are files without text, have neither
+    title nor text, or are marked `gone` or `-`.
 
 ## Other rules
 - Two addresses are the same if they differ only in scheme, host, port, fragment, dot segments or
@@ -41,13 +43,15 @@
   that names a host counts only if the listing's own addresses name the same one.
 - A page that's listed twice is one page, with its visits added up, all of its links, and the longer
   title and text.
-- Words are compared without case, accents or a final s. A word on at least three pages and four
-  fifths of either site belongs to its template, and is ignored.
+- Words are compared without case, accents or a final s.
+- Pages that are marked `gone` or `-` help to make up the three pages that a template needs, so marking
+  a small site's removed pages doesn't undo its template. An address on the new site is never marked.
 - An old address that exists on the new site is never redirected, even if its wording moved elsewhere.
 - An index file, such as /shop/index.html, is paired with its folder if that's on the new site,
   whatever its wording. Only a manual pairing, for it or for a folder, comes before that.
 - A manual pairing may start from an address that the old listing lacks.
-- Links to a page that four fifths of a site links to are its menu, and make no neighbors.
+- Links to a page that four fifths of a site links to, counted as for a template, are its menu, and make
+  no neighbors.
 - A rule without a query matches its path with any query, and carries that along unless the new
   address has its own, or the rule is a folder pairing to one page. A rule with a query also matches
   when more parameters follow, and drops them.

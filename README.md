@@ -152,6 +152,13 @@ then only letters and digits, with at least one letter, unless that ending is on
 
 So `/v1.2` and `/get.php?file=a.pdf` are pages, but `/team/ann.lee` is taken for a file.
 
+**A site's template is ignored.** That's each word on at least three pages and four fifths of either site.
+Rows that are marked `gone` or `-`, files without text, and rows with neither title nor text don't count
+toward that share, or toward how rare a page's words are. Those bare rows do count for each other's
+names, so in a listing of only addresses, every unmarked page counts. **Unmarked spam with a title or text
+can't be told from a page.** If it's over a fifth of the listing, it can hide the template and get pages
+matched on their footer, so mark it before you trust the pairs.
+
 ## What the rules mean
 
 The first rule that fits applies. `*` stands for one or more names, up to the address's ending, which

@@ -1,6 +1,7 @@
 // Finds the likeliest successor of each old page, and judges whether it's convincing.
 import parallel
 import ./addresses { Address }
+import ./census { Census }
 import ./listings { Page, Site }
 import ./neighbors
 import ./wording
@@ -75,7 +76,8 @@ pub fn may_follow(address: Address, target: Address, new_site: Site) -> Bool {
 }
 
 // Has an entry for each old page that shares any distinctive wording with a new one. `settled` has
-// the old addresses whose successor, or lack of one, doesn't depend on a guess.
+// the old addresses whose successor, or lack of one, doesn't depend on a guess. Those that lack one
+// are marked `gone` or `-`.
 pub fn guesses(
   old_site: Site,
   new_site: Site,
@@ -83,11 +85,13 @@ pub fn guesses(
 ) -> Map<Address, Guess> {
   claim every address, guess in result { may_follow(address, guess.target, new_site) }
 
+  old_rows = Census(old_site, address => settled.get(address) is some(none))
+  new_rows = Census(new_site, _ => false)
   indexes = Indexes {
-    bodies: wording.Index(old_site, new_site, body_of),
-    names: wording.Index(old_site, new_site, name_of),
-    titles: wording.Index(old_site, new_site, (_, page) => page.title),
-    last_names: wording.Index(old_site, new_site, (address, _) => last_name_of(address)),
+    bodies: wording.Index(old_rows, new_rows, body_of),
+    names: wording.Index(old_rows, new_rows, name_of),
+    titles: wording.Index(old_rows, new_rows, (_, page) => page.title),
+    last_names: wording.Index(old_rows, new_rows, (address, _) => last_name_of(address)),
   }
 
   var shortlists = parallel.filled_by(old_site.pages.size, page => {
@@ -96,7 +100,7 @@ pub fn guesses(
 
   crowded = shortlists.map(candidates => is_crowded(candidates))
 
-  graphs = neighbors.Graphs(old_site, new_site)
+  graphs = neighbors.Graphs(old_rows, new_rows)
   var found = choose(shortlists, indexes, old_site, new_site)
   for _ in 0..neighbor_rounds {
     comparison = graphs.compare(old_site.pages.map((address, _) => {

@@ -1,8 +1,7 @@
 // Measures whether two pages sit among the same neighbors. A page's neighbors are the pages that it
 // links to and those that link to it. Pages are named by their positions in their sites.
 import parallel
-import ./listings { Site }
-import ./wording
+import ./census { Census, Kind }
 
 // Keeps one busy neighbor, such as a list of a hundred posts, from counting as a perfect fit.
 const background_weight = 0.1
@@ -25,33 +24,43 @@ pub type Comparison {
   new_weights: List<F64>,  // The weight of all of each new page's neighbors.
 }
 
-pub fn Graphs.new(old_site: Site, new_site: Site) -> Graphs {
-  Graphs { old_neighbors: neighbors_in(old_site), new_neighbors: neighbors_in(new_site) }
+pub fn Graphs.new(old_rows: Census, new_rows: Census) -> Graphs {
+  Graphs { old_neighbors: neighbors_in(old_rows), new_neighbors: neighbors_in(new_rows) }
 }
 
 // Links to a page in the menu are left out, since nearly every page has them.
-fn neighbors_in(site: Site) -> List<List<Int>> {
-  page_count = site.pages.size
-  var links_to = List.filled(page_count, 0)
-  for _, page in site.pages {
-    for target in page.links { links_to[target] += 1 }
-  }
-
-  var neighbors = List.filled(page_count, List<Int>())
-  for source in 0..page_count {
-    for target in site.pages.value_at(source).links {
-      if wording.is_template(links_to[target], page_count - 1) { continue }
+fn neighbors_in(rows: Census) -> List<List<Int>> {
+  pages = rows.site.pages
+  menu = menu_of(rows)
+  var neighbors = List.filled(pages.size, List<Int>())
+  for source in 0..pages.size {
+    for target in pages.value_at(source).links {
+      if menu.has(target) { continue }
       neighbors[source].push(target)
       neighbors[target].push(source)
     }
   }
 
-  for edit pages in neighbors {
-    pages.sort()
-    pages.dedup()
+  for edit list in neighbors {
+    list.sort()
+    list.dedup()
   }
 
   neighbors
+}
+
+fn menu_of(rows: Census) -> Set<Int> {
+  pages = rows.site.pages
+  var menu = Set<Int>()
+  for kind in Kind.all {
+    page_count = rows.size(kind)
+    for target, links in rows.spreads(kind, pages.size, page => pages.value_at(page).links) {
+      other_count = if rows.is_counted(target, kind) { page_count - 1 } else { page_count }
+      if links.is_template(other_count) { menu.add(target) }
+    }
+  }
+
+  menu
 }
 
 // `successors` has the new page, if any, that each old page is paired with.

@@ -2,7 +2,8 @@
 // positions in their sites.
 import parallel
 import ./addresses { Address }
-import ./listings { Page, Site }
+import ./census { Census, Kind, Spread }
+import ./listings { Page }
 import ./words
 
 // A search stops before it has looked at more pages than this. Its rarest words come first, and
@@ -13,7 +14,10 @@ const search_budget = 2000
 pub type Index {
   old_pages: List<Profile>,
   new_pages: List<Profile>,
-  rarity: List<F64>,         // For each word, from 0 for the template's to 1 for one page's own.
+  old_kinds: List<Kind>,
+
+  // For each kind of row and each word, from 0 for the template's to 1 for one page's own.
+  rarity: List<List<F64>>,
   postings: List<Postings>,  // For each word, the new pages that have it.
 }
 
@@ -28,7 +32,9 @@ data Posting { page: Int, weight: F64 }
 data Tally { word: Int, count: Int }
 
 // `text_of` chooses the part of a page to compare.
-pub fn Index.new(old_site: Site, new_site: Site, text_of: fn(Address, Page) -> Text) -> Index {
+pub fn Index.new(old_rows: Census, new_rows: Census, text_of: fn(Address, Page) -> Text) -> Index {
+  old_site = old_rows.site
+  new_site = new_rows.site
   var vocabulary = Map<Text, ()>()
   old_tallies =
     old_site.pages.map((address, page) => tally(text_of(address, page), edit vocabulary))
@@ -36,12 +42,12 @@ pub fn Index.new(old_site: Site, new_site: Site, text_of: fn(Address, Page) -> T
     new_site.pages.map((address, page) => tally(text_of(address, page), edit vocabulary))
 
   // Each site has a template of its own, so a word has to be rare on both to count.
-  old_rarity = rarities(old_tallies, vocabulary.size)
-  new_rarity = rarities(new_tallies, vocabulary.size)
-  rarity = List.filled_by(vocabulary.size, word => min(old_rarity[word], new_rarity[word]))
+  old_rarity = rarities(old_rows, old_tallies, vocabulary.size)
+  new_rarity = rarities(new_rows, new_tallies, vocabulary.size)
+  rarity = Kind.all.map(kind => lesser(old_rarity[Int(kind)], new_rarity[Int(kind)]))
 
-  old_pages = parallel.map(old_tallies, tallies => profile(tallies, rarity))
-  new_pages = parallel.map(new_tallies, tallies => profile(tallies, rarity))
+  old_pages = profiles(old_rows, old_tallies, rarity)
+  new_pages = profiles(new_rows, new_tallies, rarity)
   var postings = List.filled(vocabulary.size, Postings {})
   for page, terms in new_pages {
     is_bare_file = listings.is_bare_file(new_site.pages.key_at(page), new_site.pages.value_at(page))
@@ -52,7 +58,7 @@ pub fn Index.new(old_site: Site, new_site: Site, text_of: fn(Address, Page) -> T
     }
   }
 
-  Index { old_pages, new_pages, rarity, postings }
+  Index { old_pages, new_pages, old_kinds: old_rows.kinds, rarity, postings }
 }
 
 fn tally(text: Str, edit vocabulary: Map<Text, ()>) -> List<Tally> {
@@ -61,24 +67,32 @@ fn tally(text: Str, edit vocabulary: Map<Text, ()>) -> List<Tally> {
   ids.chunks_by(id => id).map(run => Tally { word: run[0], count: run.size })
 }
 
-// Whether something that's on this many of a site's pages is part of its header, menu or footer.
-pub fn is_template(pages_with_it: Int, page_count: Int) -> Bool {
-  pages_with_it >= 3 and pages_with_it * 5 >= page_count * 4
-}
-
-fn rarities(pages: [List<Tally>], word_count: Int) -> List<F64> {
-  var page_counts = List.filled(word_count, 0)
-  for tallies in pages {
-    for entry in tallies { page_counts[entry.word] += 1 }
+// Returns each word's rarity among each kind of row. A word is never rarer among a later kind, so
+// a template stays one.
+fn rarities(census: Census, pages: [List<Tally>], word_count: Size) -> List<List<F64>> {
+  var found = List<List<F64>>()
+  for kind in Kind.all {
+    page_count = census.size(kind)
+    own = census
+      .spreads(kind, word_count, page => pages[page].map(entry => entry.word))
+      .map(spread => rarity_of(spread, page_count))
+    found.push(if found.last() is some(earlier) { lesser(earlier, own) } else { own })
   }
 
-  page_counts.map(count => if count <= 1 {
-    1.0
-  } else if is_template(count, pages.size) {
-    0.0
-  } else {
-    1.0 - F64(count).ln() / F64(pages.size + 1).ln()
-  })
+  found
+}
+
+fn rarity_of(spread: Spread, page_count: Int) -> F64 {
+  if spread.is_template(page_count) { return 0.0 }
+  if spread.count <= 1 { 1.0 } else { 1.0 - F64(spread.count).ln() / F64(page_count + 1).ln() }
+}
+
+fn lesser(first: [F64], second: [F64]) -> List<F64> {
+  List.filled_by(first.size, word => min(first[word], second[word]))
+}
+
+fn profiles(census: Census, pages: [List<Tally>], rarity: [List<F64>]) -> List<Profile> {
+  parallel.filled_by(pages.size, page => profile(pages[page], rarity[Int(census.kinds[page])]))
 }
 
 fn profile(tallies: [Tally], rarity: [F64]) -> Profile {
@@ -122,13 +136,14 @@ fn add_overlaps(edit overlaps: Map<Int, F64>, term: Term, postings: [Posting]) {
 // how much of the old page is in the new one, which stays high when several pages were merged.
 pub fn Index.similarity(self, old_page: Int, new_page: Int) -> F64 {
   new_terms = @new_pages[new_page]
+  rarity = @rarity[Int(@old_kinds[old_page])]
   var alike = 0.0, contained = 0.0, shared_words = 0.0, at = 0
   for term in @old_pages[old_page] {
     at += new_terms[at..].partition_point(other => other.word < term.word)
     if at == new_terms.size or new_terms[at].word != term.word { continue }
     alike += term.weight * new_terms[at].weight
     contained += term.weight * term.weight
-    shared_words += @rarity[term.word] * @rarity[term.word]
+    shared_words += rarity[term.word] * rarity[term.word]
   }
 
   // A long page can contain a word or two by chance.

@@ -1,8 +1,10 @@
+import ./listings { Site }
 import ./samples { page, site }
 
 // Compares sites whose pages have these texts, and are in this order.
 fn index_of(old_texts: [Str], new_texts: [Str]) -> Index {
-  Index(site_of(old_texts), site_of(new_texts), (_, page) => page.text)
+  (old_site, new_site) = (site_of(old_texts), site_of(new_texts))
+  Index(Census(old_site, _ => false), Census(new_site, _ => false), (_, page) => page.text)
 }
 
 fn site_of(texts: [Str]) -> Site {
@@ -40,11 +42,4 @@ test "one word in a long page counts for little" {
 test "similarity is from 0 to 1" (first: Text, second: Text, third: Text) {
   index = index_of([first, second], [third, first])
   expect 0.0 <= index.similarity(each(0, 1), each(0, 1)) <= 1.0
-}
-
-test is_template {
-  4, 5    => true
-  79, 100 => false
-  3, 3    => true
-  2, 2    => false
 }
