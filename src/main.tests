@@ -904,3 +904,46 @@ test "pictures don't get a removed page matched on the site's name" with scenari
     ]
   })
 }
+
+test "products that differ only in color go to their copies, whatever each site's footer"
+    with scenarios {
+  blurbs = [
+    (
+      "teapot",
+      "Thrown by hand from Cornish stoneware clay, fired twice, then dipped in our own ash glaze. Holds one litre, enough to fill four large mugs. Its wide spout never drips, its lid locks while you pour, and a removable steel basket gives loose leaves room to open. Safe for dishwashers though best rinsed gently. Every piece differs slightly, bears the maker's stamp underneath, and comes packed with straw inside a recycled box.",
+    ),
+    (
+      "apron",
+      "Cut out of heavy organic canvas woven near Bradford, washed until soft, sewn using waxed linen thread. Crossed straps spread weight over both shoulders, so nothing pulls on your neck during long shifts. Three deep pockets take pens, thermometer or phone; brass rivets strengthen each corner. Launder cool, hang outside, expect some fading as years pass. We mend tears free, whenever they happen, if posted back to us.",
+    ),
+    (
+      "caddy",
+      "Pressed tinplate with an inner seal that shuts out damp, light and kitchen smells. Stores two hundred grams, stacks neatly on narrow shelves, wipes clean, and has a slot for your own label.",
+    ),
+    (
+      "tray",
+      "Steam bent birch veneer under a tough matt lacquer, which shrugs off hot pots and spills. Raised edges stop cups sliding, cork feet protect tables, and it carries breakfast upstairs for two.",
+    ),
+  ]
+
+  var old_sheet = "address,title,text\n", new_sheet = "address,title,text\n"
+  for (product, blurb) in blurbs {
+    for color in ["Red", "Blue"] {
+      name = "{product}-{color.lower_ascii()}"
+      old_sheet += "/p/{name}.html,{color} {product},\"{blurb} Telephone Falmouth 555012.\"\n"
+      new_sheet += "/shop/{name}/,{color} {product},\"{blurb} Subscribe today.\"\n"
+    }
+  }
+
+  stdout = """
+    8 old pages: 0 at the same address, 8 redirected by 1 rule, 0 unmatched.
+
+    Rules (the first that fits applies):
+      /p/*.html  -> /shop/*/
+
+    """
+
+  with_example(() => {
+    expect run_on(old_sheet, new_sheet) == CommandResult { stdout }
+  })
+}

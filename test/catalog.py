@@ -1,0 +1,38 @@
+#!/usr/bin/env python3
+"""Runs the built program, $PROGRAM, on a shop whose every word is on a tenth of its pages.
+
+An argument sets how many features a product has. Each has ten choices.
+"""
+import itertools
+import json
+import os
+import subprocess
+import sys
+
+FEATURES = ["make", "part", "year", "trim", "size"][: int(sys.argv[1]) if len(sys.argv) > 1 else 4]
+PRODUCTS = [
+    "-".join(f"{feature}{n}" for feature, n in zip(FEATURES, digits))
+    for digits in itertools.product(range(10), repeat=len(FEATURES))
+]
+
+
+def page(form, product, footer=""):
+    words = product.split("-")
+    text = " ".join(f"{word} {word}a {word}b {word}c." for word in words)
+    return {"address": form % product, "title": " ".join(words), "text": f"{text} {footer}"}
+
+
+def run(old, new, output_format):
+    for name, pages in [("old", old), ("new", new)]:
+        with open(name, "w") as listing:
+            listing.writelines(json.dumps(page) + "\n" for page in pages)
+    command = [os.environ["PROGRAM"], "old", "new", "--format", output_format]
+    return subprocess.run(command, check=True, stdout=subprocess.PIPE, text=True).stdout
+
+
+for old_footer, new_footer in [("", ""), ("Telephone Falmouth 555012.", "Subscribe today.")]:
+    old = [page("/parts/%s.html", product, old_footer) for product in PRODUCTS]
+    new = [page("/shop/%s/", product, new_footer) for product in PRODUCTS]
+    summary, *rest = run(old, new, "report").splitlines()
+    assert rest == ["", "Rules (the first that fits applies):", "  /parts/*.html  -> /shop/*/"], summary
+    assert summary.endswith(" 0 unmatched."), summary
