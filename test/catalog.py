@@ -3,9 +3,11 @@
 
 An argument sets how many features a product has. Each has ten choices.
 """
+import csv
 import itertools
 import json
 import os
+import random
 import subprocess
 import sys
 
@@ -36,3 +38,16 @@ for old_footer, new_footer in [("", ""), ("Telephone Falmouth 555012.", "Subscri
     summary, *rest = run(old, new, "report").splitlines()
     assert rest == ["", "Rules (the first that fits applies):", "  /parts/*.html  -> /shop/*/"], summary
     assert summary.endswith(" 0 unmatched."), summary
+
+# A product that isn't copied just once may go unmatched, but never to another product.
+rng = random.Random(1)
+new, allowed = [], {}
+for product in PRODUCTS:
+    fate = rng.choices(["copied", "edited", "doubled", "withdrawn"], [85, 5, 5, 5])[0]
+    forms = {"doubled": ["/shop/%s/", "/sale/%s/"], "withdrawn": []}.get(fate, ["/shop/%s/"])
+    new += [page(form, product, "Now in stock." if fate == "edited" else "") for form in forms]
+    allowed[f"/parts/{product}.html"] = [form % product for form in forms] + [""] * (fate != "copied")
+
+rows = list(csv.DictReader(run(old, new, "pairs").splitlines()))
+wrong = [(row["old"], row["new"]) for row in rows if row["new"] not in allowed[row["old"]]]
+assert len(rows) == len(PRODUCTS) and not wrong, (len(wrong), wrong[:5])
