@@ -29,6 +29,7 @@
 14. No page goes to a file without text unless I paired them.
 15. A template stays a template, however many rows I add that are files without text, have neither
     title nor text, or are marked `gone` or `-`.
+16. A page with text of its own goes to its one copy, however large the site.
 
 ## Other rules
 - Two addresses are the same if they differ only in scheme, host, port, fragment, dot segments or

@@ -129,10 +129,16 @@ would with `-`.
 
 ## How pages are paired
 
-A candidate gets up to 100 points for rare words in common, 30 for its title and address, and 30 for
-neighbors: pages that link to it or from it, and are themselves paired. The candidates are the ten
-best by wording and the ten best by name. If ten of those are close, the pages next to the old page's
-neighbors' successors are tried too. The best one is convincing if:
+**A page with text of its own goes to its copy,** whatever the points, if just one new page has the same
+title, text and last name. That means the same words in the same order, leaving out the template's. The
+last name is the last part of the address, with its query and without its ending. Live addresses, manual
+pairings and index files come first.
+
+Otherwise, a candidate gets up to 100 points for rare words in common, 30 for its title and address, and 30 for
+neighbors: pages that link to it or from it, and are themselves paired. The
+candidates are the best ten that a search finds by wording and by name, and the pages with the same title
+and last name, unless there are more than ten. If ten candidates are close, the pages next to the old
+page's neighbors' successors are tried too. The best one is convincing if:
 
 - it has at least 50 points, with at least 10 for wording;
 - it leads the next best by at least 8;

@@ -2,7 +2,9 @@
 import parallel
 import ./addresses { Address }
 import ./census { Census }
+import ./copies { Catalog, Templates }
 import ./listings { Page, Site }
+import ./names { last_name_of, name_of }
 import ./neighbors
 import ./wording
 
@@ -23,6 +25,7 @@ pub data Guess {
   target: Address,
   evidence: Evidence,
   runner_up: Int,  // The score of the next best candidate.
+  is_copy: Bool,   // No other new page has the old one's title, text and last name.
   is_lookalike: Bool,
   is_misnamed: Bool,  // The old page has only a name to go by, and the target has another.
 }
@@ -43,10 +46,10 @@ data Indexes {
 }
 
 // A new page that an old one might be paired with.
-data Candidate { page: Int, evidence: Evidence }
+data Candidate { page: Int, evidence: Evidence, is_copy: Bool = false }
 
 // An old page whose best candidate is a certain new one.
-data Claimant { page: Int, evidence: Evidence, runner_up: Int }
+data Claimant { page: Int, evidence: Evidence, runner_up: Int, is_copy: Bool }
 
 pub fn Evidence.score(self) -> Int { @wording + @name + @neighbors }
 
@@ -55,11 +58,14 @@ pub fn Guess.doubt(self) -> Doubt? {
   // These are the numbers that README.md promises.
   spec total = @evidence.wording + @evidence.name + @evidence.neighbors
   claim (result is none)
-    == (total >= 50
-      and @evidence.wording >= 10
-      and total - @runner_up >= 8
-      and not @is_lookalike
-      and not @is_misnamed)
+    == (@is_copy
+      or (total >= 50
+        and @evidence.wording >= 10
+        and total - @runner_up >= 8
+        and not @is_lookalike
+        and not @is_misnamed))
+
+  if @is_copy { return none }
 
   score = @evidence.score()
   if score < convincing_score or @evidence.wording < convincing_wording { return :weak }
@@ -94,10 +100,7 @@ pub fn guesses(
     last_names: wording.Index(old_rows, new_rows, (address, _) => last_name_of(address)),
   }
 
-  var shortlists = parallel.filled_by(old_site.pages.size, page => {
-    indexes.shortlist(page, with_bare_files: old_site.pages.key_at(page).is_file())
-  })
-
+  var shortlists = indexes.shortlists(old_site, new_site)
   crowded = shortlists.map(candidates => is_crowded(candidates))
 
   graphs = neighbors.Graphs(old_rows, new_rows)
@@ -136,22 +139,6 @@ fn body_of(address: Address, page: Page) -> Text {
   if page.text.is_blank() { name_of(address, page) } else { "{page.title} {page.text}" }
 }
 
-fn name_of(address: Address, page: Page) -> Text {
-  "{page.title} {readable(stem_of(address), address.params)}"
-}
-
-// The part of an address that tells it from the others in its folder.
-fn last_name_of(address: Address) -> Text {
-  readable(stem_of(address).cut_last('/').1 else "", address.params)
-}
-
-fn stem_of(address: Address) -> Str { address.split_ending().0.trim_suffix("/index") }
-
-fn readable(path: Str, params: [Text]) -> Text {
-  written = "{path} {params.join(" ")}"
-  written.percent_decode() else written  // An old site may not use UTF-8.
-}
-
 // Siblings such as report-2019.pdf and report-2024.pdf share most of their names, so a page that
 // says no more than its title has to share a whole title or last name.
 fn Indexes.is_misnamed(self, old_site: Site, old_page: Int, new_page: Int) -> Bool {
@@ -162,12 +149,32 @@ fn Indexes.is_misnamed(self, old_site: Site, old_page: Int, new_page: Int) -> Bo
     or @last_names.is_nested(old_page, new_page))
 }
 
-fn Indexes.shortlist(self, old_page: Int, with_bare_files: Bool) -> List<Candidate> {
-  var pages = @bodies.search(old_page, shortlist_size, with_bare_files)
-    + @names.search(old_page, shortlist_size, with_bare_files)
-  pages.sort()
-  pages.dedup()
-  pages.map(page => @candidate(old_page, page))
+fn Indexes.shortlists(self, old_site: Site, new_site: Site) -> List<List<Candidate>> {
+  templates = Templates {
+    title: @titles.template,
+    last_name: @last_names.template,
+    text: @bodies.template,
+  }
+
+  catalog = Catalog(new_site, templates)
+  parallel.filled_by(old_site.pages.size, old_page => {
+    address = old_site.pages.key_at(old_page)
+    listed = old_site.pages.value_at(old_page)
+    var pages = @bodies.search(old_page, shortlist_size, with_bare_files: address.is_file())
+      + @names.search(old_page, shortlist_size, with_bare_files: address.is_file())
+
+    // Without these, a page that was edited or copied twice could lose to another product.
+    namesakes = catalog.namesakes(address, listed)
+    if namesakes.size <= shortlist_size {
+      pages.extend(namesakes.filter(page => @names.similarity(old_page, page) > 0.0))
+    }
+
+    only_copy = catalog.only_copy(address, listed)
+    if only_copy is some(page) { pages.push(page) }
+    pages.sort()
+    pages.dedup()
+    pages.map(page => Candidate { ..@candidate(old_page, page), is_copy: only_copy == page })
+  })
 }
 
 fn Indexes.candidate(self, old_page: Int, page: Int) -> Candidate {
@@ -192,19 +199,21 @@ fn points(share: F64, most: Points) -> Points {
   (share * F64(most)).round().to_int(0, 100) else panic("a share is from 0 to 1")
 }
 
-// Returns the best candidate and the next best score, which is 0 if there's no other.
+// Returns the copy or else the best candidate, and the best score among the rest, or 0.
 fn best_of(candidates: [Candidate]) -> (Candidate, Int)? {
   claim (result is none) == candidates.is_empty()
 
   // A lead is never overstated, so no page is matched while another candidate fits as well.
   claim if result is some((best, runner_up)) {
     candidates.has(best)
-      and runner_up <= best.evidence.score()
+      and best.is_copy == candidates.any(candidate => candidate.is_copy)
+      and (best.is_copy or runner_up <= best.evidence.score())
       and every other in candidates { other == best or other.evidence.score() <= runner_up }
   }
 
   ranked = candidates.sorted_by(candidate => -candidate.evidence.score())
-  (try ranked.first(), ranked.get(1)?.evidence.score() else 0)
+  place = ranked.find_where(candidate => candidate.is_copy) else 0
+  (try ranked.get(place), ranked.get(if place == 0 { 1 } else { 0 })?.evidence.score() else 0)
 }
 
 // Takes each old page's best candidate. Where several choose the same new page, each is compared
@@ -234,7 +243,7 @@ fn choose(
     )
     (best, runner_up) = best_of(candidates) else continue
     claimants.get_or_insert(best.page, [])
-      .push(Claimant { page, evidence: best.evidence, runner_up })
+      .push(Claimant { page, evidence: best.evidence, runner_up, is_copy: best.is_copy })
   }
 
   var found = Map<Address, Guess>()
@@ -246,12 +255,13 @@ fn choose(
         target: new_site.pages.key_at(target),
         evidence: claimant.evidence,
         runner_up: claimant.runner_up,
+        is_copy: claimant.is_copy,
         is_lookalike: false,
         is_misnamed: indexes.is_misnamed(old_site, claimant.page, target),
       }
 
       // This is slow if a rival is long, so it's only asked where it would decide.
-      if guess.doubt() is none {
+      if guess.doubt() is none and not guess.is_copy {
         var rivals: List<Int> = [leader.page]
         if nearest.get(claimant.page) is some(rival) { rivals.push_unique(rival) }
         guess.is_lookalike = rivals.any(rival => {

@@ -52,6 +52,7 @@ test "the pairs show each kind of points in its own column" {
     target: at("/b"),
     evidence: Evidence { wording: 40, name: 20, neighbors: 10 },
     runner_up: 65,
+    is_copy: false,
     is_lookalike: false,
     is_misnamed: false,
   }

@@ -12,6 +12,7 @@ const search_budget = 2000
 
 // Holds one kind of wording, such as the titles, for every page of both sites.
 pub type Index {
+  pub readonly template: Set<Text>,  // The words that are ignored on a page with text.
   old_pages: List<Profile>,
   new_pages: List<Profile>,
   old_kinds: List<Kind>,
@@ -58,7 +59,12 @@ pub fn Index.new(old_rows: Census, new_rows: Census, text_of: fn(Address, Page) 
     }
   }
 
-  Index { old_pages, new_pages, old_kinds: old_rows.kinds, rarity, postings }
+  var template = Set<Text>()
+  for word, share in rarity[Int(Kind.worded)] {
+    if share == 0.0 { template.add(vocabulary.key_at(word)) }
+  }
+
+  Index { template, old_pages, new_pages, old_kinds: old_rows.kinds, rarity, postings }
 }
 
 fn tally(text: Str, edit vocabulary: Map<Text, ()>) -> List<Tally> {
