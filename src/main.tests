@@ -455,8 +455,8 @@ test "the first folder pairing that fits decides a page, with its query if that'
     "/2018/tea/","/journal/tea/","paired by hand","1","","","","",""
     "/2019/05/tea/","/monthly/tea/","paired by hand","2","","","","",""
     "/2019/tea/","/archive/tea/","paired by hand","3","","","","",""
+    "/2020/tea/","/journal/tea/","paired by hand","5","","","","",""
     "/2020/tea/?page=2","/journal/tea/?page=2","paired by hand","4","","","","",""
-    "/2020/tea/?utm_source=mail","/journal/tea/","paired by hand","5","","","","",""
     "/2021/drafts/tea/","","left unmatched by hand","6","","","","",""
     "/v2/tea/","","left unmatched by hand","7","","","","",""
 
@@ -945,5 +945,43 @@ test "products that differ only in color go to their copies, whatever each site'
 
   with_example(() => {
     expect run_on(old_sheet, new_sheet) == CommandResult { stdout }
+  })
+}
+
+test "a link with tracking tags is the same page as the one without, listed or not" with scenarios {
+  old_sheet = """
+    address,visits
+    /about.html,90
+    /about.html?utm_source=mail&utm_medium=email,40
+    /shop/?fbclid=Ab1,8
+    /item.php?id=1,20
+    /item.php?id=1&gclid=x7,6
+    /item.php?id=3,10
+    /item.php?id=3&utm_campaign=spring,15
+    /offer.html?msclkid=9f,18
+    """
+
+  new_sheet = "address\n/\n/story/\n/shop/\n/shop/kettle/\n"
+  lines = "/about.html /story/\n/item.php?id=1 /shop/kettle/\n/*/ gone\n"
+  stdout = """
+    5 old pages: 1 at the same address, 2 redirected by 6 rules, 2 unmatched.
+    Note: /*/ spans the whole site. Check that the new listing has every such address, even those that no page links to.
+
+    Rules (the first that fits applies):
+      /about.html     -> /story/
+      /item.php?id=1  -> /shop/kettle/
+      /shop/          no redirect: on the new site
+      /shop/kettle/   no redirect: on the new site
+      /story/         no redirect: on the new site
+      /*/             gone (by hand)
+
+    Unmatched pages, by past visits:
+      25  /item.php?id=3    nothing like it
+      18  /offer.html       nothing like it
+
+    """
+
+  with_example(() => {
+    expect run_on(old_sheet, new_sheet, lines) == CommandResult { stdout }
   })
 }
