@@ -27,8 +27,8 @@ pub data Entry is Json {
 }
 
 // Collects entries, whose links can't be looked up until all of them are known.
-pub type Builder {
-  host: Text? = none,
+pub type Listing {
+  pub readonly host: Text? = none,
   drafts: Map<Address, Draft> = Map(),
   needless_escapes: Set<u8> = Set(),
 }
@@ -44,16 +44,16 @@ pub fn is_bare_file(address: Address, page: Page) -> Bool {
 }
 
 // Reads JSON Lines, with an object for each page.
-pub fn read(listing: Str) -> Site {
-  var builder = Builder.new()
-  for index, row in listing.trim_prefix("\u{feff}").lines() {
+pub fn read(text: Str) -> Listing {
+  var listing = Listing.new()
+  for index, row in text.trim_prefix("\u{feff}").lines() {
     if row.is_blank() { continue }
     line = index + 1
     entry = json.decode<Entry>(row) catch e { fail BadLine { line, message: "{e}" } }
-    builder.add(entry, line)
+    listing.add(entry, line)
   }
 
-  builder.finish()
+  listing
 }
 
 pub fn read_location(text: Str, line: Int) -> addresses.Location {
@@ -63,10 +63,12 @@ pub fn read_location(text: Str, line: Int) -> addresses.Location {
   }
 }
 
-pub fn Builder.new() -> Builder { Builder {} }
+pub fn Listing.new() -> Listing { Listing {} }
+
+pub fn Listing.is_empty(self) -> Bool { @drafts.is_empty() }
 
 // Crawlers often list a page twice, as under http and https, so such entries are combined.
-pub fn Builder.add(edit self, entry: Entry, line: Int) {
+pub fn Listing.add(edit self, entry: Entry, line: Int) {
   location = read_location(entry.address, line)
   if location.host is some(host) {
     if @host is some(earlier) and earlier != host {
@@ -89,7 +91,7 @@ fn keep_longer(edit kept: Text, other: Str) {
   if (other.size, other) > (kept.size, kept[..]) { kept = other }
 }
 
-pub fn Builder.finish(take self) -> Site {
+pub fn Listing.finish(take self) -> Site {
   var pages = Map<Address, Page>()
   for address in @drafts.keys().sorted() {
     pages[address] = Page { title: "", text: "", links: [], visits: 0 }

@@ -5,6 +5,7 @@ test "pages come in order of address, with their links to each other" {
     \{"address": "/a", "links": ["b/", "/b/#top", "#top", "/gone", "https://other.example/c"]}
     \{"address": "/c", "title": null, "links": ["http://www.example.com/a"]}
     """)
+    .finish()
 
   expect site.pages.keys().map(address => address.text()) == ["/a", "/b/", "/c"]
   expect site.pages.values().map(page => page.links) == [[1], [], [0]]
@@ -14,7 +15,7 @@ test "pages come in order of address, with their links to each other" {
 test "a page that's listed twice is combined, in either order" {
   first = `{"address": "http://example.com/a", "title": "Tea", "text": "Green tea", "visits": 2}`
   second = `{"address": "https://example.com/%61", "title": "Teas", "visits": 3}`
-  site = read(each("{first}\n{second}", "\u{feff}{second}\r\n{first}\r\n"))
+  site = read(each("{first}\n{second}", "\u{feff}{second}\r\n{first}\r\n")).finish()
   expect site.pages.values() == [Page { title: "Teas", text: "Green tea", links: [], visits: 5 }]
 }
 
@@ -22,7 +23,7 @@ test "a page that's listed twice keeps all of its links, and a tie doesn't depen
   first = `{"address": "/a", "title": "Tea", "links": ["/b"]}`
   second = `{"address": "/a", "title": "Pot", "links": ["/c"]}`
   others = `{"address": "/b"}` + "\n" + `{"address": "/c"}`
-  site = read(each("{first}\n{second}\n{others}", "{second}\n{first}\n{others}"))
+  site = read(each("{first}\n{second}\n{others}", "{second}\n{first}\n{others}")).finish()
   expect site.pages.value_at(0) == Page { title: "Tea", text: "", links: [1, 2], visits: 0 }
 }
 

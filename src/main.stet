@@ -37,29 +37,31 @@ fn load<T: Owned>(file: cli.File, parse: fn(Str) -> T fails listings.BadLine) ->
 }
 
 // An empty listing is what a failed crawl leaves, and would make every page look unmatched.
-fn load_site(file: cli.File) -> listings.Site {
+fn load_listing(file: cli.File) -> listings.Listing {
   is_sheet = file.text().lower_ascii().ends_with(".csv")
-  site = load(file, text => if is_sheet { sheets.read(text) } else { listings.read(text) })
-  if site.pages.is_empty() {
+  listing = load(file, text => if is_sheet { sheets.read(text) } else { listings.read(text) })
+  if listing.is_empty() {
     fail Failure { exit_code: 1, message: "{file.text()} lists no pages" }
   }
 
-  site
+  listing
 }
 
 fn run(options: Options) {
-  old_site = load_site(options.old_listing)
-  new_site = load_site(options.new_listing)
-  var needless_escapes = old_site.needless_escapes.union(new_site.needless_escapes)
+  old_listing = load_listing(options.old_listing)
+  new_site = load_listing(options.new_listing).finish()
+  var needless_escapes = copy new_site.needless_escapes
   pairings = if options.pairings is some(file) {
     load(file, text => {
       needless_escapes.add_all(manual.needless_escapes(text))
-      manual.read(text, old_site, new_site)
+      manual.read(text, old_listing.host, new_site)
     })
   } else {
     manual.Pairings {}
   }
 
+  old_site = old_listing.finish()
+  needless_escapes.add_all(old_site.needless_escapes)
   plan = Plan(old_site, new_site, pairings)
   output = match options.format {
     :report => report.full(old_site, plan)

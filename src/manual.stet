@@ -66,13 +66,13 @@ spec fn stated_folder(first: Str, second: Str) -> FolderPairing? {
 }
 
 // Whether README.md and NOTES.md allow this line, taken by itself.
-spec fn is_allowed(row: Str, old_site: Site, new_site: Site) -> Bool {
+spec fn is_allowed(row: Str, old_host: Text?, new_site: Site) -> Bool {
   opaque
   if row.trim().has('\r') { return false }
   if is_skipped(row) { return true }
   [first, second] = row.words().list() else return false
   source = addresses.read(first) else return false
-  if source.host is some(host) and old_site.host is some(own) and host != own { return false }
+  if source.host is some(host) and old_host is some(own) and host != own { return false }
   if second.contains(any_number) { return false }
   if first.has('*') { return is_allowed_folder(first, second, new_site) }
   if first.contains(any_number) or second.has('*') { return false }
@@ -127,7 +127,7 @@ spec fn Pairings.agree(self) -> Bool {
 
 // Each line is `OLD NEW`, `OLD -` for what mustn't be redirected, or `OLD gone` for a 410. A
 // pairing that no safe rule could carry out is refused here, since it can't be overruled later.
-pub fn read(text: Str, old_site: Site, new_site: Site) -> Pairings {
+pub fn read(text: Str, old_host: Text?, new_site: Site) -> Pairings {
   spec rows = text.lines()
   claim if succeeds { are_safe(result, new_site) }
 
@@ -155,7 +155,7 @@ pub fn read(text: Str, old_site: Site, new_site: Site) -> Pairings {
   }
 
   // No page of this site is redirected or held back by a line for another one.
-  claim if succeeds and old_site.host is some(host) {
+  claim if succeeds and old_host is some(host) {
     every pairing: Pairing {
       if result.has(pairing) {
         any row in rows { stated(row) == pairing and may_be_for(row, host) }
@@ -165,12 +165,12 @@ pub fn read(text: Str, old_site: Site, new_site: Site) -> Pairings {
 
   // A file is refused just if it has a mistake, and the line that's named has one.
   claim if succeeds {
-    every row in rows { is_allowed(row, old_site, new_site) }
+    every row in rows { is_allowed(row, old_host, new_site) }
   }
 
   claim if fails BadLine { line, .. } {
     1 <= line <= rows.size
-      and (not is_allowed(rows[line - 1], old_site, new_site)
+      and (not is_allowed(rows[line - 1], old_host, new_site)
         or any earlier in rows[..line - 1] { contradict(earlier, rows[line - 1]) })
   }
 
@@ -193,7 +193,7 @@ pub fn read(text: Str, old_site: Site, new_site: Site) -> Pairings {
     }
 
     line = index + 1
-    pairings.add(read_line(row, line, old_site, new_site) else continue, line)
+    pairings.add(read_line(row, line, old_host, new_site) else continue, line)
   }
 
   pairings.sort()
@@ -263,8 +263,8 @@ pub fn needless_escapes(text: Str) -> Set<u8> {
 fn is_comment(row: Str) -> Bool { row.trim().starts_with("#") }
 
 // Returns none for a blank line or a comment.
-fn read_line(row: Str, line: Int, old_site: Site, new_site: Site) -> Pairing? {
-  claim succeeds == is_allowed(row, old_site, new_site)
+fn read_line(row: Str, line: Int, old_host: Text?, new_site: Site) -> Pairing? {
+  claim succeeds == is_allowed(row, old_host, new_site)
   claim if fails BadLine { line: named, .. } { named == line }
   claim if succeeds {
     result == stated(row) and (result is none) == is_skipped(row)
@@ -284,7 +284,7 @@ fn read_line(row: Str, line: Int, old_site: Site, new_site: Site) -> Pairing? {
 
   // Otherwise a line for another site would decide what becomes of our page with the same path.
   origin = listings.read_location(first, line)
-  if origin.host is some(host) and old_site.host is some(own) and host != own {
+  if origin.host is some(host) and old_host is some(own) and host != own {
     fail BadLine { line, message: "{host} isn't the host in the old site's listing" }
   }
 

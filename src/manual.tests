@@ -1,12 +1,13 @@
 import ./samples { at, folder_pairing, page, site }
 
-fn old_site() -> Site { site([page("https://example.com/story")]) }
+const old_host: Text = "example.com"
+
 fn new_site() -> Site { site([page("/about/"), page("https://example.com/shop/")]) }
 
 test "several pages may be paired with one, or with none" {
   pairings = read(
     "# Checked with Ann\n/team.html\t/about/\n\nhttps://example.com/story  http://example.com/about/\n/sale -\n/sale -\n/shop/ /shop/\n",
-    old_site(),
+    old_host,
     new_site(),
   )
 
@@ -19,11 +20,11 @@ test "several pages may be paired with one, or with none" {
 }
 
 test "a byte order mark doesn't hide the first line" {
-  expect read("\u{feff}/sale -", old_site(), new_site()).pages.into_list() == [(at("/sale"), :stay)]
+  expect read("\u{feff}/sale -", old_host, new_site()).pages.into_list() == [(at("/sale"), :stay)]
 }
 
 fn refusal(second_line: Str) -> Text {
-  _ = read("/team.html /about/\n{second_line}", old_site(), new_site()) catch e {
+  _ = read("/team.html /about/\n{second_line}", old_host, new_site()) catch e {
     return "{e.line}: {e.message}"
   }
 
@@ -60,10 +61,10 @@ test "a line is refused just if its old address couldn't be in the old listing" 
 
   listed = page("{origins[each(0..origins.size)]}/story")
   source = "{origins[each(0..origins.size)]}/sale"
-  var builder = listings.Builder.new()
-  builder.add(listed, 1)
+  var listing = listings.Listing.new()
+  listing.add(listed, 1)
   is_same_site = {
-    builder.add(page(source), 2)
+    listing.add(page(source), 2)
     true
   } catch _ {
     false
@@ -72,9 +73,9 @@ test "a line is refused just if its old address couldn't be in the old listing" 
   staging = site([page("https://staging.example.com/shop/")])
   line = each("{source} /shop/", "{source} -", "{source.trim_suffix("/sale")}/shop/ /shop/")
   if is_same_site {
-    expect read("\n{line}", site([listed]), staging).pages.size == 1
+    expect read("\n{line}", site([listed]).host, staging).pages.size == 1
   } else {
-    expect read("\n{line}", site([listed]), staging) fails BadLine { line: 2, .. }
+    expect read("\n{line}", site([listed]).host, staging) fails BadLine { line: 2, .. }
   }
 }
 
@@ -82,7 +83,7 @@ fn read_folders(text: Str) -> Pairings {
   new_addresses = [
     "https://example.com/news/", "/news/a/", "/news/old/a/", "/2020/a/", "/a*b.html?p=1",
   ]
-  read(text, old_site(), site(new_addresses.map(address => page(address))))
+  read(text, old_host, site(new_addresses.map(address => page(address))))
 }
 
 test "each distinct folder pairing is kept once, in the order that it applies" {

@@ -16,11 +16,12 @@ fn paired(old_pages: [Entry], new_pages: [Entry], pairings: Str = "") -> List<Te
   )
 
   old_site = site(old_pages)
-  pair(old_site, new_site, manual.read(pairings, old_site, new_site)).map((address, verdict) => {
-    if verdict.outcome() is :go(target) { return "{address.text()} {target.text()}" }
-    if verdict is :doubted(_, :ambiguous) { return "{address.text()} ambiguous" }
-    "{address.text()} {if verdict is :stays { "stays" } else { "-" }}"
-  })
+  pair(old_site, new_site, manual.read(pairings, old_site.host, new_site))
+    .map((address, verdict) => {
+      if verdict.outcome() is :go(target) { return "{address.text()} {target.text()}" }
+      if verdict is :doubted(_, :ambiguous) { return "{address.text()} ambiguous" }
+      "{address.text()} {if verdict is :stays { "stays" } else { "-" }}"
+    })
 }
 
 test "pages are paired by wording, whatever their addresses" {
@@ -365,7 +366,7 @@ fn tea_shop(fates: [Fate], detail: Detail, heaps: [Heap]) -> Verdicts {
   }
 
   (old_site, new_site) = (site(old_pages), site(new_pages))
-  var verdicts = pair(old_site, new_site, manual.read(lines, old_site, new_site))
+  var verdicts = pair(old_site, new_site, manual.read(lines, old_site.host, new_site))
   verdicts.retain((address, _) => address.path.starts_with("/quay/"))
   verdicts
 }

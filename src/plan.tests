@@ -138,12 +138,12 @@ fn Redesign.plan(self, folder_lines: [FolderLine]) -> Plan {
   var lines = ""
   for line in folder_lines {
     longer = "{lines}{line.text()}\n"
-    _ = manual.read(longer, old_site, new_site) catch _ { continue }
+    _ = manual.read(longer, old_site.host, new_site) catch _ { continue }
     lines = longer
   }
 
   lines += @fates.map((source, target) => "{source} {target else "-"}").join("\n")
-  Plan(old_site, new_site, manual.read(lines, old_site, new_site))
+  Plan(old_site, new_site, manual.read(lines, old_site.host, new_site))
 }
 
 test "the printed list takes each page where it belongs, and leaves the rest alone" (
@@ -195,7 +195,7 @@ test "unmatched pages come by visits, and then by address" {
   ])
 
   new_site = site([page("/kept")])
-  plan = Plan(old_site, new_site, manual.read("/paired /kept\n/d -", old_site, new_site))
+  plan = Plan(old_site, new_site, manual.read("/paired /kept\n/d -", old_site.host, new_site))
   expect plan.unmatched(old_site).map(page => page.address.text()) == ["/d", "/b", "/c", "/a"]
 }
 
@@ -205,7 +205,7 @@ test "a gone page counts against a prefix rule as one with - does" {
   new_site = site(["/b/1", "/b/2", "/b/3"].map(address => page(address)))
   lines = "/a/1 /b/1\n/a/2 /b/2\n/a/3 /b/3\n/a/x {word}\n"
   for (more, count) in [("", 1), ("/a/y {word}", 0)] {
-    plan = Plan(new_site, new_site, manual.read(lines + more, new_site, new_site))
+    plan = Plan(new_site, new_site, manual.read(lines + more, new_site.host, new_site))
     expect plan.rules.prefixes.size == count
   }
 }

@@ -32,7 +32,7 @@ test "the report shows each unmatched page once, by visits, and counts every pag
 
   old_site = site(old_pages)
   new_site = site(new_pages)
-  report = full(old_site, Plan(old_site, new_site, manual.read(lines, old_site, new_site)))
+  report = full(old_site, Plan(old_site, new_site, manual.read(lines, old_site.host, new_site)))
   expect unmatched_rows(report)
     == expected.sorted().map(((visits, address)) => "{(-visits).with_commas()} {address}")
 
@@ -43,7 +43,7 @@ test "the report shows each unmatched page once, by visits, and counts every pag
 
 test "a dismissed address is shown even if the old listing lacks it" {
   both = site([page("/")])
-  expect full(both, Plan(both, both, manual.read("/flyer -", both, both)))
+  expect full(both, Plan(both, both, manual.read("/flyer -", both.host, both)))
     .ends_with("by past visits:\n  0  /flyer    left unmatched by hand\n")
 }
 

@@ -20,12 +20,12 @@ pub fn page(
 }
 
 pub fn site(entries: [Entry]) -> Site {
-  var builder = listings.Builder.new()
+  var listing = listings.Listing.new()
   for index, entry in entries {
-    builder.add(entry, index + 1) catch _ { panic("a test's listing is valid") }
+    listing.add(entry, index + 1) catch _ { panic("a test's listing is valid") }
   }
 
-  builder.finish()
+  listing.finish()
 }
 
 // Each line is `OLD NEW`, `OLD gone`, or `OLD -` for an address that has to stay.

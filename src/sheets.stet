@@ -1,22 +1,22 @@
 // Reads a site's listing from a spreadsheet that was saved as CSV.
 import csv
 import json
-import ./listings { BadLine, Entry, Site, Visits }
+import ./listings { BadLine, Entry, Listing, Visits }
 
 // The first row names the columns, in any case. A cell of links is separated by blanks.
-pub fn read(listing: Str) -> Site {
-  read_rows(listing) catch csv.ParseError(e) {
+pub fn read(text: Str) -> Listing {
+  read_rows(text) catch csv.ParseError(e) {
     fail BadLine { line: e.line, message: "{e.kind.message()}" }
   }
 }
 
-fn read_rows(listing: Str) -> Site {
+fn read_rows(text: Str) -> Listing {
   // Given more, the guess could take a header of one column for a title.
-  header = listing.lines().first_where(line => not line.is_blank()) else ""
-  var rows = csv.named_reader(listing, csv.guess_separator(header))
+  header = text.lines().first_where(line => not line.is_blank()) else ""
+  var rows = csv.named_reader(text, csv.guess_separator(header))
   rows.rename_columns(name => name.trim().lower_ascii())
 
-  var builder = listings.Builder.new()
+  var listing = Listing.new()
   while rows.next() {
     if rows.row.all(cell => cell.is_blank()) { continue }
     entry = Entry {
@@ -28,10 +28,10 @@ fn read_rows(listing: Str) -> Site {
       visits: read_visits(rows.get("visits") else "", rows.line),
     }
 
-    builder.add(entry, rows.line)
+    listing.add(entry, rows.line)
   }
 
-  builder.finish()
+  listing
 }
 
 fn read_visits(cell: Str, line: Int) -> Visits? {

@@ -2,14 +2,16 @@ import ./samples { page, site }
 
 test "a spreadsheet reads as the same site that JSON would give" {
   listing = "\u{feff}Address,Status, Title,Text,Links,Visits\r\n/a,200,Tea,\"Green\ntea\",/b /gone,12\r\n,,,,,\r\n/b,200,,,,\r\n"
-  expect read(listing.replace(",", each(",", ";")))
+  expect read(listing.replace(",", each(",", ";"))).finish()
     == site([page("/a", "Tea", "Green\ntea", links: "/b", visits: 12), page("/b")])
 }
 
-test "only the address column is needed" { expect read("address\n/a\n") == site([page("/a")]) }
+test "only the address column is needed" {
+  expect read("address\n/a\n").finish() == site([page("/a")])
+}
 
 test "a semicolon in an address doesn't split a lone column" {
-  expect read("address\n/a;id=1\n/b;id=2\n") == site([page("/a;id=1"), page("/b;id=2")])
+  expect read("address\n/a;id=1\n/b;id=2\n").finish() == site([page("/a;id=1"), page("/b;id=2")])
 }
 
 test "only the header's separator splits a row, and that's a comma if it has none" {
@@ -18,7 +20,8 @@ test "only the header's separator splits a row, and that's a comma if it has non
   if mark == separator { return }
 
   (first, second) = ("/a{mark}b", "/c{mark}d")
-  expect read("address{rest}\n{first}{rest}\n{second}{rest}\n") == site([page(first), page(second)])
+  expect read("address{rest}\n{first}{rest}\n{second}{rest}\n").finish()
+    == site([page(first), page(second)])
 }
 
 test "a mistake is reported with its line" {
