@@ -30,6 +30,7 @@
 15. A template stays a template, however many rows I add that are files without text, have neither
     title nor text, or are marked `gone` or `-`.
 16. A page with text of its own goes to its one copy, however large the site.
+17. Tags that end an old address change no redirect, unless that very address is live or paired by hand.
 
 ## Other rules
 - Two addresses are the same if they differ only in scheme, host, port, fragment, dot segments or
@@ -44,6 +45,9 @@
   that names a host counts only if the listing's own addresses name the same one.
 - A page that's listed twice is one page, with its visits added up, all of its links, and the longer
   title and text.
+- An old address whose tracking tags are dropped is combined with its page in the same way, and a link
+  with tags counts as one to that page. It only gets a rule of its own if another tagged address's rule
+  would lead it astray. The new listing's tags are never dropped.
 - Words are compared without case, accents or a final s.
 - Pages that are marked `gone` or `-` help to make up the three pages that a template needs, so marking
   a small site's removed pages doesn't undo its template. An address on the new site is never marked.

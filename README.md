@@ -47,6 +47,11 @@ path or a whole URL. `text` is plain text, and links may be relative.
 
 A file whose name ends in `.csv` has columns with those names instead, and blanks between its links.
 
+**Tracking tags** are parameters whose names begin with `utm_`, or are `gclid`, `fbclid` or `msclkid`, in
+lower case. An address in the old listing whose query ends in tags is the same page as the address without
+them, listed or not, so it's one row with its visits added up. It stays separate only if the new listing or
+a manual pairing's OLD has that very address. A tag before another parameter is part of the address.
+
 **List everything that the new site serves,** even pages that nothing links to, such as
 `/wp-login.php`. The rules can only keep clear of the addresses that they're told about.
 
@@ -176,7 +181,7 @@ ending passes by a name with a dot of its own.
 The program only makes a rule that sends a folder to one page, such as `/team/*.html -> /about/`, if
 more than half of the addresses that it fits are redirected to that page. Each address that's in either
 listing or is paired singly counts once, even if it's unmatched, exists on the new site or is taken
-first by another rule. One that only adds parameters to another, such as `/a?utm_source=mail` beside
+first by another rule. One that only adds parameters to another, such as `/a?page=2` beside
 `/a`, is left out. A folder pairing needs no majority, and nor does a rule that keeps each page's name.
 
 ## What's proved, and what's tested
@@ -209,8 +214,9 @@ the program accepts, whenever a run finishes:
   listing gave it, the most visited first.
 
 **An address includes its query,** so a live page with a query added counts as another address. With
-`/*/ gone`, a live /about/ stays, but `/about/?utm_source=mail` gets a 410 if it's in the old listing
-and not the new one.
+`/*/ gone`, a live /about/ stays, but `/about/?page=2` gets a 410 if it's in the old listing and not
+the new one. The proofs see the old listing once its tracking tags are dropped. Dropping them, and that a
+tagged address goes where its page does, are only tested.
 
 **It isn't proved that a page's successor is the right one,** or that a page with a good successor is
 matched at all, so read `--format pairs` before you launch. Finding the candidates, working out their

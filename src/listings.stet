@@ -12,6 +12,7 @@ pub data Site {
   host: Text?,  // This is none if the listing only has paths.
   pages: Map<Address, Page>,
   needless_escapes: Set<u8>,  // Those in the listing's own spelling of its addresses.
+  tagged: Set<Address>,  // These were listed, but count as the pages without their tracking tags.
 }
 
 // A mistake in one of the user's files.
@@ -31,9 +32,10 @@ pub type Listing {
   pub readonly host: Text? = none,
   drafts: Map<Address, Draft> = Map(),
   needless_escapes: Set<u8> = Set(),
+  tagged: Set<Address>? = none,  // This is none unless tags have been dropped.
 }
 
-data Draft { title: Text = "", text: Text = "", links: List<Text> = [], visits: Visits = 0 }
+data Draft { title: Text, text: Text, links: List<Text>, visits: Visits, line: Int }
 
 // An address that isn't listed has no recorded visits.
 pub fn Site.visits(self, address: Address) -> Visits { @pages.get(address)?.visits else 0 }
@@ -79,12 +81,39 @@ pub fn Listing.add(edit self, entry: Entry, line: Int) {
   }
 
   @needless_escapes.add_all(addresses.needless_escapes(entry.address))
-  edit draft = @drafts.get_or_insert(location.address, Draft {})
-  draft.visits = draft.visits.checked_add(entry.visits else 0)
-    else fail BadLine { line, message: "this page has too many visits to count" }
-  keep_longer(edit draft.title, entry.title else "")
-  keep_longer(edit draft.text, entry.text else "")
-  draft.links.extend(entry.links)
+  @combine(location.address, Draft {
+    title: entry.title else "",
+    text: entry.text else "",
+    links: entry.links,
+    visits: entry.visits else 0,
+    line,
+  })
+}
+
+// Makes each address that ends in tracking tags one page with the address without them.
+pub fn Listing.drop_tags(edit self, stays_separate: fn(Address) -> Bool) {
+  var tagged = Set<Address>()
+  drafts = replace(edit @drafts, Map()).into_list()
+  for (address, draft) in take drafts {
+    page = if stays_separate(address) { copy address } else { address.without_tags() }
+    if page != address { tagged.add(address) }
+    @combine(page, draft)
+  }
+
+  @tagged = tagged
+}
+
+fn Listing.combine(edit self, address: Address, take more: Draft) {
+  edit draft = @drafts.get(address) else {
+    @drafts[address] = more
+    return
+  }
+
+  draft.visits = draft.visits.checked_add(more.visits)
+    else fail BadLine { line: more.line, message: "this page has too many visits to count" }
+  keep_longer(edit draft.title, more.title)
+  keep_longer(edit draft.text, more.text)
+  draft.links.extend(more.links)
 }
 
 fn keep_longer(edit kept: Text, other: Str) {
@@ -98,11 +127,14 @@ pub fn Listing.finish(take self) -> Site {
   }
 
   host = @host
+  ignores_tags = @tagged is not none
   for (address, draft) in take @drafts.into_list() {
     var links = draft.links.filter_map(link => {
       target = try address.resolve(link)
-      is_on_site = target.host is none or target.host == host
-      if is_on_site and target.address != address { pages.position(target.address) } else { none }
+      if target.host is not none and target.host != host { return none }
+      is_exact = not ignores_tags or target.address.params.is_empty() or pages.has(target.address)
+      page = if is_exact { target.address } else { target.address.without_tags() }
+      if page != address { pages.position(page) } else { none }
     })
 
     links.sort()
@@ -110,5 +142,5 @@ pub fn Listing.finish(take self) -> Site {
     pages[address] = Page { title: draft.title, text: draft.text, links, visits: draft.visits }
   }
 
-  Site { host, pages, needless_escapes: @needless_escapes }
+  Site { host, pages, needless_escapes: @needless_escapes, tagged: @tagged else Set() }
 }

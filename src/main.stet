@@ -31,9 +31,11 @@ data Failure { exit_code: u8, message: Text }
 
 fn load<T: Owned>(file: cli.File, parse: fn(Str) -> T fails listings.BadLine) -> T {
   text = io.read_text(file.path()) catch e { fail Failure { exit_code: 2, message: e.unquoted() } }
-  parse(text) catch e {
-    fail Failure { exit_code: 1, message: "{file.text()}, line {e.line}: {e.message}" }
-  }
+  parse(text) catch e { fail mistake_in(file, e) }
+}
+
+fn mistake_in(file: cli.File, mistake: listings.BadLine) -> Failure {
+  Failure { exit_code: 1, message: "{file.text()}, line {mistake.line}: {mistake.message}" }
 }
 
 // An empty listing is what a failed crawl leaves, and would make every page look unmatched.
@@ -48,7 +50,7 @@ fn load_listing(file: cli.File) -> listings.Listing {
 }
 
 fn run(options: Options) {
-  old_listing = load_listing(options.old_listing)
+  var old_listing = load_listing(options.old_listing)
   new_site = load_listing(options.new_listing).finish()
   var needless_escapes = copy new_site.needless_escapes
   pairings = if options.pairings is some(file) {
@@ -58,6 +60,12 @@ fn run(options: Options) {
     })
   } else {
     manual.Pairings {}
+  }
+
+  old_listing.drop_tags(
+    address => new_site.pages.has(address) or pairings.pages.has(address)
+  ) catch e {
+    fail mistake_in(options.old_listing, e)
   }
 
   old_site = old_listing.finish()

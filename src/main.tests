@@ -466,7 +466,7 @@ test "the first folder pairing that fits decides a page, with its query if that'
     expect run_on(old_sheet, new_sheet, lines).exit_code == 0
     expect run_command("old.csv new.csv -m manual.txt -f pairs") == CommandResult {
       stdout,
-      stderr: "7 old pages: 0 at the same address, 5 redirected by 6 rules, 2 unmatched.\n",
+      stderr: "7 old pages: 0 at the same address, 5 redirected by 5 rules, 2 unmatched.\n",
     }
   })
 }
@@ -983,5 +983,42 @@ test "a link with tracking tags is the same page as the one without, listed or n
 
   with_example(() => {
     expect run_on(old_sheet, new_sheet, lines) == CommandResult { stdout }
+  })
+}
+
+test "a tagged link gets a rule where another's manual pairing would lead it astray"
+    with scenarios {
+  old_sheet = """
+    address
+    /a?utm_source=ad&utm_id=1
+    /b?utm_source=ad&utm_id=1
+    /b?utm_source=mail
+    /b?gclid=1
+    """
+
+  lines = "/a?utm_source=ad /\n/b /\n/b?utm_source=ad -\n/?gclid=1 gone\n"
+  stdout = """
+    5 old pages: 0 at the same address, 2 redirected by 7 rules, 3 unmatched.
+
+    Rules (the first that fits applies):
+      /?gclid=1                  gone
+      /a?utm_source=ad&utm_id=1  no redirect: unmatched
+      /a?utm_source=ad           -> /
+      /b?utm_source=ad&utm_id=1  -> /
+      /b?gclid=1                 -> /
+      /b?utm_source=ad           no redirect: unmatched
+      /b                         -> /
+
+    """
+
+  with_example(() => {
+    expect run_on(old_sheet, "address\n/\n", lines).stdout.starts_with(stdout)
+  })
+}
+
+test "visits that are too many to add up with a tagged link's are refused by line" with scenarios {
+  with_example(() => {
+    expect run_on("address,visits\n/a,9223372036854775807\n/a?gclid=1,1\n", "address\n/\n")
+      == refused(1, "old.csv, line 3: this page has too many visits to count")
   })
 }

@@ -18,7 +18,7 @@ pub fn full(old_site: Site, plan: Plan) -> Text {
   listed = plan.rules.in_order()
   if not listed.is_empty() {
     text += "\nRules (the first that fits applies):\n"
-    text += columns(listed.map(rule => rule_row(rule, plan.verdicts)))
+    text += columns(listed.map(rule => rule_row(rule, old_site, plan.verdicts)))
   }
 
   unmatched = plan.unmatched(old_site)
@@ -53,12 +53,13 @@ pub fn summary(plan: Plan) -> Text {
   text
 }
 
-fn rule_row(rule: Rule, verdicts: Verdicts) -> List<Text> {
+fn rule_row(rule: Rule, old_site: Site, verdicts: Verdicts) -> List<Text> {
   match rule {
     :page(source, :go(target)) => [source.text(), "-> {target.text()}"]
     :page(source, :gone) => [source.text(), "gone"]
     :page(source, :stay) => {
-      is_unmatched = verdicts.get(source) is some(verdict) and verdict.is_unmatched()
+      page = if old_site.tagged.has(source) { source.without_tags() } else { source }
+      is_unmatched = verdicts.get(page) is some(verdict) and verdict.is_unmatched()
       [source.text(), "no redirect: {if is_unmatched { "unmatched" } else { "on the new site" }}"]
     }
     :by_hand(pairing) => {

@@ -73,7 +73,9 @@ test "an unmatched page that came close names its closest page" {
     .ends_with("  /a    another page fits as well (closest: /b)\n")
 }
 
-fn row_for(line: Str) -> Text { rule_row(:by_hand(folder_pairing(line)), Map()).join(" ") }
+fn row_for(line: Str) -> Text {
+  rule_row(:by_hand(folder_pairing(line)), site([]), Map()).join(" ")
+}
 
 test row_for {
   `/tag/*/ /journal/`    => `/tag/*/ -> /journal/ (by hand)`
