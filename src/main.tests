@@ -1022,3 +1022,37 @@ test "visits that are too many to add up with a tagged link's are refused by lin
       == refused(1, "old.csv, line 3: this page has too many visits to count")
   })
 }
+
+test "a withdrawn file doesn't go to another date's, nor a bare id to a page number"
+    with scenarios {
+  kept = [
+    "2023-01-17", "2023-02-21", "2023-03-28", "2023-05-04", "2023-06-13", "2024-07-09",
+    "2024-08-20",
+  ]
+
+  old_sheet = """
+    address
+    {kept.map(day => "/files/minutes-{day}.pdf").join("\n")}
+    /files/minutes-2023-03-03.pdf
+    /files/minutes-2023-04-05.pdf
+    {[2, 3, 4, 5].map(n => "/item.php?id={n}").join("\n")}
+    /123-allotment-waiting-list.html
+    """
+
+  new_sheet = """
+    address
+    {kept.map(day => "/uploads/minutes-{day}.pdf").join("\n")}
+    {[2, 3, 4, 5].map(n => "/blog/page/{n}/").join("\n")}
+    /allotment-waiting-list/
+    """
+
+  with_example(() => {
+    expect nginx_for(old_sheet, new_sheet) == [
+      `if ($request_uri ~ "^/123-allotment-waiting-list\.html(?:\?\S*)?$") { return 301 "/allotment-waiting-list/$is_args$args"; }`,
+      `if ($request_uri ~ "^/files/minutes-2023-03-03\.pdf(?:\?\S*)?$") { break; }`,
+      `if ($request_uri ~ "^/files/minutes-2023-04-05\.pdf(?:\?\S*)?$") { break; }`,
+      `if ($request_uri ~ "^/files/((?:[^/?\s\x5c]+/)*[^/?\s\x5c]+)\.pdf(?:\?\S*)?$") { return 301 "/uploads/$1.pdf$is_args$args"; }`,
+      "14 old pages: 0 at the same address, 8 redirected by 4 rules, 6 unmatched.",
+    ]
+  })
+}
