@@ -464,3 +464,61 @@ test "a page with two copies, or with only a template, isn't taken for copied" {
   expect paired(others + [page("/a/view", "", "Home Shop")], [page("/b/view", "", "Home Shop")])[0]
     == "/a/view -"
 }
+
+// A date or a version. With so few numbers, one often has another's, or has them in another order.
+type Number = Int where 1 <= it <= 3
+type Numbers = List<Number> where it.size <= 3
+
+// How a series of pages is named, with # for the numbers of one.
+table Series  | address: Str            | title: Str {
+  dated_file  | "council-minutes-#.pdf" | ""
+  same_title  | "council-minutes-#.pdf" | "Parish council minutes"
+  dated_title | "minutes.html"          | "Parish council minutes #"
+  version     | "kettle-firmware-#"     | ""
+  id          | "minutes.php?id=#"      | ""
+}
+
+test "a page without text goes to the one with its numbers, and never to one with others" (
+  series: Series,
+  before: Numbers,
+  after: Numbers,
+) {
+  [first, second] = [before, after].map(numbers => {
+    text = numbers.map(number => "{number}").join(".")
+    page("/files/{series.address.replace("#", text)}", series.title.replace("#", text))
+  }) else panic("there are two")
+
+  // Where only one has numbers, the points decide.
+  if before.is_empty() != after.is_empty() { return }
+
+  target = second.address.replace("/files/", "/media/files/")
+  expect paired([first], [Entry { ..second, address: target }])
+    == ["{first.address} {if before == after { target[..] } else { "-" }}"]
+}
+
+// Each page is an address, and then any title.
+fn is_matched_by_name(before: Str, after: Str) -> Bool {
+  [first, second] = [before, after].map(line => page(line.cut(' ').0, line.cut(' ').1 else ""))
+    else panic("there are two")
+  others = List.filled_by(9, n => page("/shop/other{n}", "Other{n}"))
+  paired(others + [first], [second]).has("{first.address} {second.address}")
+}
+
+test is_matched_by_name {
+  "/shop/7/", "/shop/tea/7/"                                     => true
+  "/shop/2019/", "/shop/best-2019/"                              => false
+  "/shop/item.php?id=2", "/shop/2/"                              => false
+  "/shop/a 2019", "/shop/b Best 2019"                            => false
+  "/shop/17 Cast iron kettle", "/shop/kettle Cast iron kettle"   => true
+  "/shop/17 Cast iron kettle", "/shop/18 Cast iron kettle"       => false
+  "/shop/iron-kettle Kettle", "/shop/iron-kettle-2/ Kettle 2"    => true
+  "/shop/03.pdf Spring fair 03", "/shop/3.pdf Spring fair 3"     => true
+  "/shop/v1.2.html Firmware notes", "/shop/v1.2 Firmware notes"  => true
+  "/shop/caf%E9-2 Harbour cafe menu", "/shop/cafe-2 Harbour cafe menu" => true
+  "/shop/a Cast iron kettle ١ ٢", "/shop/b Cast iron kettle ٢ ١" => false
+}
+
+test "numbers may differ where a page has text to go by" {
+  expect paired([page("/tea-2019", "Tea 2019", lapsang)], [page("/tea-2020", "Tea 2020", lapsang)])
+    == ["/tea-2019 /tea-2020"]
+}
