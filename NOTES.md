@@ -7,6 +7,9 @@
 - Should rule 14 cover pages that aren't in the old listing? If you pair several pages of a folder with
   files, the program may write those pairs as one prefix rule, which also fits pages that nobody listed.
   For now it may, as with any other pairs.
+- Should a page without text keep its match when its title is the same but its address was renumbered, as
+  from /node/17 to /p/18? For now it's unmatched, since both last names have numbers. Otherwise minutes
+  that all have one title could go to another date's.
 
 ## Rules that must always hold
 1. Every matched old address reaches its chosen page in one step.
@@ -51,6 +54,7 @@
 - Words are compared without case, accents or a final s.
 - Pages that are marked `gone` or `-` help to make up the three pages that a template needs, so marking
   a small site's removed pages doesn't undo its template. An address on the new site is never marked.
+- A number in a name is any run of digits, even inside a word or the template. Leading zeros don't count.
 - An old address that exists on the new site is never redirected, even if its wording moved elsewhere.
 - An index file, such as /shop/index.html, is paired with its folder if that's on the new site,
   whatever its wording. Only a manual pairing, for it or for a folder, comes before that.

@@ -149,10 +149,22 @@ page's neighbors' successors are tried too. The best one is convincing if:
 - it leads the next best by at least 8;
 - the old page isn't just a lookalike of another that fits better, as a withdrawn product may be; and
 - where the old page has no text, or no more rare words than its title has, their names agree. That
-  means that one title has all the rare words of the other, or the last part of one address does.
+  means that one title has all the rare words of the other, or one last name does. If both titles have
+  numbers, those must be the same and in the same order, and likewise for both last names. A name that's
+  only numbers agrees only with the very same name. A number on one side alone is fine.
 
 Several old pages may have the same successor. An index file, such as `/shop/index.html`, goes to its
 folder if that still exists.
+
+**Names can't settle everything** for pages without text, so list the text where you can, or pair these by hand:
+
+- A withdrawn page can still go to a sibling if only one of them has a number (minutes-2023.pdf and
+  minutes.pdf), or their dates are only in their folders, or are in words. So can one whose number was
+  used again, as with /item/2/ and /blog/page/2/.
+- A page that survives stays unmatched if its numbers changed, even with the same title. That includes a
+  new id, a date in another order, and a number in the site's name.
+- Two that survive may both stay unmatched if they have the same numbers in another order, such as
+  2023-04-05 and 2023-05-04, since each fits the other's name as well.
 
 **A file that's listed without text,** such as a picture, is no candidate for a page, though you may pair
 them by hand. An old file may go to a file or a page. An address is a file if its path ends in a dot and

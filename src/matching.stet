@@ -4,7 +4,7 @@ import ./addresses { Address }
 import ./census { Census }
 import ./copies { Catalog, Templates }
 import ./listings { Page, Site }
-import ./names { last_name_of, name_of }
+import ./names { can_agree, have_other_numbers, last_name_of, name_of }
 import ./neighbors
 import ./wording
 
@@ -140,13 +140,22 @@ fn body_of(address: Address, page: Page) -> Text {
 }
 
 // Siblings such as report-2019.pdf and report-2024.pdf share most of their names, so a page that
-// says no more than its title has to share a whole title or last name.
-fn Indexes.is_misnamed(self, old_site: Site, old_page: Int, new_page: Int) -> Bool {
-  has_wording = not old_site.pages.value_at(old_page).text.is_blank()
-    and @bodies.word_count(old_page) > @titles.word_count(old_page)
-  not (has_wording
-    or @titles.is_nested(old_page, new_page)
-    or @last_names.is_nested(old_page, new_page))
+// says no more than its title has to share a whole title or last name, and its numbers.
+fn Indexes.is_misnamed(self, old_site: Site, old_page: Int, new_site: Site, new_page: Int) -> Bool {
+  listed = old_site.pages.value_at(old_page)
+  if not listed.text.is_blank() and @bodies.word_count(old_page) > @titles.word_count(old_page) {
+    return false
+  }
+
+  new_title = new_site.pages.value_at(new_page).title
+  last_name = last_name_of(old_site.pages.key_at(old_page))
+  new_last_name = last_name_of(new_site.pages.key_at(new_page))
+  if have_other_numbers(listed.title, new_title) or have_other_numbers(last_name, new_last_name) {
+    return true
+  }
+
+  not ((@titles.is_nested(old_page, new_page) and can_agree(listed.title, new_title))
+    or (@last_names.is_nested(old_page, new_page) and can_agree(last_name, new_last_name)))
 }
 
 fn Indexes.shortlists(self, old_site: Site, new_site: Site) -> List<List<Candidate>> {
@@ -257,7 +266,7 @@ fn choose(
         runner_up: claimant.runner_up,
         is_copy: claimant.is_copy,
         is_lookalike: false,
-        is_misnamed: indexes.is_misnamed(old_site, claimant.page, target),
+        is_misnamed: indexes.is_misnamed(old_site, claimant.page, new_site, target),
       }
 
       // This is slow if a rival is long, so it's only asked where it would decide.

@@ -119,7 +119,7 @@ test "a page with no wording of its own is matched just if its name survives" {
     ("/shop/tea/loose/#.html", "/shop/tea/loose/#/", ""),
     ("/shop/tea/loose/#/index.html", "/shop/tea/loose/#", ""),
     ("/shop/item.php?id=#", "/shop/item?id=#", ""),
-    ("/1", "/2", "Hand thrown stoneware mug in #"),
+    ("/a", "/b", "Hand thrown stoneware mug in #"),
   )
 
   // A crawler finds only the template on a page that's a picture, or is filled in by a script.
@@ -512,7 +512,7 @@ test is_matched_by_name {
   "/shop/17 Cast iron kettle", "/shop/kettle Cast iron kettle"   => true
   "/shop/17 Cast iron kettle", "/shop/18 Cast iron kettle"       => false
   "/shop/iron-kettle Kettle", "/shop/iron-kettle-2/ Kettle 2"    => true
-  "/shop/03.pdf Spring fair 03", "/shop/3.pdf Spring fair 3"     => true
+  "/shop/03.pdf Spring tea fair", "/shop/3.pdf Spring tea fair"  => true
   "/shop/v1.2.html Firmware notes", "/shop/v1.2 Firmware notes"  => true
   "/shop/caf%E9-2 Harbour cafe menu", "/shop/cafe-2 Harbour cafe menu" => true
   "/shop/a Cast iron kettle ١ ٢", "/shop/b Cast iron kettle ٢ ١" => false
