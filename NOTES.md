@@ -1,9 +1,6 @@
 # Notes
 
 ## Open questions
-- What should `/shop/ gone` do if /shop/ is in the new listing? A 410 would break rule 2, and ignoring
-  the line would break rule 4. For now it's refused, as a redirect from there is, though `/shop/ -` is
-  accepted.
 - Should rule 14 cover pages that aren't in the old listing? If you pair several pages of a folder with
   files, the program may write those pairs as one prefix rule, which also fits pages that nobody listed.
   For now it may, as with any other pairs.

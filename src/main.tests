@@ -1056,3 +1056,10 @@ test "a withdrawn file doesn't go to another date's, nor a bare id to a page num
     ]
   })
 }
+
+test "a manual line with one word is told that it may end with gone" with scenarios {
+  message = "manual.txt, line 1: expected an old address, and then a new address, - or gone"
+  with_example(() => {
+    expect run_on("address\n/offer.html\n", "address\n/\n", "/offer.html\n") == refused(1, message)
+  })
+}

@@ -279,8 +279,10 @@ fn read_line(row: Str, line: Int, old_host: Text?, new_site: Site) -> Pairing? {
 
   if row.is_blank() or is_comment(row) { return none }
 
-  [first, second] = row.words().list()
-    else fail BadLine { line, message: "expected an old address, and then a new address or -" }
+  [first, second] = row.words().list() else fail BadLine {
+    line,
+    message: "expected an old address, and then a new address, - or gone",
+  }
 
   // Otherwise a line for another site would decide what becomes of our page with the same path.
   origin = listings.read_location(first, line)

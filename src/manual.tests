@@ -46,10 +46,10 @@ test refusal {
   "/a /gone"                              => "2: /gone isn't in the new site's listing"
   "/a Gone"                               => `2: "Gone" isn't an address that begins with one /, http:// or https://`
   "https://other.example/a gone"          => "2: other.example isn't the host in the old site's listing"
-  "/a"                                    => "2: expected an old address, and then a new address or -"
+  "/a"                                    => "2: expected an old address, and then a new address, - or gone"
   "# Sale\r/sale -\r"                     => "2: a line has to end with LF or CR LF"
   "# Sale\r\n/sale -\r\n"                 => "accepted"
-  "/a b /about/"                          => "2: expected an old address, and then a new address or -"
+  "/a b /about/"                          => "2: expected an old address, and then a new address, - or gone"
   "a /about/"                             => `2: "a" isn't an address that begins with one /, http:// or https://`
 }
 
