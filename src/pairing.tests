@@ -522,3 +522,9 @@ test "numbers may differ where a page has text to go by" {
   expect paired([page("/tea-2019", "Tea 2019", lapsang)], [page("/tea-2020", "Tea 2020", lapsang)])
     == ["/tea-2019 /tea-2020"]
 }
+
+test "files that all survive go to their own names, whatever order their numbers are in" {
+  names = [1, 2, 3, 4].flat_map(a => [1, 2, 3, 4].map(b => "minutes-2023-0{a}-0{b}.pdf"))
+  expect paired(names.map(name => page("/files/{name}")), names.map(name => page("/media/{name}")))
+    == names.map(name => "/files/{name} /media/{name}")
+}
