@@ -163,8 +163,9 @@ folder if that still exists.
   used again, as with /item/2/ and /blog/page/2/.
 - A page that survives stays unmatched if its numbers changed, even with the same title. That includes a
   new id, a date in another order, and a number in the site's name.
-- Two that survive may both stay unmatched if they have the same numbers in another order, such as
-  2023-04-05 and 2023-05-04, since each fits the other's name as well.
+- Two that were renamed may both stay unmatched if they have the same numbers in another order, such as
+  2023-04-05 and 2023-05-04. A sibling with other numbers only stops being a candidate where another has
+  the old page's very last name.
 
 **A file that's listed without text,** such as a picture, is no candidate for a page, though you may pair
 them by hand. An old file may go to a file or a page. An address is a file if its path ends in a dot and

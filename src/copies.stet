@@ -3,7 +3,7 @@
 import parallel
 import ./addresses { Address }
 import ./listings { Page, Site }
-import ./names
+import ./names { Names }
 import ./words
 
 // The words that belong to either site's template, in each part of a page.
@@ -11,8 +11,6 @@ pub data Templates { title: Set<Text>, last_name: Set<Text>, text: Set<Text> }
 
 // Holds the positions of the new pages.
 pub type Catalog { templates: Templates, groups: Map<Names, Group> }
-
-data Names { title: Text, last_name: Text }
 
 // The pages with the same names. `by_text` has none for a text that several of them have.
 data Group { pages: List<Int> = [], by_text: Map<Text, Int?> = Map() }

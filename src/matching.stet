@@ -4,7 +4,7 @@ import ./addresses { Address }
 import ./census { Census }
 import ./copies { Catalog, Templates }
 import ./listings { Page, Site }
-import ./names { can_agree, have_other_numbers, last_name_of, name_of }
+import ./names { Names, can_agree, last_name_of, name_of }
 import ./neighbors
 import ./wording
 
@@ -118,6 +118,10 @@ pub fn guesses(
         for other in nearby { candidates.push(indexes.candidate(page, other)) }
       }
 
+      if not indexes.has_wording(old_site, page) {
+        drop_siblings(edit candidates, Names.at(old_site, page), new_site)
+      }
+
       for edit candidate in candidates {
         similarity = comparison.similarity(page, candidate.page)
         candidate.evidence.neighbors = points(similarity, neighbor_points)
@@ -139,23 +143,36 @@ fn body_of(address: Address, page: Page) -> Text {
   if page.text.is_blank() { name_of(address, page) } else { "{page.title} {page.text}" }
 }
 
-// Siblings such as report-2019.pdf and report-2024.pdf share most of their names, so a page that
-// says no more than its title has to share a whole title or last name, and its numbers.
+// Whether an old page says more than its title does.
+fn Indexes.has_wording(self, old_site: Site, old_page: Int) -> Bool {
+  not old_site.pages.value_at(old_page).text.is_blank()
+    and @bodies.word_count(old_page) > @titles.word_count(old_page)
+}
+
+// Siblings such as report-2019.pdf and report-2024.pdf share most of their names, so a page without
+// wording has to share a whole title or last name, and its numbers.
 fn Indexes.is_misnamed(self, old_site: Site, old_page: Int, new_site: Site, new_page: Int) -> Bool {
-  listed = old_site.pages.value_at(old_page)
-  if not listed.text.is_blank() and @bodies.word_count(old_page) > @titles.word_count(old_page) {
-    return false
-  }
+  if @has_wording(old_site, old_page) { return false }
 
-  new_title = new_site.pages.value_at(new_page).title
-  last_name = last_name_of(old_site.pages.key_at(old_page))
-  new_last_name = last_name_of(new_site.pages.key_at(new_page))
-  if have_other_numbers(listed.title, new_title) or have_other_numbers(last_name, new_last_name) {
-    return true
-  }
+  (own, other) = (Names.at(old_site, old_page), Names.at(new_site, new_page))
+  if own.has_other_numbers(other) { return true }
 
-  not ((@titles.is_nested(old_page, new_page) and can_agree(listed.title, new_title))
-    or (@last_names.is_nested(old_page, new_page) and can_agree(last_name, new_last_name)))
+  not ((@titles.is_nested(old_page, new_page) and can_agree(own.title, other.title))
+    or (@last_names.is_nested(old_page, new_page) and can_agree(own.last_name, other.last_name)))
+}
+
+// Where the page's last name survives, a sibling with other numbers is no rival to that candidate.
+// Elsewhere siblings stay, or a withdrawn file could go to the page that lists them all.
+fn drop_siblings(edit candidates: List<Candidate>, own: Names, new_site: Site) {
+  survives = candidates.any(candidate => {
+    other = Names.at(new_site, candidate.page)
+    other.last_name == own.last_name and not own.has_other_numbers(other)
+  })
+
+  if not survives { return }
+  candidates.retain(candidate => {
+    candidate.is_copy or not own.has_other_numbers(Names.at(new_site, candidate.page))
+  })
 }
 
 fn Indexes.shortlists(self, old_site: Site, new_site: Site) -> List<List<Candidate>> {

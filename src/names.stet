@@ -1,8 +1,17 @@
 // What a page is called, by its title and its address.
 import unicode
 import ./addresses { Address }
-import ./listings { Page }
+import ./listings { Page, Site }
 import ./words
+
+pub data Names { title: Text, last_name: Text }
+
+pub fn Names.at(site: Site, position: Int) -> Names {
+  Names {
+    title: site.pages.value_at(position).title,
+    last_name: last_name_of(site.pages.key_at(position)),
+  }
+}
 
 pub fn name_of(address: Address, page: Page) -> Text {
   "{page.title} {readable(stem_of(address), address.params)}"
@@ -25,9 +34,13 @@ fn readable(path: Str, params: [Text]) -> Text {
   written.percent_decode() else written  // An old site may not use UTF-8.
 }
 
-// Whether both names have numbers, but not the same ones in the same order. The template's count
-// too, since most of a site's files may be from one year.
-pub fn have_other_numbers(first: Str, second: Str) -> Bool {
+// Whether both titles or both last names have numbers, but not the same ones in the same order. The
+// template's count too, since most of a site's files may be from one year.
+pub fn Names.has_other_numbers(self, other: Names) -> Bool {
+  numbers_differ(@title, other.title) or numbers_differ(@last_name, other.last_name)
+}
+
+fn numbers_differ(first: Str, second: Str) -> Bool {
   (own, other) = (numbers_in(first), numbers_in(second))
   not own.is_empty() and not other.is_empty() and own != other
 }
