@@ -528,3 +528,10 @@ test "files that all survive go to their own names, whatever order their numbers
   expect paired(names.map(name => page("/files/{name}")), names.map(name => page("/media/{name}")))
     == names.map(name => "/files/{name} /media/{name}")
 }
+
+test "an old picture doesn't make its page a lookalike" {
+  post = page("/2019/smoked-lapsang-souchong/", "Smoked lapsang souchong")
+  pictures = List.filled(each(0, 1), page("/smoked-lapsang-souchong-fujian-pinewood.jpg"))
+  expect paired([post] + pictures, [page("/tea/", "Smoked lapsang souchong", "Fujian pinewood")])[0]
+    == "/2019/smoked-lapsang-souchong/ /tea/"
+}
