@@ -38,6 +38,7 @@
   `?a=1&b=2` is listed, `?b=2&a=1` follows the rule for the bare path, even when the first is a live page.
 - An address exists on the new site just if it's in the new listing. A prefix rule also applies to
   addresses that are in neither listing.
+- A page can be a lookalike of one that's marked `gone` or `-`, but not of a file without text.
 - A near copy counts as a successor, since the listings can't tell it from an edited page.
 - An address is refused if it begins with `//` or has a backslash in its path, since either could mean
   two things. Write the first as a whole URL, and the second with `/` or `%5C`.

@@ -24,7 +24,7 @@ pub fn Catalog.new(new_site: Site, take templates: Templates) -> Catalog {
 
   var groups = Map<Names, Group>()
   for at, (key, text) in take keys {
-    if listings.is_bare_file(pages.key_at(at), pages.value_at(at)) { continue }
+    if new_site.has_bare_file_at(at) { continue }
     edit group = groups.get_or_insert(key, Group {})
     group.pages.push(at)
     group.by_text[text] = if group.by_text.has(text) { none } else { at }

@@ -45,6 +45,10 @@ pub fn is_bare_file(address: Address, page: Page) -> Bool {
   page.text.is_blank() and address.is_file()
 }
 
+pub fn Site.has_bare_file_at(self, position: Int) -> Bool {
+  is_bare_file(@pages.key_at(position), @pages.value_at(position))
+}
+
 // Reads JSON Lines, with an object for each page.
 pub fn read(text: Str) -> Listing {
   var listing = Listing.new()

@@ -243,7 +243,7 @@ fn best_of(candidates: [Candidate]) -> (Candidate, Int)? {
 }
 
 // Takes each old page's best candidate. Where several choose the same new page, each is compared
-// with the one that scores most, and with its own nearest rival.
+// with its rivals.
 fn choose(
   shortlists: [List<Candidate>],
   indexes: Indexes,
@@ -274,8 +274,14 @@ fn choose(
 
   var found = Map<Address, Guess>()
   for target, group in claimants {
-    leader = group.max_by(claimant => claimant.evidence.score()) else panic("no group is empty")
-    nearest = indexes.bodies.nearest_rivals(group.map(claimant => claimant.page), target)
+    var rivals = indexes.rivals(group, target)
+
+    // A file without text is no rival to a page.
+    pages = group.filter(claimant => not old_site.has_bare_file_at(claimant.page))
+    if 0 < pages.size < group.size {
+      for page, own in indexes.rivals(pages, target) { rivals[page] = own }
+    }
+
     for claimant in group {
       var guess = Guess {
         target: new_site.pages.key_at(target),
@@ -288,9 +294,7 @@ fn choose(
 
       // This is slow if a rival is long, so it's only asked where it would decide.
       if guess.doubt() is none and not guess.is_copy {
-        var rivals: List<Int> = [leader.page]
-        if nearest.get(claimant.page) is some(rival) { rivals.push_unique(rival) }
-        guess.is_lookalike = rivals.any(rival => {
+        guess.is_lookalike = rivals[claimant.page].any(rival => {
           rival != claimant.page and indexes.bodies.is_lookalike(claimant.page, rival, target)
         })
       }
@@ -300,4 +304,15 @@ fn choose(
   }
 
   found
+}
+
+// A claimant's rivals are the one that scores most, and the one that's nearest to it.
+fn Indexes.rivals(self, group: [Claimant], target: Int) -> Map<Int, List<Int>> {
+  leader = group.max_by(claimant => claimant.evidence.score()) else panic("no group is empty")
+  nearest = @bodies.nearest_rivals(group.map(claimant => claimant.page), target)
+  Map.of(group, claimant => {
+    var rivals: List<Int> = [leader.page]
+    if nearest.get(claimant.page) is some(rival) { rivals.push_unique(rival) }
+    (claimant.page, rivals)
+  })
 }

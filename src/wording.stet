@@ -51,7 +51,7 @@ pub fn Index.new(old_rows: Census, new_rows: Census, text_of: fn(Address, Page) 
   new_pages = profiles(new_rows, new_tallies, rarity)
   var postings = List.filled(vocabulary.size, Postings {})
   for page, terms in new_pages {
-    is_bare_file = listings.is_bare_file(new_site.pages.key_at(page), new_site.pages.value_at(page))
+    is_bare_file = new_site.has_bare_file_at(page)
     for term in terms {
       edit both = postings[term.word]
       edit list = if is_bare_file { both.bare_files } else { both.pages }
