@@ -144,8 +144,15 @@ pub fn Index.similarity(self, old_page: Int, new_page: Int) -> F64 {
   new_terms = @new_pages[new_page]
   rarity = @rarity[Int(@old_kinds[old_page])]
   var alike = 0.0, contained = 0.0, shared_words = 0.0, at = 0
+
+  // Stepping through the new page is quicker than searching it, unless it's far longer.
+  is_long = new_terms.size > 16 * @old_pages[old_page].size
   for term in @old_pages[old_page] {
-    at += new_terms[at..].partition_point(other => other.word < term.word)
+    if is_long {
+      at += new_terms[at..].partition_point(other => other.word < term.word)
+    }
+
+    while at < new_terms.size and new_terms[at].word < term.word { at += 1 }
     if at == new_terms.size or new_terms[at].word != term.word { continue }
     alike += term.weight * new_terms[at].weight
     contained += term.weight * term.weight
