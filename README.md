@@ -220,9 +220,10 @@ the program accepts, whenever a run finishes:
 - No page rule repeats what a wider rule already does to its address.
 - If the old listing names a host, no pairing comes from a line whose old address names another.
 - An old page that you didn't pair by hand is redirected only if it's an index file whose folder still
-  exists, or its best candidate is convincing, as "How pages are paired" defines that.
+  exists, or its best candidate was found to be its copy or is convincing, as "How pages are paired"
+  defines that.
 - No page in the old listing goes to a file that's listed without text, unless a manual pairing fits it.
-  Telling files from pages is only tested.
+  Telling files from pages is only tested. A prefix rule may still send an unlisted address to a file.
 - The list of unmatched pages has each of them once and no other page, with the visits that the
   listing gave it, the most visited first.
 
@@ -232,11 +233,13 @@ the new one. The proofs see the old listing once its tracking tags are dropped. 
 tagged address goes where its page does, are only tested.
 
 **It isn't proved that a page's successor is the right one,** or that a page with a good successor is
-matched at all, so read `--format pairs` before you launch. Finding the candidates, working out their
-points and checking for lookalikes and names are only tested, as is carrying those to the page's
-verdict. A page that was removed can be matched with a near copy of itself, or with a huge page that has
-nearly all of its words. REVIEWS.md has two more ways that this goes wrong today: in a large catalog of
-similar pages, and when much of a listing is spam or pictures.
+matched at all, so read `--format pairs` before you launch. Finding templates, copies and
+candidates, working out their points and checking for lookalikes, names and numbers are only tested, as is
+carrying those to the page's verdict. Drawn sites test that a page goes to its one copy, that pictures,
+bare rows and marked spam change no page's points, and that a page without text never goes to one with
+other numbers. A page that was removed can be matched with a near copy of itself, or with a huge page that
+has nearly all of its words. So can one that was both renamed and edited, in a catalog so large that each
+of its words is on hundreds of pages.
 
 **The proofs stop before anything is printed.** The report and the servers' text are only tested, by
 small emulators in test/ that use Python's regular expressions. They try each pair of endings, each

@@ -1,5 +1,8 @@
 # Reviews
 
+Each review describes the commit that it names. Bugs 1 to 4 have since been fixed, as have points 1 and 7
+for tracking tags, and point 10 for a page with just one copy.
+
 ## 2027-01-09, at 17ed78d
 
 Two bugs, both in pairing pages by their wording. None was found in `gone` itself.
