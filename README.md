@@ -48,9 +48,10 @@ path or a whole URL. `text` is plain text, and links may be relative.
 A file whose name ends in `.csv` has columns with those names instead, and blanks between its links.
 
 **Tracking tags** are parameters whose names begin with `utm_`, or are `gclid`, `fbclid` or `msclkid`, in
-lower case. An address in the old listing whose query ends in tags is the same page as the address without
-them, listed or not, so it's one row with its visits added up. It stays separate only if the new listing or
-a manual pairing's OLD has that very address. A tag before another parameter is part of the address.
+lower case. An address in the old listing whose query ends in tags is the same page as the address
+without them, listed or not, so it's one row with its visits added up. It stays separate only if the new
+listing or a manual pairing's OLD has that very address. A tag before another parameter is part of the
+address.
 
 **List everything that the new site serves,** even pages that nothing links to, such as
 `/wp-login.php`. The rules can only keep clear of the addresses that they're told about.
@@ -139,11 +140,11 @@ title, text and last name. That means the same words in the same order, leaving 
 last name is the last part of the address, with its query and without its ending. Live addresses, manual
 pairings and index files come first.
 
-Otherwise, a candidate gets up to 100 points for rare words in common, 30 for its title and address, and 30 for
-neighbors: pages that link to it or from it, and are themselves paired. The
-candidates are the best ten that a search finds by wording and by name, and the pages with the same title
-and last name, unless there are more than ten. If ten candidates are close, the pages next to the old
-page's neighbors' successors are tried too. The best one is convincing if:
+Otherwise, a candidate gets up to 100 points for rare words in common, 30 for its title and address, and
+30 for neighbors: pages that link to it or from it, and are themselves paired. The candidates are the
+best ten that a search finds by wording and by name, and the pages with the same title and last name,
+unless there are more than ten. If ten candidates are close, the pages next to the old page's neighbors'
+successors are tried too. The best one is convincing if:
 
 - it has at least 50 points, with at least 10 for wording;
 - it leads the next best by at least 8;
@@ -156,7 +157,8 @@ page's neighbors' successors are tried too. The best one is convincing if:
 Several old pages may have the same successor. An index file, such as `/shop/index.html`, goes to its
 folder if that still exists.
 
-**Names can't settle everything** for pages without text, so list the text where you can, or pair these by hand:
+**Names can't settle everything** for pages without text, so list the text where you can, or pair these
+by hand:
 
 - A withdrawn page can still go to a sibling if only one of them has a number (minutes-2023.pdf and
   minutes.pdf), or their dates are only in their folders, or are in words. So can one whose number was
@@ -176,12 +178,12 @@ then only letters and digits, with at least one letter, unless that ending is on
 
 So `/v1.2` and `/get.php?file=a.pdf` are pages, but `/team/ann.lee` is taken for a file.
 
-**A site's template is ignored.** That's each word on at least three pages and four fifths of either site.
-Rows that are marked `gone` or `-`, files without text, and rows with neither title nor text don't count
-toward that share, or toward how rare a page's words are. Those bare rows do count for each other's
-names, so in a listing of only addresses, every unmarked page counts. **Unmarked spam with a title or text
-can't be told from a page.** If it's over a fifth of the listing, it can hide the template and get pages
-matched on their footer, so mark it before you trust the pairs.
+**A site's template is ignored.** That's each word on at least three pages and four fifths of either
+site. Rows that are marked `gone` or `-`, files without text, and rows with neither title nor text don't
+count toward that share, or toward how rare a page's words are. Bare rows of one kind can't be told
+apart, so they do count for each other's names, as in a listing of only addresses. **Unmarked spam with a
+title or text can't be told from a page.** If it's over a fifth of the listing, it can hide the template
+and get pages matched on their footer, so mark it before you trust the pairs.
 
 ## What the rules mean
 
@@ -227,19 +229,19 @@ the program accepts, whenever a run finishes:
 - The list of unmatched pages has each of them once and no other page, with the visits that the
   listing gave it, the most visited first.
 
-**An address includes its query,** so a live page with a query added counts as another address. With
-`/*/ gone`, a live /about/ stays, but `/about/?page=2` gets a 410 if it's in the old listing and not
-the new one. The proofs see the old listing once its tracking tags are dropped. Dropping them, and that a
-tagged address goes where its page does, are only tested.
+**An address includes its query,** so a live page with a query added counts as another address. With `/*/
+gone`, a live /about/ stays, but `/about/?page=2` gets a 410 if it's in the old listing and not the new
+one. The proofs see the old listing once its tracking tags are dropped. Dropping them, and that a tagged
+address goes where its page does, are only tested.
 
 **It isn't proved that a page's successor is the right one,** or that a page with a good successor is
-matched at all, so read `--format pairs` before you launch. Finding templates, copies and
-candidates, working out their points and checking for lookalikes, names and numbers are only tested, as is
-carrying those to the page's verdict. Drawn sites test that a page goes to its one copy, that pictures,
-bare rows and marked spam change no page's points, and that a page without text never goes to one with
-other numbers. A page that was removed can be matched with a near copy of itself, or with a huge page that
-has nearly all of its words. So can one that was both renamed and edited, in a catalog so large that each
-of its words is on hundreds of pages.
+matched at all, so read `--format pairs` before you launch. Finding templates, copies and candidates,
+working out their points and checking for lookalikes, names and numbers are only tested, as is carrying
+those to the page's verdict. Drawn sites test that a page goes to its one copy, that pictures, bare rows
+and marked spam change no page's points, and that a page without text never goes to one with other
+numbers. A page that was removed can be matched with a near copy of itself, or with a huge page that has
+nearly all of its words. So can one that was both renamed and edited, in a catalog so large that each of
+its words is on hundreds of pages.
 
 **The proofs stop before anything is printed.** The report and the servers' text are only tested, by
 small emulators in test/ that use Python's regular expressions. They try each pair of endings, each

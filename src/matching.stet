@@ -254,6 +254,7 @@ fn choose(
 
   var claimants = Map<Int, List<Claimant>>()
   for page, shortlist in shortlists {
+    // Each claimant's target has passed the filter below.
     invariant every target, group in claimants {
       every claimant in group {
         old_site.pages.keys().get(claimant.page) is some(source)
