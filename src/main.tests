@@ -2,6 +2,7 @@
 import csv
 import server/scenarios { CommandResult, run_command, start_command, write_file }
 import ./addresses
+import ./command/runner { nginx_config, refused, run_on }
 
 const old_listing: [u8] = embed "../example/old.jsonl"
 const new_listing: [u8] = embed "../example/new.jsonl"
@@ -15,10 +16,6 @@ fn with_example(scene: fn()) {
     write_file("manual", pairings)
     scene()
   })
-}
-
-fn refused(exit_code: u8, message: Str) -> CommandResult {
-  CommandResult { exit_code, stderr: "redirects: {message}\n" }
 }
 
 test "the example's report" with scenarios {
@@ -87,15 +84,6 @@ test "a reader that goes away ends the tool with 141" with scenarios {
   })
 }
 
-// Each listing is a spreadsheet.
-fn run_on(old_sheet: Str, new_sheet: Str, manual_lines: Str? = none) -> CommandResult {
-  write_file("old.csv", old_sheet)
-  write_file("new.csv", new_sheet)
-  lines = manual_lines else return run_command("old.csv new.csv")
-  write_file("manual.txt", lines)
-  run_command("old.csv new.csv -m manual.txt")
-}
-
 test "two merged pages don't decide where the rest of their folder goes" with scenarios {
   old_sheet = """
     address,text
@@ -129,32 +117,24 @@ test "two merged pages don't decide where the rest of their folder goes" with sc
 
     """
 
-  with_example(() => {
-    expect run_on(old_sheet, new_sheet) == CommandResult { stdout }
-  })
+  expect run_on(old_sheet, new_sheet) == CommandResult { stdout }
 }
 
-// The old listing has just the addresses that are paired. `new_addresses` is separated by spaces.
-fn run_paired(pairs: [Str], new_addresses: Str) -> CommandResult {
-  run_on(
-    "address\n" + pairs.map(pair => copy pair.cut(' ').0).join("\n"),
-    "address\n" + new_addresses.replace(" ", "\n"),
-    pairs.join("\n"),
-  )
-}
+// A listing of bare addresses, which are separated by spaces here.
+fn sheet_of(addresses: Str) -> Text { "address\n" + addresses.replace(" ", "\n") }
+
+// An old listing with just the addresses that are paired.
+fn sheet_for(pairs: [Str]) -> Text { sheet_of(pairs.map(pair => copy pair.cut(' ').0).join(" ")) }
 
 // Four pages, of which half were merged, and one more address that went to the same page.
-fn run_on_team(fifth: Str, new_addresses: Str = "/about/ /careers/ /contact/") -> CommandResult {
-  run_paired(
-    [
-      "{fifth} /about/",
-      "/team/ann /about/",
-      "/team/bo /about/",
-      "/team/jobs /careers/",
-      "/team/visit /contact/",
-    ],
-    new_addresses,
-  )
+fn team_pairs(fifth: Str) -> List<Text> {
+  [
+    "{fifth} /about/",
+    "/team/ann /about/",
+    "/team/bo /about/",
+    "/team/jobs /careers/",
+    "/team/visit /contact/",
+  ]
 }
 
 test "three pages of five send their folder to one page" with scenarios {
@@ -168,7 +148,9 @@ test "three pages of five send their folder to one page" with scenarios {
 
     """
 
-  with_example(() => { expect run_on_team("/team/cy") == CommandResult { stdout } })
+  pairs = team_pairs("/team/cy")
+  new_sheet = sheet_of("/about/ /careers/ /contact/")
+  expect run_on(sheet_for(pairs), new_sheet, pairs.join("\n")) == CommandResult { stdout }
 }
 
 test "a page's query doesn't turn half of a folder into most of it" with scenarios {
@@ -184,9 +166,9 @@ test "a page's query doesn't turn half of a folder into most of it" with scenari
 
     """
 
-  with_example(() => {
-    expect run_on_team("/team/ann?utm_source=mail") == CommandResult { stdout }
-  })
+  pairs = team_pairs("/team/ann?utm_source=mail")
+  new_sheet = sheet_of("/about/ /careers/ /contact/")
+  expect run_on(sheet_for(pairs), new_sheet, pairs.join("\n")) == CommandResult { stdout }
 }
 
 test "a page of the new site counts against merging its folder" with scenarios {
@@ -202,10 +184,9 @@ test "a page of the new site counts against merging its folder" with scenarios {
 
     """
 
-  with_example(() => {
-    expect run_on_team("/team/cy", "/about/ /careers/ /contact/ /team/dee")
-      == CommandResult { stdout }
-  })
+  pairs = team_pairs("/team/cy")
+  new_sheet = sheet_of("/about/ /careers/ /contact/ /team/dee")
+  expect run_on(sheet_for(pairs), new_sheet, pairs.join("\n")) == CommandResult { stdout }
 }
 
 test "a subfolder may be merged where its folder falls short" with scenarios {
@@ -230,45 +211,39 @@ test "a subfolder may be merged where its folder falls short" with scenarios {
 
     """
 
-  with_example(() => {
-    expect run_paired(pairs, "/contact/ /questions/ /returns/ /shipping/")
-      == CommandResult { stdout }
-  })
+  new_sheet = sheet_of("/contact/ /questions/ /returns/ /shipping/")
+  expect run_on(sheet_for(pairs), new_sheet, pairs.join("\n")) == CommandResult { stdout }
 }
 
 // The old site is on www.example.com, where /sale has a successor.
-fn run_on_sale(manual_lines: Str) -> CommandResult {
-  old_sheet = """
-    address,text
-    https://www.example.com/,welcome
-    https://www.example.com/sale,spring oak chairs bargain clearance
-    """
+const www_sheet: Str = """
+  address,text
+  https://www.example.com/,welcome
+  https://www.example.com/sale,spring oak chairs bargain clearance
+  """
 
-  new_sheet = """
-    address,text
-    https://staging.example.com/,welcome
-    https://staging.example.com/offers/,spring oak chairs bargain clearance
-    https://staging.example.com/shop/,basket
-    """
-
-  run_on(old_sheet, new_sheet, manual_lines)
-}
+const staging_sheet: Str = """
+  address,text
+  https://staging.example.com/,welcome
+  https://staging.example.com/offers/,spring oak chairs bargain clearance
+  https://staging.example.com/shop/,basket
+  """
 
 test "a pairing for another host is refused" with scenarios {
-  with_example(() => {
-    expect run_on_sale("https://shop.example.com/sale /shop/\n")
-      == refused(1, "manual.txt, line 1: shop.example.com isn't the host in the old site's listing")
-  })
+  expect run_on(www_sheet, staging_sheet, "https://shop.example.com/sale /shop/\n")
+    == refused(1, "manual.txt, line 1: shop.example.com isn't the host in the old site's listing")
 }
 
 test "a dismissal for the new listing's host is refused" with scenarios {
-  with_example(() => {
-    expect run_on_sale("# Copied from the staging site.\nhttps://staging.example.com/sale -\n")
-      == refused(
-        1,
-        "manual.txt, line 2: staging.example.com isn't the host in the old site's listing",
-      )
-  })
+  expect run_on(
+    www_sheet,
+    staging_sheet,
+    "# Copied from the staging site.\nhttps://staging.example.com/sale -\n",
+  )
+    == refused(
+      1,
+      "manual.txt, line 2: staging.example.com isn't the host in the old site's listing",
+    )
 }
 
 test "a pairing may spell the old listing's host in another way" with scenarios {
@@ -280,9 +255,8 @@ test "a pairing may spell the old listing's host in another way" with scenarios 
 
     """
 
-  with_example(() => {
-    expect run_on_sale("http://Example.COM:8080/sale /shop/\n") == CommandResult { stdout }
-  })
+  expect run_on(www_sheet, staging_sheet, "http://Example.COM:8080/sale /shop/\n")
+    == CommandResult { stdout }
 }
 
 test "a line for another site changes no rule once it's commented out" with scenarios {
@@ -331,9 +305,7 @@ test "a dated blog takes one rule, with exceptions for a renamed post and a dele
 
     """
 
-  with_example(() => {
-    expect run_on(old_sheet, new_sheet, lines) == CommandResult { stdout }
-  })
+  expect run_on(old_sheet, new_sheet, lines) == CommandResult { stdout }
 }
 
 test "a folder goes to one page, but for a live page and those that are paired singly"
@@ -372,9 +344,7 @@ test "a folder goes to one page, but for a live page and those that are paired s
 
     """
 
-  with_example(() => {
-    expect run_on(old_sheet, new_sheet, lines) == CommandResult { stdout }
-  })
+  expect run_on(old_sheet, new_sheet, lines) == CommandResult { stdout }
 }
 
 test "a folder pairing is one rule even if it fits no page, and comes before the rules that are found"
@@ -416,9 +386,7 @@ test "a folder pairing is one rule even if it fits no page, and comes before the
 
     """
 
-  with_example(() => {
-    expect run_on(old_sheet, new_sheet, lines) == CommandResult { stdout }
-  })
+  expect run_on(old_sheet, new_sheet, lines) == CommandResult { stdout }
 }
 
 test "the first folder pairing that fits decides a page, with its query if that's listed"
@@ -462,13 +430,10 @@ test "the first folder pairing that fits decides a page, with its query if that'
 
     """
 
-  with_example(() => {
-    expect run_on(old_sheet, new_sheet, lines).exit_code == 0
-    expect run_command("old.csv new.csv -m manual.txt -f pairs") == CommandResult {
-      stdout,
-      stderr: "7 old pages: 0 at the same address, 5 redirected by 5 rules, 2 unmatched.\n",
-    }
-  })
+  expect run_on(old_sheet, new_sheet, lines, format: "pairs") == CommandResult {
+    stdout,
+    stderr: "7 old pages: 0 at the same address, 5 redirected by 5 rules, 2 unmatched.\n",
+  }
 }
 
 test "a folder pairing for the root folder gets the note" with scenarios {
@@ -486,9 +451,7 @@ test "a folder pairing for the root folder gets the note" with scenarios {
 
     """
 
-  with_example(() => {
-    expect run_on(old_sheet, new_sheet, lines) == CommandResult { stdout }
-  })
+  expect run_on(old_sheet, new_sheet, lines) == CommandResult { stdout }
 }
 
 test "two folder pairings that could make a loop are refused" with scenarios {
@@ -497,9 +460,7 @@ test "two folder pairings that could make a loop are refused" with scenarios {
   lines = "/news/*/ /2020/*/\n# The dated posts are news now.\n/\{n}/*/ /news/*/\n"
   message =
     "manual.txt, line 3: /news/*/ takes in all that /\{n}/*/ is moved to, which could make a loop"
-  with_example(() => {
-    expect run_on(old_sheet, new_sheet, lines) == refused(1, message)
-  })
+  expect run_on(old_sheet, new_sheet, lines) == refused(1, message)
 }
 
 test "a new folder that fits nothing is refused" with scenarios {
@@ -507,9 +468,7 @@ test "a new folder that fits nothing is refused" with scenarios {
   new_sheet = "address\n/journal/tea/\n"
   lines = "/print/*.html -\n/blog/*.html /jornal/*/\n"
   message = "manual.txt, line 2: /jornal/*/ fits nothing in the new site's listing"
-  with_example(() => {
-    expect run_on(old_sheet, new_sheet, lines) == refused(1, message)
-  })
+  expect run_on(old_sheet, new_sheet, lines) == refused(1, message)
 }
 
 test "a * that's only part of a name is refused" with scenarios {
@@ -519,9 +478,7 @@ test "a * that's only part of a name is refused" with scenarios {
   message =
     "manual.txt, line 1: * has to be the whole last name before the ending, with no query, and "
       + "\{n} a whole name before that, as in /\{n}/*.html. Write %2A or %7B for the real characters"
-  with_example(() => {
-    expect run_on(old_sheet, new_sheet, lines) == refused(1, message)
-  })
+  expect run_on(old_sheet, new_sheet, lines) == refused(1, message)
 }
 
 test "a page that adds parameters to a gone address is judged by itself" with scenarios {
@@ -556,9 +513,7 @@ test "a page that adds parameters to a gone address is judged by itself" with sc
 
     """
 
-  with_example(() => {
-    expect run_on(old_sheet, new_sheet, lines) == CommandResult { stdout }
-  })
+  expect run_on(old_sheet, new_sheet, lines) == CommandResult { stdout }
 }
 
 test "a page that's gone comes before the rule that's found for its folder" with scenarios {
@@ -596,9 +551,7 @@ test "a page that's gone comes before the rule that's found for its folder" with
 
     """
 
-  with_example(() => {
-    expect run_on(old_sheet, new_sheet, lines) == CommandResult { stdout }
-  })
+  expect run_on(old_sheet, new_sheet, lines) == CommandResult { stdout }
 }
 
 test "a page needs no row of its own in a folder that's gone" with scenarios {
@@ -637,9 +590,7 @@ test "a page needs no row of its own in a folder that's gone" with scenarios {
 
     """
 
-  with_example(() => {
-    expect run_on(old_sheet, new_sheet, lines) == CommandResult { stdout }
-  })
+  expect run_on(old_sheet, new_sheet, lines) == CommandResult { stdout }
 }
 
 test "a root folder that's gone gets the note, and deeper pairings come first" with scenarios {
@@ -677,9 +628,7 @@ test "a root folder that's gone gets the note, and deeper pairings come first" w
 
     """
 
-  with_example(() => {
-    expect run_on(old_sheet, new_sheet, lines) == CommandResult { stdout }
-  })
+  expect run_on(old_sheet, new_sheet, lines) == CommandResult { stdout }
 }
 
 const offer_lines: Str = """
@@ -690,20 +639,15 @@ const offer_lines: Str = """
   /go.php?to=pills gone
   """
 
-fn run_on_offers(manual_lines: Str, format: Str) -> CommandResult {
-  old_sheet = """
-    address,visits
-    /offer.html,30
-    /sale/2019/lamps/,5
-    /sale/2019/rugs/,4
-    /sale/2020/chairs/,3
-    """
+const offers_sheet: Str = """
+  address,visits
+  /offer.html,30
+  /sale/2019/lamps/,5
+  /sale/2019/rugs/,4
+  /sale/2020/chairs/,3
+  """
 
-  write_file("old.csv", old_sheet)
-  write_file("new.csv", "address\n/\n/shop/\n")
-  write_file("manual.txt", manual_lines)
-  run_command("old.csv new.csv -m manual.txt -f {format}")
-}
+const shop_sheet: Str = "address\n/\n/shop/\n"
 
 const offer_summary: Str =
   "5 old pages: 0 at the same address, 1 redirected by 5 rules, 4 unmatched.\n"
@@ -719,9 +663,8 @@ test "the pairs say which pages are gone by hand" with scenarios {
 
     """
 
-  with_example(() => {
-    expect run_on_offers(offer_lines, "pairs") == CommandResult { stdout, stderr: offer_summary }
-  })
+  expect run_on(offers_sheet, shop_sheet, offer_lines, format: "pairs")
+    == CommandResult { stdout, stderr: offer_summary }
 }
 
 test "Apache's rules for pages that are gone" with scenarios {
@@ -746,9 +689,8 @@ test "Apache's rules for pages that are gone" with scenarios {
 
     """
 
-  with_example(() => {
-    expect run_on_offers(offer_lines, "apache") == CommandResult { stdout, stderr: offer_summary }
-  })
+  expect run_on(offers_sheet, shop_sheet, offer_lines, format: "apache")
+    == CommandResult { stdout, stderr: offer_summary }
 }
 
 test "nginx's rules for pages that are gone" with scenarios {
@@ -762,24 +704,14 @@ test "nginx's rules for pages that are gone" with scenarios {
 
     """
 
-  with_example(() => {
-    expect run_on_offers(offer_lines, "nginx") == CommandResult { stdout, stderr: offer_summary }
-  })
+  expect run_on(offers_sheet, shop_sheet, offer_lines, format: "nginx")
+    == CommandResult { stdout, stderr: offer_summary }
 }
 
 test "the same old address with gone and with - is refused" with scenarios {
   lines = "/offer.html gone\n/offer.html gone\n/sale/*/ gone\n/sale/*/ -\n"
-  with_example(() => {
-    expect run_on_offers(lines, "report")
-      == refused(1, "manual.txt, line 4: an earlier line pairs /sale/*/ differently")
-  })
-}
-
-// Returns nginx's rules after their heading, and then the summary.
-fn nginx_for(old_sheet: Str, new_sheet: Str, manual_lines: Str = "") -> List<Text> {
-  expect run_on(old_sheet, new_sheet, manual_lines).exit_code == 0
-  run = run_command("old.csv new.csv -m manual.txt -f nginx")
-  (run.stdout.lines()[1..] + run.stderr.lines()).map(line => copy line)
+  expect run_on(offers_sheet, shop_sheet, lines, format: "report")
+    == refused(1, "manual.txt, line 4: an earlier line pairs /sale/*/ differently")
 }
 
 test "posts go to their new pages, and not to the pictures that are named after them"
@@ -809,9 +741,7 @@ test "posts go to their new pages, and not to the pictures that are named after 
 
     """
 
-  with_example(() => {
-    expect run_on(old_sheet, new_sheet) == CommandResult { stdout }
-  })
+  expect run_on(old_sheet, new_sheet) == CommandResult { stdout }
 }
 
 test "a page only goes to a file without text by hand, but a file may go to either" with scenarios {
@@ -832,14 +762,15 @@ test "a page only goes to a file without text by hand, but a file may go to eith
     /uploads/conditions.pdf
     """
 
-  with_example(() => {
-    expect nginx_for(old_sheet, new_sheet, "/terms.html /uploads/conditions.pdf\n") == [
-      `if ($request_uri ~ "^/files/wholesale-price-list\.pdf(?:\?\S*)?$") { return 301 "/wholesale-price-list/$is_args$args"; }`,
-      `if ($request_uri ~ "^/img/blue-glazed-teapot\.jpg(?:\?\S*)?$") { return 301 "/uploads/blue-glazed-teapot.jpg$is_args$args"; }`,
-      `if ($request_uri ~ "^/terms\.html(?:\?\S*)?$") { return 301 "/uploads/conditions.pdf$is_args$args"; }`,
-      "4 old pages: 0 at the same address, 3 redirected by 3 rules, 1 unmatched.",
-    ]
-  })
+  stdout = nginx_config([
+    `if ($request_uri ~ "^/files/wholesale-price-list\.pdf(?:\?\S*)?$") { return 301 "/wholesale-price-list/$is_args$args"; }`,
+    `if ($request_uri ~ "^/img/blue-glazed-teapot\.jpg(?:\?\S*)?$") { return 301 "/uploads/blue-glazed-teapot.jpg$is_args$args"; }`,
+    `if ($request_uri ~ "^/terms\.html(?:\?\S*)?$") { return 301 "/uploads/conditions.pdf$is_args$args"; }`,
+  ])
+
+  stderr = "4 old pages: 0 at the same address, 3 redirected by 3 rules, 1 unmatched.\n"
+  expect run_on(old_sheet, new_sheet, "/terms.html /uploads/conditions.pdf\n", format: "nginx")
+    == CommandResult { stdout, stderr }
 }
 
 test "spam that's gone doesn't get removed pages matched on their footer" with scenarios {
@@ -864,15 +795,16 @@ test "spam that's gone doesn't get removed pages matched on their footer" with s
     /contact/,Contact,"{footer}"
     """
 
-  with_example(() => {
-    expect nginx_for(old_sheet, new_sheet, "/pills/*/ gone\n") == [
-      `if ($request_uri ~ "^/kettle\.html(?:\?\S*)?$") { return 301 "/shop/kettle/$is_args$args"; }`,
-      `if ($request_uri ~ "^/lapsang\.html(?:\?\S*)?$") { return 301 "/shop/lapsang/$is_args$args"; }`,
-      `if ($request_uri ~ "^/sencha\.html(?:\?\S*)?$") { return 301 "/shop/sencha/$is_args$args"; }`,
-      `if ($request_uri ~ "^/pills/((?:[^/?\s\x5c]+/)*[^/?\s\x5c]+)/(?:\?\S*)?$") { return 410; }`,
-      "{count + 5} old pages: 0 at the same address, 3 redirected by 4 rules, {count + 2} unmatched.",
-    ]
-  })
+  stdout = nginx_config([
+    `if ($request_uri ~ "^/kettle\.html(?:\?\S*)?$") { return 301 "/shop/kettle/$is_args$args"; }`,
+    `if ($request_uri ~ "^/lapsang\.html(?:\?\S*)?$") { return 301 "/shop/lapsang/$is_args$args"; }`,
+    `if ($request_uri ~ "^/sencha\.html(?:\?\S*)?$") { return 301 "/shop/sencha/$is_args$args"; }`,
+    `if ($request_uri ~ "^/pills/((?:[^/?\s\x5c]+/)*[^/?\s\x5c]+)/(?:\?\S*)?$") { return 410; }`,
+  ])
+
+  stderr = "{count + 5} old pages: 0 at the same address, 3 redirected by 4 rules, {count + 2} unmatched.\n"
+  expect run_on(old_sheet, new_sheet, "/pills/*/ gone\n", format: "nginx")
+    == CommandResult { stdout, stderr }
 }
 
 test "pictures don't get a removed page matched on the site's name" with scenarios {
@@ -896,13 +828,13 @@ test "pictures don't get a removed page matched on the site's name" with scenari
     {pictures}
     """
 
-  with_example(() => {
-    expect nginx_for(old_sheet, new_sheet) == [
-      `if ($request_uri ~ "^/p/whisk\.html(?:\?\S*)?$") { break; }`,
-      `if ($request_uri ~ "^/p/((?:[^/?\s\x5c]+/)*[^/?\s\x5c]+)\.html(?:\?\S*)?$") { return 301 "/shop/$1/$is_args$args"; }`,
-      "35 old pages: 31 at the same address, 3 redirected by 2 rules, 1 unmatched.",
-    ]
-  })
+  stdout = nginx_config([
+    `if ($request_uri ~ "^/p/whisk\.html(?:\?\S*)?$") { break; }`,
+    `if ($request_uri ~ "^/p/((?:[^/?\s\x5c]+/)*[^/?\s\x5c]+)\.html(?:\?\S*)?$") { return 301 "/shop/$1/$is_args$args"; }`,
+  ])
+
+  stderr = "35 old pages: 31 at the same address, 3 redirected by 2 rules, 1 unmatched.\n"
+  expect run_on(old_sheet, new_sheet, "", format: "nginx") == CommandResult { stdout, stderr }
 }
 
 test "products that differ only in color go to their copies, whatever each site's footer"
@@ -943,9 +875,7 @@ test "products that differ only in color go to their copies, whatever each site'
 
     """
 
-  with_example(() => {
-    expect run_on(old_sheet, new_sheet) == CommandResult { stdout }
-  })
+  expect run_on(old_sheet, new_sheet) == CommandResult { stdout }
 }
 
 test "a link with tracking tags is the same page as the one without, listed or not" with scenarios {
@@ -981,9 +911,7 @@ test "a link with tracking tags is the same page as the one without, listed or n
 
     """
 
-  with_example(() => {
-    expect run_on(old_sheet, new_sheet, lines) == CommandResult { stdout }
-  })
+  expect run_on(old_sheet, new_sheet, lines) == CommandResult { stdout }
 }
 
 test "a tagged link gets a rule where another's manual pairing would lead it astray"
@@ -1011,16 +939,12 @@ test "a tagged link gets a rule where another's manual pairing would lead it ast
 
     """
 
-  with_example(() => {
-    expect run_on(old_sheet, "address\n/\n", lines).stdout.starts_with(stdout)
-  })
+  expect run_on(old_sheet, "address\n/\n", lines).stdout.starts_with(stdout)
 }
 
 test "visits that are too many to add up with a tagged link's are refused by line" with scenarios {
-  with_example(() => {
-    expect run_on("address,visits\n/a,9223372036854775807\n/a?gclid=1,1\n", "address\n/\n")
-      == refused(1, "old.csv, line 3: this page has too many visits to count")
-  })
+  expect run_on("address,visits\n/a,9223372036854775807\n/a?gclid=1,1\n", "address\n/\n")
+    == refused(1, "old.csv, line 3: this page has too many visits to count")
 }
 
 test "a withdrawn file doesn't go to another date's, nor a bare id to a page number"
@@ -1046,20 +970,18 @@ test "a withdrawn file doesn't go to another date's, nor a bare id to a page num
     /allotment-waiting-list/
     """
 
-  with_example(() => {
-    expect nginx_for(old_sheet, new_sheet) == [
-      `if ($request_uri ~ "^/123-allotment-waiting-list\.html(?:\?\S*)?$") { return 301 "/allotment-waiting-list/$is_args$args"; }`,
-      `if ($request_uri ~ "^/files/minutes-2023-03-03\.pdf(?:\?\S*)?$") { break; }`,
-      `if ($request_uri ~ "^/files/minutes-2023-04-05\.pdf(?:\?\S*)?$") { break; }`,
-      `if ($request_uri ~ "^/files/((?:[^/?\s\x5c]+/)*[^/?\s\x5c]+)\.pdf(?:\?\S*)?$") { return 301 "/uploads/$1.pdf$is_args$args"; }`,
-      "14 old pages: 0 at the same address, 8 redirected by 4 rules, 6 unmatched.",
-    ]
-  })
+  stdout = nginx_config([
+    `if ($request_uri ~ "^/123-allotment-waiting-list\.html(?:\?\S*)?$") { return 301 "/allotment-waiting-list/$is_args$args"; }`,
+    `if ($request_uri ~ "^/files/minutes-2023-03-03\.pdf(?:\?\S*)?$") { break; }`,
+    `if ($request_uri ~ "^/files/minutes-2023-04-05\.pdf(?:\?\S*)?$") { break; }`,
+    `if ($request_uri ~ "^/files/((?:[^/?\s\x5c]+/)*[^/?\s\x5c]+)\.pdf(?:\?\S*)?$") { return 301 "/uploads/$1.pdf$is_args$args"; }`,
+  ])
+
+  stderr = "14 old pages: 0 at the same address, 8 redirected by 4 rules, 6 unmatched.\n"
+  expect run_on(old_sheet, new_sheet, "", format: "nginx") == CommandResult { stdout, stderr }
 }
 
 test "a manual line with one word is told that it may end with gone" with scenarios {
   message = "manual.txt, line 1: expected an old address, and then a new address, - or gone"
-  with_example(() => {
-    expect run_on("address\n/offer.html\n", "address\n/\n", "/offer.html\n") == refused(1, message)
-  })
+  expect run_on("address\n/offer.html\n", "address\n/\n", "/offer.html\n") == refused(1, message)
 }
