@@ -1,0 +1,136 @@
+// When the command sends a folder to one page by a rule of its own.
+import server/scenarios { CommandResult }
+import ./runner { run_on }
+
+with scenarios
+
+// A listing of bare addresses, which are separated by spaces here.
+fn sheet_of(addresses: Str) -> Text { "address\n" + addresses.replace(" ", "\n") }
+
+// An old listing with just the addresses that are paired.
+fn sheet_for(pairs: [Str]) -> Text { sheet_of(pairs.map(pair => copy pair.cut(' ').0).join(" ")) }
+
+test "two merged pages don't decide where the rest of their folder goes" {
+  old_sheet = """
+    address,text
+    /services/boilers.html,combi boiler flue servicing gas certificate
+    /services/radiators.html,radiator bleeding valves towel rail sludge
+    /services/drains.html,blocked sewer jetting camera survey manhole
+    /services/gutters.html,downpipe fascia leaves clearing ladder soffit
+    /services/showers.html,enclosure mixer tray screen wetroom pump
+    /services/taps.html,dripping washer cartridge spout basin lever
+    """
+
+  new_sheet = """
+    address,text
+    /heating/,combi boiler flue servicing gas certificate radiator bleeding valves towel rail sludge
+    /drainage/,blocked sewer jetting camera survey manhole
+    /guttering/,downpipe fascia leaves clearing ladder soffit
+    /bathrooms/,enclosure mixer tray screen wetroom pump
+    /repairs/,dripping washer cartridge spout basin lever
+    """
+
+  stdout = """
+    6 old pages: 0 at the same address, 6 redirected by 6 rules, 0 unmatched.
+
+    Rules (the first that fits applies):
+      /services/boilers.html    -> /heating/
+      /services/drains.html     -> /drainage/
+      /services/gutters.html    -> /guttering/
+      /services/radiators.html  -> /heating/
+      /services/showers.html    -> /bathrooms/
+      /services/taps.html       -> /repairs/
+
+    """
+
+  expect run_on(old_sheet, new_sheet) == CommandResult { stdout }
+}
+
+// Four pages, of which half were merged, and one more address that went to the same page.
+fn team_pairs(fifth: Str) -> List<Text> {
+  [
+    "{fifth} /about/",
+    "/team/ann /about/",
+    "/team/bo /about/",
+    "/team/jobs /careers/",
+    "/team/visit /contact/",
+  ]
+}
+
+test "three pages of five send their folder to one page" {
+  stdout = """
+    5 old pages: 0 at the same address, 5 redirected by 3 rules, 0 unmatched.
+
+    Rules (the first that fits applies):
+      /team/jobs   -> /careers/
+      /team/visit  -> /contact/
+      /team/*      -> /about/
+
+    """
+
+  pairs = team_pairs("/team/cy")
+  new_sheet = sheet_of("/about/ /careers/ /contact/")
+  expect run_on(sheet_for(pairs), new_sheet, pairs.join("\n")) == CommandResult { stdout }
+}
+
+test "a page's query doesn't turn half of a folder into most of it" {
+  stdout = """
+    5 old pages: 0 at the same address, 5 redirected by 5 rules, 0 unmatched.
+
+    Rules (the first that fits applies):
+      /team/ann?utm_source=mail  -> /about/
+      /team/ann                  -> /about/
+      /team/bo                   -> /about/
+      /team/jobs                 -> /careers/
+      /team/visit                -> /contact/
+
+    """
+
+  pairs = team_pairs("/team/ann?utm_source=mail")
+  new_sheet = sheet_of("/about/ /careers/ /contact/")
+  expect run_on(sheet_for(pairs), new_sheet, pairs.join("\n")) == CommandResult { stdout }
+}
+
+test "a page of the new site counts against merging its folder" {
+  stdout = """
+    5 old pages: 0 at the same address, 5 redirected by 5 rules, 0 unmatched.
+
+    Rules (the first that fits applies):
+      /team/ann    -> /about/
+      /team/bo     -> /about/
+      /team/cy     -> /about/
+      /team/jobs   -> /careers/
+      /team/visit  -> /contact/
+
+    """
+
+  pairs = team_pairs("/team/cy")
+  new_sheet = sheet_of("/about/ /careers/ /contact/ /team/dee")
+  expect run_on(sheet_for(pairs), new_sheet, pairs.join("\n")) == CommandResult { stdout }
+}
+
+test "a subfolder may be merged where its folder falls short" {
+  pairs = [
+    "/help/delivery /shipping/",
+    "/help/faq/cards /questions/",
+    "/help/faq/sizes /questions/",
+    "/help/glossary /questions/",
+    "/help/phone /contact/",
+    "/help/refunds /returns/",
+  ]
+
+  stdout = """
+    6 old pages: 0 at the same address, 6 redirected by 5 rules, 0 unmatched.
+
+    Rules (the first that fits applies):
+      /help/delivery  -> /shipping/
+      /help/glossary  -> /questions/
+      /help/phone     -> /contact/
+      /help/refunds   -> /returns/
+      /help/faq/*     -> /questions/
+
+    """
+
+  new_sheet = sheet_of("/contact/ /questions/ /returns/ /shipping/")
+  expect run_on(sheet_for(pairs), new_sheet, pairs.join("\n")) == CommandResult { stdout }
+}
