@@ -62,13 +62,13 @@ test "the same long title, or the same neighbors, come close to their 30 points"
     and (guess.evidence.name, guess.evidence.neighbors) == (29, 29)
 }
 
-test "a page is found by its name among more copies of its text than a shortlist holds" {
-  copies = List.filled_by(2 * shortlist_size, n => page("/copy{n}", text: terms))
+test "a page is found by its name among more pages with its text than a shortlist holds" {
+  same_text = List.filled_by(2 * shortlist_size, n => page("/copy{n}", text: terms))
   others = List.filled_by(20, n => page("/more{n}"))
   found = guess_for(
     "/teapot.html",
     [page("/teapot.html", text: terms)],
-    copies + others + [page("/teapot/", text: terms)],
+    same_text + others + [page("/teapot/", text: terms)],
   )
 
   expect found?.target == at("/teapot/")

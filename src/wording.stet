@@ -198,7 +198,7 @@ pub fn Index.nearest_rivals(self, old_pages: [Int], new_page: Int) -> Map<Int, I
 
 // Whether an old page resembles a new one only through what it has in common with another old page,
 // the `rival`: where the two differ, the new page sides with the rival. A page that was merged
-// brings wording of its own, and a copy gives the new page no side to take.
+// brings wording of its own, and an identical rival gives the new page no side to take.
 pub fn Index.is_lookalike(self, old_page: Int, rival: Int, new_page: Int) -> Bool {
   terms = @old_pages[old_page]
   rival_terms = @old_pages[rival]
