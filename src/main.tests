@@ -57,6 +57,37 @@ test "a listing whose name ends in .csv is a spreadsheet" with scenarios {
   })
 }
 
+test "each spelling of an address is one page" with scenarios {
+  old_lines = """
+    \{"address": "http://www.example.com/caf%c3%a9.html", "title": "Café", "visits": 1000}
+    \{"address": "https://example.com/café.html#menu", "title": "Café menu", "visits": 200, "status": 200}
+    \{"address": "/shop/index.html", "title": "Kettles", "text": "Cast iron with enamel lining."}
+    \{"address": "/%61bout/"}
+    """
+
+  new_lines = """
+    \{"address": "/about/"}
+    \{"address": "/shop/"}
+    \{"address": "/kettles/", "title": "Kettles", "text": "Cast iron with enamel lining."}
+    """
+
+  stdout = """
+    3 old pages: 1 at the same address, 1 redirected by 1 rule, 1 unmatched.
+
+    Rules (the first that fits applies):
+      /shop/index.html  -> /shop/
+
+    Unmatched pages, by past visits:
+      1,200  /caf%C3%A9.html  Café menu  nothing like it
+
+    """
+
+  files: List<(Str, [u8])> = [("old.jsonl", old_lines.bytes), ("new.jsonl", new_lines.bytes)]
+  scenarios.run(main, autostart: false, files: files, () => {
+    expect run_command("old.jsonl new.jsonl") == CommandResult { stdout }
+  })
+}
+
 test "a mistake in a file exits with 1, and prints no rules" with scenarios {
   with_example(() => {
     write_file("empty", "\n")
@@ -69,9 +100,24 @@ test "a mistake in a file exits with 1, and prints no rules" with scenarios {
   })
 }
 
+test "a listing with two hosts is refused by its line, counting blank ones" with scenarios {
+  lines = """
+    \{"address": "https://example.com/a"}
+
+    \{"address": "https://shop.example.com/b"}
+    """
+
+  message = "hosts, line 3: this page is on shop.example.com, but an earlier one is on example.com"
+  with_example(() => {
+    write_file("hosts", lines)
+    expect run_command("hosts new") == refused(1, message)
+  })
+}
+
 test "a wrong command line or a missing file exits with 2" with scenarios {
   with_example(() => {
     expect run_command("old gone") == refused(2, "gone: no such file or folder")
+    expect run_command("old missing.csv") == refused(2, "missing.csv: no such file or folder")
     expect run_command("old").exit_code == 2
     expect run_command("--help").stdout.contains("usage")
   })

@@ -198,3 +198,74 @@ test "pictures don't get a removed page matched on the site's name" {
   stderr = "35 old pages: 31 at the same address, 3 redirected by 2 rules, 1 unmatched.\n"
   expect run_on(old_sheet, new_sheet, "", format: "nginx") == CommandResult { stdout, stderr }
 }
+
+test "the pairs show the points for wording, names and neighbors" {
+  old_sheet = """
+    address,title,text,links
+    /lapsang.html,Lapsang,Smoked over pinewood fires.,one.html
+    /kettle.html,Kettle,Cast iron with enamel lining.,two.html
+    /one.html,Care,Rinse in warm water and never use soap.,
+    /two.html,Care,Rinse in warm water and never use soap.,
+    /cups.html,Porcelain cups,Thin porcelain keeps flavour bright and cools quickly.,
+    /whisk.html,Whisk,Bamboo prongs for frothing matcha in warm water.,
+    """
+
+  new_sheet = """
+    address,title,text,links
+    /tea/,Lapsang,Smoked over pinewood fires.,/second/
+    /pot/,Kettle,Cast iron with enamel lining.,/first/
+    /first/,Care,Rinse in warm water and never use soap.,
+    /second/,Care,Rinse in warm water and never use soap.,
+    /cups/,Cups,Thin porcelain cools quickly and stacks neatly.,
+    """
+
+  stdout = """
+    old,new,verdict,visits,closest,wording,name,neighbors,runner_up
+    "/cups.html","/cups/","matched","0","/cups/","62","17","0","2"
+    "/kettle.html","/pot/","matched","0","/pot/","93","18","27","0"
+    "/lapsang.html","/tea/","matched","0","/tea/","92","18","27","0"
+    "/one.html","/second/","matched","0","/second/","86","5","27","91"
+    "/two.html","/first/","matched","0","/first/","86","5","27","91"
+    "/whisk.html","","too little in common","0","/first/","8","0","0","8"
+
+    """
+
+  stderr = "6 old pages: 0 at the same address, 5 redirected by 5 rules, 1 unmatched.\n"
+  expect run_on(old_sheet, new_sheet, format: "pairs") == CommandResult { stdout, stderr }
+}
+
+test "the report says why a lookalike, a doubled page and a renumbered one are unmatched" {
+  others = List.filled_by(20, n => "/other{n},,other{n},0").join("\n")
+  old_sheet = """
+    address,title,text,visits
+    /teapot.html,Teapot,Six cups cane handle. Hand thrown stoneware glazed twice safe for dishwashers boxed and posted free.,50
+    /mug.html,Mug,Tall speckled finish. Hand thrown stoneware glazed twice safe for dishwashers boxed and posted free.,40
+    /story.html,Story,Ann founded us after ten years buying tea.,30
+    /node/17,Brewing green sencha,,20
+    {others}
+    """
+
+  new_sheet = """
+    address,title,text,visits
+    /shop/teapot/,Teapot,Six cups cane handle. Hand thrown stoneware glazed twice safe for dishwashers boxed and posted free.,0
+    /story/,Story,Ann founded us after ten years buying tea.,0
+    /story/index.html,Story,Ann founded us after ten years buying tea.,0
+    /p/18,Brewing green sencha,,0
+    {others}
+    """
+
+  stdout = """
+    24 old pages: 20 at the same address, 1 redirected by 1 rule, 3 unmatched.
+
+    Rules (the first that fits applies):
+      /teapot.html  -> /shop/teapot/
+
+    Unmatched pages, by past visits:
+      40  /mug.html    Mug                   only resembles another old page (closest: /shop/teapot/)
+      30  /story.html  Story                 another page fits as well (closest: /story/)
+      20  /node/17     Brewing green sencha  no text, and another name (closest: /p/18)
+
+    """
+
+  expect run_on(old_sheet, new_sheet) == CommandResult { stdout }
+}

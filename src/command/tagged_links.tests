@@ -71,3 +71,32 @@ test "visits that are too many to add up with a tagged link's are refused by lin
   expect run_on("address,visits\n/a,9223372036854775807\n/a?gclid=1,1\n", "address\n/\n")
     == refused(1, "old.csv, line 3: this page has too many visits to count")
 }
+
+test "a tagged address that's paired by hand keeps its own visits, and the rest are added up" {
+  old_sheet = """
+    address,visits
+    /sale?utm_source=ad,7
+    /sale?utm_source=ad&utm_id=1,5
+    /sale,4
+    /tea?gclid=1,3
+    """
+
+  lines = "/sale?utm_source=ad /shop/\n/tea /\n/?gclid=1 gone\n"
+  stdout = """
+    4 old pages: 0 at the same address, 2 redirected by 5 rules, 2 unmatched.
+
+    Rules (the first that fits applies):
+      /?gclid=1                     gone
+      /sale?utm_source=ad&utm_id=1  no redirect: unmatched
+      /sale?utm_source=ad           -> /shop/
+      /tea?gclid=1                  -> /
+      /tea                          -> /
+
+    Unmatched pages, by past visits:
+      9  /sale        nothing like it
+      0  /?gclid=1    gone by hand
+
+    """
+
+  expect run_on(old_sheet, "address\n/\n/shop/\n", lines) == CommandResult { stdout }
+}

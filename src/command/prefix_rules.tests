@@ -1,4 +1,4 @@
-// When the command sends a folder to one page by a rule of its own.
+// Which prefix rules the command finds by itself.
 import server/scenarios { CommandResult }
 import ./runner { run_on }
 
@@ -133,4 +133,34 @@ test "a subfolder may be merged where its folder falls short" {
 
   new_sheet = sheet_of("/contact/ /questions/ /returns/ /shipping/")
   expect run_on(sheet_for(pairs), new_sheet, pairs.join("\n")) == CommandResult { stdout }
+}
+
+test "pairs that keep their names make prefix rules, into a subfolder or to files" {
+  pairs = [
+    "/docs/a/ /docs/v1/a/",
+    "/docs/b/ /docs/v1/b/",
+    "/menu/lunch.html /files/lunch.pdf",
+    "/menu/tea.html /files/tea.pdf",
+    "/item.php?id=1 /café/",
+  ]
+
+  stdout = """
+    # For Apache 2.4. Put these at the top of the site's .htaccess.
+    RewriteEngine On
+
+    RewriteCond %\{THE_REQUEST} ^\\S+\\s/item\\.php\\?id=1(?:&\\S*)?\\s
+    RewriteRule ^ /caf\\%C3\\%A9/? [R=301,L,NE]
+
+    RewriteCond %\{THE_REQUEST} ^\\S+\\s(?!/docs/v1/)/docs/((?:[^/?\\s\\x5c]+/)*[^/?\\s\\x5c]+)/(?:\\?\\S*)?\\s
+    RewriteRule ^ /docs/v1/%1/ [R=301,L,NE]
+
+    RewriteCond %\{THE_REQUEST} ^\\S+\\s/menu/((?:[^/?\\s\\x5c]+/)*[^/?\\s\\x5c]+)\\.html(?:\\?\\S*)?\\s
+    RewriteRule ^ /files/%1.pdf [R=301,L,NE]
+
+    """
+
+  stderr = "5 old pages: 0 at the same address, 5 redirected by 3 rules, 0 unmatched.\n"
+  new_sheet = sheet_of("/docs/v1/a/ /docs/v1/b/ /files/lunch.pdf /files/tea.pdf /café/")
+  expect run_on(sheet_for(pairs), new_sheet, pairs.join("\n"), format: "apache")
+    == CommandResult { stdout, stderr }
 }
