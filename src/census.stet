@@ -1,6 +1,7 @@
 // Says which of a listing's rows show what's usual on its site, so that pictures and spam can't
 // make a footer or a menu look rare. Pages are named by their positions in their sites.
 import ./addresses { Address }
+import ./bare_files
 import ./listings { Page, Site }
 
 // A row is only counted among its own kind and those after it. So a picture says nothing about the
@@ -34,7 +35,7 @@ pub fn Census.new(site: Site, is_marked: fn(Address) -> Bool) -> Census {
 }
 
 fn kind_of(address: Address, page: Page) -> Kind {
-  if listings.is_bare_file(address, page) { return :bare_file }
+  if bare_files.is_bare_file(address, page) { return :bare_file }
   if page.title.is_blank() and page.text.is_blank() { :bare_page } else { :worded }
 }
 

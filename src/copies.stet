@@ -2,6 +2,7 @@
 // can miss these on a large site, where no word may be rare.
 import parallel
 import ./addresses { Address }
+import ./bare_files
 import ./listings { Page, Site }
 import ./names { Names }
 import ./words
@@ -9,7 +10,7 @@ import ./words
 // The words that belong to either site's template, in each part of a page.
 pub data Templates { title: Set<Text>, last_name: Set<Text>, text: Set<Text> }
 
-// Holds the positions of the new pages.
+// Holds the positions of the new pages, without bare files. See bare_files.stet for why.
 pub type Catalog { templates: Templates, groups: Map<Names, Group> }
 
 // The pages with the same names. `by_text` has none for a text that several of them have.
@@ -24,7 +25,7 @@ pub fn Catalog.new(new_site: Site, take templates: Templates) -> Catalog {
 
   var groups = Map<Names, Group>()
   for at, (key, text) in take keys {
-    if new_site.has_bare_file_at(at) { continue }
+    if bare_files.is_at(new_site, at) { continue }
     edit group = groups.get_or_insert(key, Group {})
     group.pages.push(at)
     group.by_text[text] = if group.by_text.has(text) { none } else { at }

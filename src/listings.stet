@@ -40,15 +40,6 @@ data Draft { title: Text, text: Text, links: List<Text>, visits: Visits, line: I
 // An address that isn't listed has no recorded visits.
 pub fn Site.visits(self, address: Address) -> Visits { @pages.get(address)?.visits else 0 }
 
-// Whether this is a file, such as a picture, that's listed without text.
-pub fn is_bare_file(address: Address, page: Page) -> Bool {
-  page.text.is_blank() and address.is_file()
-}
-
-pub fn Site.has_bare_file_at(self, position: Int) -> Bool {
-  is_bare_file(@pages.key_at(position), @pages.value_at(position))
-}
-
 // Reads JSON Lines, with an object for each page.
 pub fn read(text: Str) -> Listing {
   var listing = Listing.new()

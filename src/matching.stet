@@ -1,6 +1,7 @@
 // Finds the likeliest successor of each old page, and judges whether it's convincing.
 import parallel
 import ./addresses { Address }
+import ./bare_files { may_follow }
 import ./census { Census }
 import ./copies { Catalog, Templates }
 import ./listings { Page, Site }
@@ -73,12 +74,6 @@ pub fn Guess.doubt(self) -> Doubt? {
   if @is_lookalike { return :lookalike }
   if @is_misnamed { return :misnamed }
   none
-}
-
-// Whether a guess may send the address there. Only an old file may go to a file without text.
-pub fn may_follow(address: Address, target: Address, new_site: Site) -> Bool {
-  new_site.pages.get(target) is some(page)
-    and (not listings.is_bare_file(target, page) or address.is_file())
 }
 
 // Has an entry for each old page that shares any distinctive wording with a new one. `settled` has
@@ -278,7 +273,7 @@ fn choose(
     var rivals = indexes.rivals(group, target)
 
     // A file without text is no rival to a page.
-    pages = group.filter(claimant => not old_site.has_bare_file_at(claimant.page))
+    pages = group.filter(claimant => not bare_files.is_at(old_site, claimant.page))
     if 0 < pages.size < group.size {
       for page, own in indexes.rivals(pages, target) { rivals[page] = own }
     }

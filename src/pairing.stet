@@ -1,5 +1,6 @@
 // Decides what becomes of each old address.
 import ./addresses { Address, Outcome }
+import ./bare_files
 import ./folders
 import ./listings { Site }
 import ./manual
@@ -59,7 +60,7 @@ pub spec fn Verdict.is_justified(
     (:matched(guess), :go(target)) => {
       guess.doubt() is none
         and target == guess.target
-        and matching.may_follow(address, target, new_site)
+        and bare_files.may_follow(address, target, new_site)
     }
     (:doubted(guess, _), :stay) => guess.doubt() is not none
     (:nothing_alike, :stay) => true

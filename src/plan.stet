@@ -1,5 +1,6 @@
 // Joins the steps, from two listings to a list of redirects.
 import ./addresses { Address, Outcome }
+import ./bare_files
 import ./compression
 import ./folders { FolderPairing }
 import ./listings { Site, Visits }
@@ -42,7 +43,7 @@ pub fn Plan.new(old_site: Site, new_site: Site, pairings: manual.Pairings) -> Pl
   claim every address, _ in result.verdicts {
     if result.rules.outcome_of(address) is :go(target)
         and new_site.pages.get(target) is some(page)
-        and listings.is_bare_file(target, page) {
+        and bare_files.is_bare_file(target, page) {
       address.is_file()
         or pairings.pages.has(address)
         or folders.first_fit(pairings.folders, address.path) is not none

@@ -2,6 +2,7 @@
 // positions in their sites.
 import parallel
 import ./addresses { Address }
+import ./bare_files
 import ./census { Census, Kind, Spread }
 import ./listings { Page }
 import ./words
@@ -25,7 +26,7 @@ pub type Index {
 // A page's distinctive words, in order. The squares of their weights add up to 1.
 type Profile = List<Term>
 
-// Files without text are kept apart, so that they can't crowd a page's successor out of a search.
+// Bare files are kept apart, so that a search can leave them out. See bare_files.stet for why.
 data Postings { pages: List<Posting> = [], bare_files: List<Posting> = [] }
 
 data Term { word: Int, weight: F64 }
@@ -51,7 +52,7 @@ pub fn Index.new(old_rows: Census, new_rows: Census, text_of: fn(Address, Page) 
   new_pages = profiles(new_rows, new_tallies, rarity)
   var postings = List.filled(vocabulary.size, Postings {})
   for page, terms in new_pages {
-    is_bare_file = new_site.has_bare_file_at(page)
+    is_bare_file = bare_files.is_at(new_site, page)
     for term in terms {
       edit both = postings[term.word]
       edit list = if is_bare_file { both.bare_files } else { both.pages }
