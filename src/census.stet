@@ -4,16 +4,19 @@ import ./addresses { Address }
 import ./bare_files
 import ./listings { Page, Site }
 
-// A row is only counted among its own kind and those after it. So a picture says nothing about the
-// words of a page with text, but does about the names of other pictures.
-pub type Kind =
+// What the listing gives of a row, from the most to the least.
+type Kind =
   | worded     // It has text, or is a page with a title.
   | bare_page  // It has neither.
   | bare_file
 
+// A row is only counted in its own tier and those after it. So a picture says nothing about the
+// words of a page with text, but does about the names of other pictures.
+pub type Tier = primary | secondary | tertiary
+
 pub type Census {
   pub readonly site: read Site,
-  pub readonly kinds: List<Kind>,
+  pub readonly tiers: List<Tier>,
   marks: List<Bool>,  // Whether each row is paired with `gone` or `-`.
 }
 
@@ -22,16 +25,18 @@ pub data Spread { count: Int = 0, marked_count: Int = 0 }
 
 pub fn Census.new(site: Site, is_marked: fn(Address) -> Bool) -> Census {
   marks = site.pages.map((address, _) => is_marked(address))
-  var kinds = site.pages.map((address, page) => kind_of(address, page))
+  kinds = site.pages.map((address, page) => kind_of(address, page))
+  fullest = Kind.all.first_where(kind => has_unmarked(kind, kinds, marks))
+  Census { site, tiers: kinds.map(kind => tier_of(kind, fullest == kind)), marks }
+}
 
-  // A listing of bare addresses has nothing better to go by, so those count as its worded pages.
-  if Kind.all.first_where(kind => has_unmarked(kind, kinds, marks)) is some(fullest) {
-    for edit kind in kinds {
-      if kind == fullest { kind = :worded }
-    }
-  }
-
-  Census { site, kinds, marks }
+// The fullest kind of unmarked row is always primary, since a listing of bare addresses has nothing
+// better to go by.
+table tier_of(kind: Kind, is_fullest: Bool) -> Tier {
+  :worded    | _     => :primary
+  _          | true  => :primary
+  :bare_page | false => :secondary
+  :bare_file | false => :tertiary
 }
 
 fn kind_of(address: Address, page: Page) -> Kind {
@@ -47,13 +52,13 @@ fn has_unmarked(kind: Kind, kinds: [Kind], marks: [Bool]) -> Bool {
   false
 }
 
-pub fn Census.is_counted(self, page: Int, among: Kind) -> Bool {
-  Int(@kinds[page]) <= Int(among) and not @marks[page]
+pub fn Census.is_counted(self, page: Int, among: Tier) -> Bool {
+  Int(@tiers[page]) <= Int(among) and not @marks[page]
 }
 
-pub fn Census.size(self, among: Kind) -> Int {
+pub fn Census.size(self, among: Tier) -> Int {
   var count = 0
-  for page in 0..@kinds.size {
+  for page in 0..@tiers.size {
     if @is_counted(page, among) { count += 1 }
   }
 
@@ -63,13 +68,13 @@ pub fn Census.size(self, among: Kind) -> Int {
 // Returns the spread of each thing, given the numbers of those that each row has.
 pub fn Census.spreads(
   self,
-  among: Kind,
+  among: Tier,
   thing_count: Size,
   things_of: fn(Int) -> List<Int>,
 ) -> List<Spread> {
   var spreads = List.filled(thing_count, Spread {})
-  for page, kind in @kinds {
-    if Int(kind) > Int(among) { continue }
+  for page, tier in @tiers {
+    if Int(tier) > Int(among) { continue }
     for thing in things_of(page) {
       if @marks[page] { spreads[thing].marked_count += 1 } else { spreads[thing].count += 1 }
     }

@@ -38,6 +38,11 @@ pub table Doubt | reason: Str {
   misnamed      | "no text, and another name"
 }
 
+// What becomes of an old page that doesn't depend on a guess.
+pub type Settled =
+  | successor(Address)  // A page that's on the new site is its own.
+  | marked              // It's paired with `gone` or `-`.
+
 // The parts that pages are compared by.
 data Indexes {
   bodies: wording.Index,
@@ -76,17 +81,15 @@ pub fn Guess.doubt(self) -> Doubt? {
   none
 }
 
-// Has an entry for each old page that shares any distinctive wording with a new one. `settled` has
-// the old addresses whose successor, or lack of one, doesn't depend on a guess. Those that lack one
-// are marked `gone` or `-`.
+// Has an entry for each old page that shares any distinctive wording with a new one.
 pub fn guesses(
   old_site: Site,
   new_site: Site,
-  settled: Map<Address, Address?>,
+  settled: Map<Address, Settled>,
 ) -> Map<Address, Guess> {
   claim every address, guess in result { may_follow(address, guess.target, new_site) }
 
-  old_rows = Census(old_site, address => settled.get(address) is some(none))
+  old_rows = Census(old_site, address => settled.get(address) is some(:marked))
   new_rows = Census(new_site, _ => false)
   indexes = Indexes {
     bodies: wording.Index(old_rows, new_rows, body_of),
@@ -102,8 +105,7 @@ pub fn guesses(
   var found = choose(shortlists, indexes, old_site, new_site)
   for _ in 0..neighbor_rounds {
     comparison = graphs.compare(old_site.pages.map((address, _) => {
-      target = settled.get(address) else convincing_target(try found.get(address))
-      new_site.pages.position(try target)
+      new_site.pages.position(try successor_so_far(address, settled, found))
     }))
 
     shortlists.parallel_each((page, edit candidates) => {
@@ -129,8 +131,20 @@ pub fn guesses(
   found
 }
 
-fn convincing_target(guess: Guess) -> Address? {
-  if guess.doubt() is none { guess.target } else { none }
+fn successor_so_far(
+  address: Address,
+  settled: Map<Address, Settled>,
+  found: Map<Address, Guess>,
+) -> Address? {
+  match settled.get(address) {
+    some(:successor(target)) => target
+    some(:marked) => none
+    none => if found.get(address) is some(guess) and guess.doubt() is none {
+      guess.target
+    } else {
+      none
+    }
+  }
 }
 
 // A file such as a PDF is often listed without its text, and then its name is all that it has.

@@ -1,7 +1,7 @@
 // Measures whether two pages sit among the same neighbors. A page's neighbors are the pages that it
 // links to and those that link to it. Pages are named by their positions in their sites.
 import parallel
-import ./census { Census, Kind }
+import ./census { Census, Tier }
 
 // Keeps one busy neighbor, such as a list of a hundred posts, from counting as a perfect fit.
 const background_weight = 0.1
@@ -52,10 +52,10 @@ fn neighbors_in(rows: Census) -> List<List<Int>> {
 fn menu_of(rows: Census) -> Set<Int> {
   pages = rows.site.pages
   var menu = Set<Int>()
-  for kind in Kind.all {
-    page_count = rows.size(kind)
-    for target, links in rows.spreads(kind, pages.size, page => pages.value_at(page).links) {
-      other_count = if rows.is_counted(target, kind) { page_count - 1 } else { page_count }
+  for tier in Tier.all {
+    page_count = rows.size(tier)
+    for target, links in rows.spreads(tier, pages.size, page => pages.value_at(page).links) {
+      other_count = if rows.is_counted(target, tier) { page_count - 1 } else { page_count }
       if links.is_template(other_count) { menu.add(target) }
     }
   }

@@ -75,15 +75,15 @@ pub fn pair(old_site: Site, new_site: Site, pairings: manual.Pairings) -> Verdic
   claim every address, _ in result { old_site.pages.has(address) or pairings.pages.has(address) }
   claim every address, verdict in result { verdict.is_justified(address, new_site, pairings) }
 
-  var settled = Map<Address, Address?>()
+  var settled = Map<Address, matching.Settled>()
   for address, _ in old_site.pages {
     verdict = settle(address, new_site, pairings) else continue
     settled[address] = if verdict.outcome() is :go(target) {
-      target
+      :successor(target)
     } else if verdict is :stays {
-      address
+      :successor(address)
     } else {
-      none
+      :marked
     }
   }
 

@@ -3,7 +3,7 @@
 import parallel
 import ./addresses { Address }
 import ./bare_files
-import ./census { Census, Kind, Spread }
+import ./census { Census, Spread, Tier }
 import ./listings { Page }
 import ./words
 
@@ -16,9 +16,9 @@ pub type Index {
   pub readonly template: Set<Text>,  // The words that are ignored on a page with text.
   old_pages: List<Profile>,
   new_pages: List<Profile>,
-  old_kinds: List<Kind>,
+  old_tiers: List<Tier>,
 
-  // For each kind of row and each word, from 0 for the template's to 1 for one page's own.
+  // For each tier of rows and each word, from 0 for the template's to 1 for one page's own.
   rarity: List<List<F64>>,
   postings: List<Postings>,  // For each word, the new pages that have it.
 }
@@ -46,7 +46,7 @@ pub fn Index.new(old_rows: Census, new_rows: Census, text_of: fn(Address, Page) 
   // Each site has a template of its own, so a word has to be rare on both to count.
   old_rarity = rarities(old_rows, old_tallies, vocabulary.size)
   new_rarity = rarities(new_rows, new_tallies, vocabulary.size)
-  rarity = Kind.all.map(kind => lesser(old_rarity[Int(kind)], new_rarity[Int(kind)]))
+  rarity = Tier.all.map(tier => lesser(old_rarity[Int(tier)], new_rarity[Int(tier)]))
 
   old_pages = profiles(old_rows, old_tallies, rarity)
   new_pages = profiles(new_rows, new_tallies, rarity)
@@ -61,11 +61,11 @@ pub fn Index.new(old_rows: Census, new_rows: Census, text_of: fn(Address, Page) 
   }
 
   var template = Set<Text>()
-  for word, share in rarity[Int(Kind.worded)] {
+  for word, share in rarity[Int(Tier.primary)] {
     if share == 0.0 { template.add(vocabulary.key_at(word)) }
   }
 
-  Index { template, old_pages, new_pages, old_kinds: old_rows.kinds, rarity, postings }
+  Index { template, old_pages, new_pages, old_tiers: old_rows.tiers, rarity, postings }
 }
 
 fn tally(text: Str, edit vocabulary: Map<Text, ()>) -> List<Tally> {
@@ -74,14 +74,14 @@ fn tally(text: Str, edit vocabulary: Map<Text, ()>) -> List<Tally> {
   ids.chunks_by(id => id).map(run => Tally { word: run[0], count: run.size })
 }
 
-// Returns each word's rarity among each kind of row. A word is never rarer among a later kind, so
+// Returns each word's rarity in each tier of rows. A word is never rarer in a later tier, so
 // a template stays one.
 fn rarities(census: Census, pages: [List<Tally>], word_count: Size) -> List<List<F64>> {
   var found = List<List<F64>>()
-  for kind in Kind.all {
-    page_count = census.size(kind)
+  for tier in Tier.all {
+    page_count = census.size(tier)
     own = census
-      .spreads(kind, word_count, page => pages[page].map(entry => entry.word))
+      .spreads(tier, word_count, page => pages[page].map(entry => entry.word))
       .map(spread => rarity_of(spread, page_count))
     found.push(if found.last() is some(earlier) { lesser(earlier, own) } else { own })
   }
@@ -99,7 +99,7 @@ fn lesser(first: [F64], second: [F64]) -> List<F64> {
 }
 
 fn profiles(census: Census, pages: [List<Tally>], rarity: [List<F64>]) -> List<Profile> {
-  parallel.filled_by(pages.size, page => profile(pages[page], rarity[Int(census.kinds[page])]))
+  parallel.filled_by(pages.size, page => profile(pages[page], rarity[Int(census.tiers[page])]))
 }
 
 fn profile(tallies: [Tally], rarity: [F64]) -> Profile {
@@ -143,7 +143,7 @@ fn add_overlaps(edit overlaps: Map<Int, F64>, term: Term, postings: [Posting]) {
 // how much of the old page is in the new one, which stays high when several pages were merged.
 pub fn Index.similarity(self, old_page: Int, new_page: Int) -> F64 {
   new_terms = @new_pages[new_page]
-  rarity = @rarity[Int(@old_kinds[old_page])]
+  rarity = @rarity[Int(@old_tiers[old_page])]
   var alike = 0.0, contained = 0.0, shared_words = 0.0, at = 0
 
   // Stepping through the new page is quicker than searching it, unless it's far longer.
