@@ -12,7 +12,7 @@ fn padded(entries: [Entry]) -> Site {
 fn filler(stem: Str, count: Int) -> Text { List.filled_by(count, n => "{stem}{n}").join(" ") }
 
 fn guess_for(address: Str, old_pages: [Entry], new_pages: [Entry]) -> Guess? {
-  guesses(padded(old_pages), padded(new_pages), Map()).get(at(address))
+  best_guesses(padded(old_pages), padded(new_pages), Map()).get(at(address))
 }
 
 test "a withdrawn product that scores well is still only a lookalike of the one that survived" {

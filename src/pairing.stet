@@ -2,9 +2,10 @@
 import ./addresses { Address, Outcome }
 import ./bare_files
 import ./folders
+import ./guesses { Doubt, Guess }
 import ./listings { Site }
 import ./manual
-import ./matching { Doubt, Guess }
+import ./matching
 
 pub type Verdict =
   | stays  // The address exists on the new site.
@@ -87,10 +88,10 @@ pub fn pair(old_site: Site, new_site: Site, pairings: manual.Pairings) -> Verdic
     }
   }
 
-  guesses = matching.guesses(old_site, new_site, settled)
+  best = matching.best_guesses(old_site, new_site, settled)
   var verdicts = Verdicts()
   for address in (old_site.pages.keys() + pairings.pages.keys()).sorted() {
-    verdicts[address] = settle(address, new_site, pairings) else judge(guesses.get(address))
+    verdicts[address] = settle(address, new_site, pairings) else judge(best.get(address))
   }
 
   verdicts

@@ -1,6 +1,6 @@
+import ./guesses { Evidence, Guess }
 import ./listings { Entry }
 import ./manual
-import ./matching { Evidence, Guess }
 import ./samples { at, folder_pairing, page, site }
 
 type Fate = kept | paired | dismissed | gone | lost
@@ -52,9 +52,6 @@ test "the pairs show each kind of points in its own column" {
     target: at("/b"),
     evidence: Evidence { wording: 40, name: 20, neighbors: 10 },
     runner_up: 65,
-    is_copy: false,
-    is_lookalike: false,
-    is_misnamed: false,
   }
 
   verdicts: Verdicts = Map.of_pairs([(at("/a"), :doubted(guess, :ambiguous))])
