@@ -7,6 +7,7 @@ import ./copies { Catalog }
 import ./guesses { Evidence, Guess, convincing_lead, convincing_score, neighbor_points, points }
 import ./indexes { Indexes }
 import ./listings { Site }
+import ./lookalikes
 import ./names { Names }
 import ./neighbors
 
@@ -20,9 +21,6 @@ pub type Settled =
 
 // A new page that an old one might be paired with.
 data Candidate { page: Int, evidence: Evidence }
-
-// An old page whose best candidate is a certain new one.
-data Claimant { page: Int, evidence: Evidence, runner_up: Int }
 
 // Has an entry for each old page that shares any distinctive wording with a new one.
 pub fn best_guesses(
@@ -150,8 +148,7 @@ fn best_of(candidates: [Candidate]) -> (Candidate, Int)? {
   (try ranked.get(place), ranked.get(if place == 0 { 1 } else { 0 })?.evidence.score() else 0)
 }
 
-// Takes each old page's best candidate. Where several choose the same new page, each is compared
-// with its rivals.
+// Takes each old page's best candidate.
 fn choose(
   shortlists: [List<Candidate>],
   indexes: Indexes,
@@ -160,66 +157,22 @@ fn choose(
 ) -> Map<Address, Guess> {
   claim every address, guess in result { may_follow(address, guess.target, new_site) }
 
-  var claimants = Map<Int, List<Claimant>>()
+  var found = Map<Address, Guess>()
   for page, shortlist in shortlists {
-    // Each claimant's target has passed the filter below.
-    invariant every target, group in claimants {
-      every claimant in group {
-        old_site.pages.keys().get(claimant.page) is some(source)
-          and new_site.pages.keys().get(target) is some(successor)
-          and may_follow(source, successor, new_site)
-      }
-    }
-
     // A page's pictures are among its neighbors, so they may have been added to its shortlist.
     address = old_site.pages.key_at(page)
     candidates = shortlist.filter(
       candidate => may_follow(address, new_site.pages.key_at(candidate.page), new_site)
     )
     (best, runner_up) = best_of(candidates) else continue
-    claimants.get_or_insert(best.page, [])
-      .push(Claimant { page, evidence: best.evidence, runner_up })
-  }
-
-  var found = Map<Address, Guess>()
-  for target, group in claimants {
-    var rivals = rivals_in(indexes, group, target)
-
-    // A file without text is no rival to a page.
-    pages = group.filter(claimant => not bare_files.is_at(old_site, claimant.page))
-    if 0 < pages.size < group.size {
-      for page, own in rivals_in(indexes, pages, target) { rivals[page] = own }
-    }
-
-    for claimant in group {
-      var guess = Guess {
-        target: new_site.pages.key_at(target),
-        evidence: claimant.evidence,
-        runner_up: claimant.runner_up,
-        is_misnamed: indexes.is_misnamed(claimant.page, target),
-      }
-
-      // This is slow if a rival is long, so it's only asked where it would decide.
-      if guess.doubt() is none and not guess.evidence.is_copy {
-        guess.is_lookalike = rivals[claimant.page].any(rival => {
-          rival != claimant.page and indexes.bodies.is_lookalike(claimant.page, rival, target)
-        })
-      }
-
-      found[old_site.pages.key_at(claimant.page)] = guess
+    found[address] = Guess {
+      target: new_site.pages.key_at(best.page),
+      evidence: best.evidence,
+      runner_up,
+      is_misnamed: indexes.is_misnamed(page, best.page),
     }
   }
 
+  for address in lookalikes.find(found, indexes) { found[address].is_lookalike = true }
   found
-}
-
-// A claimant's rivals are the one that scores most, and the one that's nearest to it.
-fn rivals_in(indexes: Indexes, group: [Claimant], target: Int) -> Map<Int, List<Int>> {
-  leader = group.max_by(claimant => claimant.evidence.score()) else panic("no group is empty")
-  nearest = indexes.bodies.nearest_rivals(group.map(claimant => claimant.page), target)
-  Map.of(group, claimant => {
-    var rivals: List<Int> = [leader.page]
-    if nearest.get(claimant.page) is some(rival) { rivals.push_unique(rival) }
-    (claimant.page, rivals)
-  })
 }
