@@ -6,7 +6,7 @@
 //   pictures that were dropped afterward would already have crowded out the successor.
 // - The catalog in copies.stet leaves them out. A page's namesakes are only tried if they're few,
 //   and its pictures could make them too many.
-// - The choice among a page's candidates asks `may_follow`. Its neighbors bring in candidates that
+// - The guess in shortlists.stet asks `may_follow`. A page's neighbors bring in candidates that
 //   neither of those saw, and its pictures are among them. The proof relies on this step alone.
 import ./addresses { Address }
 import ./listings { Page, Site }

@@ -1,5 +1,6 @@
 import ./listings { Entry }
 import ./samples { at, page, site }
+import ./shortlists { shortlist_size }
 
 const terms =
   "Hand thrown stoneware, glazed twice, safe in a dishwasher, boxed and posted for free."
