@@ -41,22 +41,6 @@ pub fn Address.with_query_of(self, visited: Address) -> Address {
   if @params.is_empty() { Address { path: @path, params: visited.params } } else { self }
 }
 
-// Drops the tracking tags that end the query.
-pub fn Address.without_tags(self) -> Address {
-  claim result.path == @path and result.params.is_prefix_of(@params)
-
-  last = @params.find_last_where(param => not is_tag(param)) else return Address { path: @path }
-
-  // Without its tag, /a?&gclid=1 is /a?, which is the same as /a.
-  if last == 0 and @params[0].is_empty() { return Address { path: @path } }
-  Address { path: @path, params: copy @params[..=last] }
-}
-
-fn is_tag(param: Str) -> Bool {
-  name = param.cut('=').0
-  name.starts_with("utm_") or name is "gclid" | "fbclid" | "msclkid"
-}
-
 // A path's ending is a slash, an extension such as `.html`, or nothing.
 pub spec fn ending_of(path: [u8]) -> [u8] {
   opaque

@@ -86,15 +86,3 @@ test is_a_file {
   "/notes/v1.2"        => false
   "/st.ives-lifeboats" => false
 }
-
-fn untagged(text: Str) -> Text? { read(text)?.address.without_tags().text() }
-
-test untagged {
-  "/a?utm_source=mail&utm_medium=email" => "/a"
-  "/a?id=1&gclid=x&fbclid&msclkid="     => "/a?id=1"
-  "/a?utm_source=mail&id=1&utm_id=2"    => "/a?utm_source=mail&id=1"
-  "/a?&utm%5Fsource=mail"               => "/a"
-  "/a?UTM_source=mail"                  => "/a?UTM_source=mail"
-  "/a?gclid2=x"                         => "/a?gclid2=x"
-  "/a?q=utm_source"                     => "/a?q=utm_source"
-}

@@ -1,8 +1,7 @@
 import ./listings { Entry }
-import ./manual
 import ./pairing { Verdicts, pair }
 import ./sample_pairs { Detail, ann, bo, kettle, lapsang, paired }
-import ./samples { page, site }
+import ./samples { inputs, page }
 
 fn is_template(count: Int, marked_count: Int, page_count: Int) -> Bool {
   Spread { count, marked_count }.is_template(page_count)
@@ -66,8 +65,8 @@ fn tea_shop(fates: [Fate], detail: Detail, heaps: [Heap]) -> Verdicts {
     }
   }
 
-  (old_site, new_site) = (site(old_pages), site(new_pages))
-  var verdicts = pair(old_site, new_site, manual.read(lines, old_site.host, new_site))
+  (old_site, new_site, pairings) = inputs(old_pages, new_pages, lines)
+  var verdicts = pair(old_site, new_site, pairings)
   verdicts.retain((address, _) => address.path.starts_with("/quay/"))
   verdicts
 }

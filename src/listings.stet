@@ -11,8 +11,8 @@ pub data Page { title: Text, text: Text, links: List<Int>, visits: Visits }
 pub data Site {
   host: Text?,  // This is none if the listing only has paths.
   pages: Map<Address, Page>,
-  needless_escapes: Set<u8>,  // Those in the listing's own spelling of its addresses.
-  tagged: Set<Address>,  // These were listed, but count as the pages without their tracking tags.
+  needless_escapes: Set<u8>,       // Those in the listing's own spelling of its addresses.
+  aliases: Map<Address, Address>,  // Listed addresses that count as other pages, and those pages.
 }
 
 // A mistake in one of the user's files.
@@ -32,7 +32,6 @@ pub type Listing {
   pub readonly host: Text? = none,
   drafts: Map<Address, Draft> = Map(),
   needless_escapes: Set<u8> = Set(),
-  tagged: Set<Address>? = none,  // This is none unless tags have been dropped.
 }
 
 data Draft { title: Text, text: Text, links: List<Text>, visits: Visits, line: Int }
@@ -85,19 +84,6 @@ pub fn Listing.add(edit self, entry: Entry, line: Int) {
   })
 }
 
-// Makes each address that ends in tracking tags one page with the address without them.
-pub fn Listing.drop_tags(edit self, stays_separate: fn(Address) -> Bool) {
-  var tagged = Set<Address>()
-  drafts = replace(edit @drafts, Map()).into_list()
-  for (address, draft) in take drafts {
-    page = if stays_separate(address) { copy address } else { address.without_tags() }
-    if page != address { tagged.add(address) }
-    @combine(page, draft)
-  }
-
-  @tagged = tagged
-}
-
 fn Listing.combine(edit self, address: Address, take more: Draft) {
   edit draft = @drafts.get(address) else {
     @drafts[address] = more
@@ -115,21 +101,48 @@ fn keep_longer(edit kept: Text, other: Str) {
   if (other.size, other) > (kept.size, kept[..]) { kept = other }
 }
 
-pub fn Listing.finish(take self) -> Site {
+// Takes each address and link as it's written.
+pub fn Listing.finish(take self) -> Site { @into_site(Map(), _ => none) }
+
+// Combines each address with the page that `page_for` gives, if any, unless it stays separate. A
+// link that isn't to a page of the site counts as one to its `page_for`.
+pub fn Listing.finish_with_aliases(
+  take self,
+  page_for: fn(Address) -> Address?,
+  stays_separate: fn(Address) -> Bool,
+) -> Site {
+  var aliases = Map<Address, Address>()
+  drafts = replace(edit @drafts, Map()).into_list()
+  for (address, draft) in take drafts {
+    if page_for(address) is some(page) and not stays_separate(address) {
+      @combine(page, draft)
+      aliases[address] = page
+    } else {
+      @combine(address, draft)
+    }
+  }
+
+  @into_site(aliases, page_for)
+}
+
+fn Listing.into_site(
+  take self,
+  take aliases: Map<Address, Address>,
+  page_for: fn(Address) -> Address?,
+) -> Site {
   var pages = Map<Address, Page>()
   for address in @drafts.keys().sorted() {
     pages[address] = Page { title: "", text: "", links: [], visits: 0 }
   }
 
   host = @host
-  ignores_tags = @tagged is not none
   for (address, draft) in take @drafts.into_list() {
     var links = draft.links.filter_map(link => {
       target = try address.resolve(link)
       if target.host is not none and target.host != host { return none }
-      is_exact = not ignores_tags or target.address.params.is_empty() or pages.has(target.address)
-      page = if is_exact { target.address } else { target.address.without_tags() }
-      if page != address { pages.position(page) } else { none }
+      position =
+        pages.position(target.address) else try pages.position(try page_for(target.address))
+      if pages.key_at(position) != address { position } else { none }
     })
 
     links.sort()
@@ -137,5 +150,5 @@ pub fn Listing.finish(take self) -> Site {
     pages[address] = Page { title: draft.title, text: draft.text, links, visits: draft.visits }
   }
 
-  Site { host, pages, needless_escapes: @needless_escapes, tagged: @tagged else Set() }
+  Site { host, pages, needless_escapes: @needless_escapes, aliases }
 }

@@ -8,6 +8,7 @@ import ./patterns
 import ./report
 import ./servers
 import ./sheets
+import ./tags
 import ./plan { Plan }
 
 // Pairs the pages of an old site with its redesign, and prints redirects for them.
@@ -50,7 +51,7 @@ fn load_listing(file: cli.File) -> listings.Listing {
 }
 
 fn run(options: Options) {
-  var old_listing = load_listing(options.old_listing)
+  old_listing = load_listing(options.old_listing)
   new_site = load_listing(options.new_listing).finish()
   var needless_escapes = copy new_site.needless_escapes
   pairings = if options.pairings is some(file) {
@@ -62,13 +63,10 @@ fn run(options: Options) {
     manual.Pairings {}
   }
 
-  old_listing.drop_tags(
-    address => new_site.pages.has(address) or pairings.pages.has(address)
-  ) catch e {
+  old_site = tags.finish_old_listing(old_listing, new_site, pairings) catch e {
     fail mistake_in(options.old_listing, e)
   }
 
-  old_site = old_listing.finish()
   needless_escapes.add_all(old_site.needless_escapes)
   plan = Plan(old_site, new_site, pairings)
   output = match options.format {

@@ -2,13 +2,13 @@
 import ./addresses { Address, Outcome }
 import ./bare_files
 import ./compression
-import ./folders { FolderPairing }
+import ./folders
 import ./listings { Site, Visits }
 import ./majority
 import ./manual
 import ./pairing { Verdict, Verdicts }
-import ./prefixes { Prefixes }
 import ./rules { Rules }
+import ./tags
 
 pub type Plan { pub readonly verdicts: Verdicts, pub readonly rules: Rules }
 
@@ -115,8 +115,7 @@ pub fn Plan.new(old_site: Site, new_site: Site, pairings: manual.Pairings) -> Pl
 
   // The search sees `gone` as `-`, so that it can't change where anyone is redirected.
   found = compression.find_prefixes(without_gone(wanted), pairings.folders)
-  list =
-    Rules(with_strays(wanted, old_site.tagged, found, pairings.folders), found, pairings.folders)
+  list = Rules(tags.with_strays(wanted, old_site, found, pairings.folders), found, pairings.folders)
   prove list.has_final_targets()
   Plan { verdicts, rules: list }
 }
@@ -169,40 +168,6 @@ fn wanted_outcomes(verdicts: Verdicts, new_site: Site) -> Map<Address, Outcome> 
   }
 
   wanted
-}
-
-// A tagged address nearly always follows its page's rule. This adds those that wouldn't, because
-// they begin with a tagged address that has a rule of its own, or would be sent to one.
-fn with_strays(
-  wanted: Map<Address, Outcome>,
-  tagged: Set<Address>,
-  found: Prefixes,
-  by_hand: [FolderPairing],
-) -> Map<Address, Outcome> {
-  claim every address, outcome in wanted { result.get(address) == outcome }
-  claim every address, outcome in result {
-    any page, given in wanted {
-      given == outcome and page.path == address.path and page.params.is_prefix_of(address.params)
-    }
-  }
-
-  if tagged.is_empty() { return wanted }
-
-  list = Rules(wanted, found, by_hand)
-  var all = wanted
-  for address in tagged {
-    outcome = wanted.get(address.without_tags()) else panic("a tagged address's page is listed")
-    if not wanted.has(address) and not arrives(list, address, outcome) { all[address] = outcome }
-  }
-
-  all
-}
-
-// Whether the rules give a tagged address this outcome, though they may carry its tags along.
-fn arrives(list: Rules, address: Address, outcome: Outcome) -> Bool {
-  given = list.follow(address)
-  (:go(target), :go(landing)) = (outcome, given) else return given == outcome
-  (landing == target or landing.without_tags() == target) and list.follow(landing) is :stay
 }
 
 fn without_gone(wanted: Map<Address, Outcome>) -> Map<Address, Outcome> {

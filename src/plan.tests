@@ -1,6 +1,6 @@
 import ./prefixes { Destination, Shape }
 import ./rules { Rule }
-import ./samples { at, page, site }
+import ./samples { at, inputs, page, site }
 
 // With so few choices, generated sections often share a folder and get in each other's way.
 table Folder | path: Str {
@@ -133,17 +133,19 @@ fn Redesign.new(sections: [Section]) -> Redesign {
 
 // A folder line that's a mistake is left out.
 fn Redesign.plan(self, folder_lines: [FolderLine]) -> Plan {
-  new_site = site(@new_addresses.keys().map(address => page(address)))
-  old_site = site(@fates.keys().map(address => page(address)))
+  old_pages = @fates.keys().map(address => page(address))
+  new_pages = @new_addresses.keys().map(address => page(address))
+  live_site = site(new_pages)
   var lines = ""
   for line in folder_lines {
     longer = "{lines}{line.text()}\n"
-    _ = manual.read(longer, old_site.host, new_site) catch _ { continue }
+    _ = manual.read(longer, none, live_site) catch _ { continue }
     lines = longer
   }
 
   lines += @fates.map((source, target) => "{source} {target else "-"}").join("\n")
-  Plan(old_site, new_site, manual.read(lines, old_site.host, new_site))
+  (old_site, new_site, pairings) = inputs(old_pages, new_pages, lines)
+  Plan(old_site, new_site, pairings)
 }
 
 test "the printed list takes each page where it belongs, and leaves the rest alone" (
@@ -185,27 +187,28 @@ test "the printed list does what the rules do for any visitor, whose journey end
 }
 
 test "unmatched pages come by visits, and then by address" {
-  old_site = site([
+  old_pages = [
     page("/c", visits: 5),
     page("/b", visits: 5),
     page("/a"),
     page("/d", visits: 9),
     page("/kept", visits: 99),
     page("/paired", visits: 99),
-  ])
+  ]
 
-  new_site = site([page("/kept")])
-  plan = Plan(old_site, new_site, manual.read("/paired /kept\n/d -", old_site.host, new_site))
+  (old_site, new_site, pairings) = inputs(old_pages, [page("/kept")], "/paired /kept\n/d -")
+  plan = Plan(old_site, new_site, pairings)
   expect plan.unmatched(old_site).map(page => page.address.text()) == ["/d", "/b", "/c", "/a"]
 }
 
 // With a row of its own either way, a page that's gone would make the rule look cheaper.
 test "a gone page counts against a prefix rule as one with - does" {
   word = each("-", "gone")
-  new_site = site(["/b/1", "/b/2", "/b/3"].map(address => page(address)))
+  pages = ["/b/1", "/b/2", "/b/3"].map(address => page(address))
   lines = "/a/1 /b/1\n/a/2 /b/2\n/a/3 /b/3\n/a/x {word}\n"
   for (more, count) in [("", 1), ("/a/y {word}", 0)] {
-    plan = Plan(new_site, new_site, manual.read(lines + more, new_site.host, new_site))
+    (old_site, new_site, pairings) = inputs(pages, pages, lines + more)
+    plan = Plan(old_site, new_site, pairings)
     expect plan.rules.prefixes.size == count
   }
 }

@@ -58,7 +58,7 @@ fn rule_row(rule: Rule, old_site: Site, verdicts: Verdicts) -> List<Text> {
     :page(source, :go(target)) => [source.text(), "-> {target.text()}"]
     :page(source, :gone) => [source.text(), "gone"]
     :page(source, :stay) => {
-      page = if old_site.tagged.has(source) { source.without_tags() } else { source }
+      page = old_site.aliases.get(source) else source
       is_unmatched = verdicts.get(page) is some(verdict) and verdict.is_unmatched()
       [source.text(), "no redirect: {if is_unmatched { "unmatched" } else { "on the new site" }}"]
     }

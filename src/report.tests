@@ -1,7 +1,6 @@
 import ./guesses { Evidence, Guess }
 import ./listings { Entry }
-import ./manual
-import ./samples { at, folder_pairing, page, site }
+import ./samples { at, folder_pairing, inputs, page, site }
 
 type Fate = kept | paired | dismissed | gone | lost
 
@@ -30,9 +29,8 @@ test "the report shows each unmatched page once, by visits, and counts every pag
     if fate is :dismissed | :gone | :lost { expected.push((-Int(visits), address)) }
   }
 
-  old_site = site(old_pages)
-  new_site = site(new_pages)
-  report = full(old_site, Plan(old_site, new_site, manual.read(lines, old_site.host, new_site)))
+  (old_site, new_site, pairings) = inputs(old_pages, new_pages, lines)
+  report = full(old_site, Plan(old_site, new_site, pairings))
   expect unmatched_rows(report)
     == expected.sorted().map(((visits, address)) => "{(-visits).with_commas()} {address}")
 
@@ -42,8 +40,8 @@ test "the report shows each unmatched page once, by visits, and counts every pag
 }
 
 test "a dismissed address is shown even if the old listing lacks it" {
-  both = site([page("/")])
-  expect full(both, Plan(both, both, manual.read("/flyer -", both.host, both)))
+  (old_site, new_site, pairings) = inputs([page("/")], [page("/")], "/flyer -")
+  expect full(old_site, Plan(old_site, new_site, pairings))
     .ends_with("by past visits:\n  0  /flyer    left unmatched by hand\n")
 }
 
@@ -64,9 +62,9 @@ test "the pairs show each kind of points in its own column" {
 
 test "an unmatched page that came close names its closest page" {
   text = "Cast in iron at Morioka."
-  old_site = site([page("/a", text: text)])
-  new_site = site([page("/b", text: text), page("/c", text: text)])
-  expect full(old_site, Plan(old_site, new_site, manual.Pairings {}))
+  (old_site, new_site, pairings) =
+    inputs([page("/a", text: text)], [page("/b", text: text), page("/c", text: text)])
+  expect full(old_site, Plan(old_site, new_site, pairings))
     .ends_with("  /a    another page fits as well (closest: /b)\n")
 }
 

@@ -1,8 +1,7 @@
 // Pairs two small sites, for the tests of each part of matching, and has wording for their pages.
 import ./listings { Entry }
-import ./manual
 import ./pairing
-import ./samples { page, site }
+import ./samples { inputs, page }
 
 pub const lapsang =
   "A black tea from Fujian that is dried over pinewood fires, and tastes of smoke."
@@ -23,19 +22,16 @@ pub fn Detail.of(self, address: Str, title: Str, text: Str) -> Entry {
 }
 
 // Returns a line for each old address. The new site also has two pages that nothing should match.
-pub fn paired(old_pages: [Entry], new_pages: [Entry], pairings: Str = "") -> List<Text> {
-  new_site = site(
-    new_pages + [
-      page("/privacy/", "Privacy", "We keep your name for as long as the law requires."),
-      page("/jobs/", "Jobs", "There are no vacancies at the moment."),
-    ]
-  )
+pub fn paired(old_pages: [Entry], new_pages: [Entry], manual_lines: Str = "") -> List<Text> {
+  others = [
+    page("/privacy/", "Privacy", "We keep your name for as long as the law requires."),
+    page("/jobs/", "Jobs", "There are no vacancies at the moment."),
+  ]
 
-  old_site = site(old_pages)
-  pairing.pair(old_site, new_site, manual.read(pairings, old_site.host, new_site))
-    .map((address, verdict) => {
-      if verdict.outcome() is :go(target) { return "{address.text()} {target.text()}" }
-      if verdict is :doubted(_, :ambiguous) { return "{address.text()} ambiguous" }
-      "{address.text()} {if verdict is :stays { "stays" } else { "-" }}"
-    })
+  (old_site, new_site, pairings) = inputs(old_pages, new_pages + others, manual_lines)
+  pairing.pair(old_site, new_site, pairings).map((address, verdict) => {
+    if verdict.outcome() is :go(target) { return "{address.text()} {target.text()}" }
+    if verdict is :doubted(_, :ambiguous) { return "{address.text()} ambiguous" }
+    "{address.text()} {if verdict is :stays { "stays" } else { "-" }}"
+  })
 }

@@ -1,7 +1,9 @@
 // Builds the addresses and sites that tests use.
 import ./addresses { Address, Outcome }
 import ./folders { FolderPairing }
-import ./listings { Entry, Site }
+import ./listings { Entry, Listing, Site }
+import ./manual
+import ./tags
 
 pub fn at(text: Str) -> Address {
   location = addresses.read(text) else panic("a test's address is valid")
@@ -19,13 +21,28 @@ pub fn page(
   Entry { address, title, text, links: links.words().map(link => copy link), visits }
 }
 
-pub fn site(entries: [Entry]) -> Site {
-  var listing = listings.Listing.new()
+fn listing_of(entries: [Entry]) -> Listing {
+  var listing = Listing.new()
   for index, entry in entries {
     listing.add(entry, index + 1) catch _ { panic("a test's listing is valid") }
   }
 
-  listing.finish()
+  listing
+}
+
+// Reads a listing as the new site's is read.
+pub fn site(entries: [Entry]) -> Site { listing_of(entries).finish() }
+
+// Reads both listings and the manual pairings as main does, and returns them in that order.
+pub fn inputs(
+  old_pages: [Entry],
+  new_pages: [Entry],
+  manual_lines: Str = "",
+) -> (Site, Site, manual.Pairings) {
+  old_listing = listing_of(old_pages)
+  new_site = site(new_pages)
+  pairings = manual.read(manual_lines, old_listing.host, new_site)
+  (tags.finish_old_listing(old_listing, new_site, pairings), new_site, pairings)
 }
 
 // Each line is `OLD NEW`, `OLD gone`, or `OLD -` for an address that has to stay.
