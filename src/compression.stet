@@ -11,9 +11,9 @@ import ./rules { Rules }
 // A prefix rule is a line itself, so it has to replace two.
 const min_saving = 2
 
-// A listed address, and how the rules that have been chosen so far treat it. It stands for the
-// addresses that add parameters to it too, since its page rule would cover them.
-data Listed {
+// A listed address, and how the rules that have been chosen so far treat it. It heads the family of
+// addresses that add parameters to it, and stands for them, since its page rule would cover them.
+data Head {
   address: Address,
   wanted: Outcome,
   cost: Int,           // In lines: 1 with a page rule of its own, and usually 0 without.
@@ -21,7 +21,7 @@ data Listed {
   depth: Int,          // The size of the folder of the rule that applies, if any does.
 }
 
-// A listed address that has a certain shape. `position` is in `Search.listed`.
+// A head that has a certain shape. `position` is in `Search.heads`.
 data Member { position: Int, reading: Reading }
 
 data Change { source: Shape, destination: Destination }
@@ -30,7 +30,7 @@ data Change { source: Shape, destination: Destination }
 data Proposal { change: Change, supporters: List<Int> }
 
 type Search {
-  listed: List<Listed>,
+  heads: List<Head>,
   members: Map<Shape, List<Member>>,
   chosen: Prefixes = Map(),
   landings: Map<Shape, List<Shape>> = Map(),  // The chosen rules' targets within each shape.
@@ -46,18 +46,21 @@ type Search {
 
 // Takes the changes that save the most lines first. Of equal ones it takes the deepest, which
 // catches the fewest addresses that nobody listed.
-pub fn find_prefixes(wanted: Map<Address, Outcome>, by_hand: [FolderPairing] = []) -> Prefixes {
+pub fn find_prefixes(
+  wanted: Map<Address, Outcome>,
+  folder_pairings: [FolderPairing] = [],
+) -> Prefixes {
   claim prefixes.only_go_deeper(result)
   claim every source, destination in result {
-    every pairing in by_hand { pairing.allows(source, destination) }
+    every pairing in folder_pairings { pairing.allows(source, destination) }
   }
 
   claim every _, destination in result { is_supported(destination, wanted) }
   claim majority.backs_every_merge(result, wanted)
 
-  var search = Search(wanted, by_hand)
+  var search = Search(wanted, folder_pairings)
   majorities = search.majorities()
-  var ranked = propose(search.listed)
+  var ranked = propose(search.heads)
     .filter(proposal => proposal.change.is_backed_by(majorities))
     .map(proposal => (search.saving(proposal), proposal))
   ranked.sort_by(((saving, proposal)) => (-saving, -proposal.change.source.folder.size))
@@ -68,7 +71,7 @@ pub fn find_prefixes(wanted: Map<Address, Outcome>, by_hand: [FolderPairing] = [
     change = proposal.change
     if search.allows(change)
         and search.saving(proposal) >= min_saving
-        and by_hand.all(pairing => pairing.allows(change.source, change.destination)) {
+        and folder_pairings.all(pairing => pairing.allows(change.source, change.destination)) {
       search.choose(change)
     }
   }
@@ -91,17 +94,17 @@ fn Change.is_backed_by(self, majorities: Map<Shape, Outcome>) -> Bool {
   }
 }
 
-fn propose(listed: [Listed]) -> List<Proposal> {
+fn propose(heads: [Head]) -> List<Proposal> {
   claim every proposal in result {
     if proposal.change.destination is :merged(target) {
-      any entry in listed { entry.wanted == :go(target) }
+      any head in heads { head.wanted == :go(target) }
     }
   }
 
   var supporters = Map<Change, List<Int>>()
-  for position, entry in listed {
-    :go(target) = entry.wanted else continue
-    for change in changes_between(entry.address, target) {
+  for position, head in heads {
+    :go(target) = head.wanted else continue
+    for change in changes_between(head.address, target) {
       supporters.get_or_insert(change, []).push(position)
     }
   }
@@ -136,16 +139,16 @@ fn changes_between(address: Address, target: Address) -> List<Change> {
   changes
 }
 
-fn Search.new(wanted: Map<Address, Outcome>, by_hand: [FolderPairing]) -> Search {
+fn Search.new(wanted: Map<Address, Outcome>, folder_pairings: [FolderPairing]) -> Search {
   claim result.chosen.is_empty()
-  claim every entry in result.listed { wanted.get(entry.address) == entry.wanted }
+  claim every head in result.heads { wanted.get(head.address) == head.wanted }
   claim every shape: Shape {
     is_permutation(
-      outcomes_in(result.members, result.listed, shape),
+      outcomes_in(result.members, result.heads, shape),
       majority.counted_outcomes(wanted, shape),
     )
   } by {
-    same_outcomes(result.listed, wanted, shape)
+    same_outcomes(result.heads, wanted, shape)
   }
 
   var families = Map<Address, List<Address>>()
@@ -161,41 +164,45 @@ fn Search.new(wanted: Map<Address, Outcome>, by_hand: [FolderPairing]) -> Search
     families.get_or_insert(shortest_listed(address, wanted), []).push(address)
   }
 
-  listed = families.map((address, family) => Listed {
+  heads = families.map((address, family) => Head {
     address,
     wanted: wanted[address],
     cost: if wanted[address] is :stay { 0 } else { 1 },
     carrying_cost: carrying_cost(address, family, wanted),
 
     // A folder pairing comes before the rule for any folder that the address is in.
-    depth: if folders.first_fit(by_hand, address.path) is none { 0 } else { address.path.size },
+    depth: if folders.first_fit(folder_pairings, address.path) is none {
+      0
+    } else {
+      address.path.size
+    },
   })
 
   // The families' heads are the addresses that count toward a majority, in another order.
-  prove listed.map(entry => entry.address) == families.keys()
+  prove heads.map(head => head.address) == families.keys()
   proof heads_are_counted(families, wanted)
-  Search { members: by_shape(listed), listed }
+  Search { members: by_shape(heads), heads }
 }
 
-fn by_shape(listed: [Listed]) -> Map<Shape, List<Member>> {
+fn by_shape(heads: [Head]) -> Map<Shape, List<Member>> {
   claim every shape: Shape {
-    outcomes_in(result, listed, shape) == outcomes_that_fit(listed, shape)
+    outcomes_in(result, heads, shape) == outcomes_that_fit(heads, shape)
   }
 
   var members = Map<Shape, List<Member>>()
-  for position, entry in listed {
+  for position, head in heads {
     invariant every shape: Shape {
-      outcomes_in(members, listed, shape) == outcomes_that_fit(listed[..position], shape)
+      outcomes_in(members, heads, shape) == outcomes_that_fit(heads[..position], shape)
     }
 
     spec before = members
-    readings = prefixes.readings(entry.address)
+    readings = prefixes.readings(head.address)
     for at, reading in readings {
       invariant every shape: Shape {
-        earlier = outcomes_in(before, listed, shape)
+        earlier = outcomes_in(before, heads, shape)
         is_added = any done in readings[..at] { done.shape == shape }
-        outcomes_in(members, listed, shape)
-          == if is_added { earlier + [entry.wanted] } else { earlier }
+        outcomes_in(members, heads, shape)
+          == if is_added { earlier + [head.wanted] } else { earlier }
       }
 
       members.get_or_insert(reading.shape, []).push(Member { position, reading })
@@ -209,7 +216,7 @@ fn by_shape(listed: [Listed]) -> Map<Shape, List<Member>> {
 fn Search.majorities(self) -> Map<Shape, Outcome> {
   claim every shape: Shape, outcome: Outcome {
     (result.get(shape) == outcome)
-      == majority.is_most(outcome, outcomes_in(@members, @listed, shape))
+      == majority.is_most(outcome, outcomes_in(@members, @heads, shape))
   }
 
   var found = Map<Shape, Outcome>()
@@ -217,10 +224,10 @@ fn Search.majorities(self) -> Map<Shape, Outcome> {
     invariant every shape: Shape, outcome: Outcome {
       (found.get(shape) == outcome)
         == (not _rest.has(shape)
-          and majority.is_most(outcome, outcomes_in(@members, @listed, shape)))
+          and majority.is_most(outcome, outcomes_in(@members, @heads, shape)))
     }
 
-    outcomes = members.map(member => @listed[member.position].wanted)
+    outcomes = members.map(member => @heads[member.position].wanted)
     if majority.find(outcomes) is some(outcome) { found[source] = outcome }
   }
 
@@ -258,32 +265,28 @@ fn carrying_cost(head: Address, family: [Address], wanted: Map<Address, Outcome>
 fn Search.saving(self, proposal: Proposal) -> Int {
   change = proposal.change
   var saving = proposal.supporters.sum(position => {
-    entry = @listed[position]
-    if entry.depth < change.source.folder.size {
-      entry.cost - entry.cost_if_right(change)
-    } else {
-      0
-    }
+    head = @heads[position]
+    if head.depth < change.source.folder.size { head.cost - head.cost_if_right(change) } else { 0 }
   })
 
   for member in @members[change.source] {
     if saving < min_saving { break }
-    entry = @listed[member.position]
-    if entry.cost < 1 and entry.target_under(change, member.reading) is some(target) {
-      if entry.wanted != :go(target) { saving -= 1 - entry.cost }
+    head = @heads[member.position]
+    if head.cost < 1 and head.target_under(change, member.reading) is some(target) {
+      if head.wanted != :go(target) { saving -= 1 - head.cost }
     }
   }
 
   saving
 }
 
-fn Listed.cost_if_right(self, change: Change) -> Int {
+fn Head.cost_if_right(self, change: Change) -> Int {
   drops_query = change.destination is :merged(target) and not target.params.is_empty()
   if drops_query { 0 } else { @carrying_cost }
 }
 
 // Returns none if the change would make no difference to this address.
-fn Listed.target_under(self, change: Change, reading: Reading) -> Address? {
+fn Head.target_under(self, change: Change, reading: Reading) -> Address? {
   if @depth >= change.source.folder.size { return none }
   change.destination.apply(@address, reading)
 }
@@ -342,10 +345,10 @@ fn Search.choose(edit self, change: Change) {
   proved require is_compatible(@chosen, change)
 
   for member in @members[change.source] {
-    edit entry = @listed[member.position]
-    target = entry.target_under(change, member.reading) else continue
-    entry.cost = if entry.wanted == :go(target) { entry.cost_if_right(change) } else { 1 }
-    entry.depth = change.source.folder.size
+    edit head = @heads[member.position]
+    target = head.target_under(change, member.reading) else continue
+    head.cost = if head.wanted == :go(target) { head.cost_if_right(change) } else { 1 }
+    head.depth = change.source.folder.size
   }
 
   @chosen[change.source] = change.destination

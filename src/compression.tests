@@ -11,11 +11,11 @@ fn with_targets(take wanted: Map<Address, Outcome>) -> Map<Address, Outcome> {
 }
 
 // Each line stands for three, with a, b and c in place of its #.
-fn found(lines: [Str], by_hand: [Str] = []) -> List<Text> {
+fn found(lines: [Str], folder_pairings: [Str] = []) -> List<Text> {
   expanded = lines.flat_map(line => ["a", "b", "c"].map(name => line.replace("#", name)))
   find_prefixes(
     with_targets(outcomes(expanded.map(line => line[..]))),
-    by_hand.map(line => folder_pairing(line)),
+    folder_pairings.map(line => folder_pairing(line)),
   ).map((source, destination) => "{source.text()} {destination.text()}")
 }
 
@@ -196,7 +196,7 @@ fn shape_of(place: (Folder, Ending)) -> Shape {
 
 // Chooses each move that's allowed, whether or not it would save anything.
 fn allowed_rules(moves: [(Shape, Shape)]) -> Prefixes {
-  var search = Search { listed: [], members: Map() }
+  var search = Search { heads: [], members: Map() }
   for (source, target) in moves {
     change = Change { source, destination: :moved(target) }
     search.members[source] = []

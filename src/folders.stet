@@ -108,7 +108,7 @@ pub spec fn Fit.is_by(self, pairing: FolderPairing, path: Text) -> Bool {
     and pairing.source.shape_at(path) == @reading.shape
     and match (pairing.action, @outcome) {
       (:redirect(destination), :go(target)) =>
-        prefixes.Fit { reading: @reading, destination, target }.leads_from(path)
+        prefixes.Redirect { reading: @reading, destination, target }.leads_from(path)
       (:stay, :stay) | (:gone, :gone) => true
       else => false
     }

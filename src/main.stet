@@ -4,7 +4,7 @@ import io
 import system
 import ./listings
 import ./manual
-import ./patterns
+import ./regexes
 import ./report
 import ./servers
 import ./sheets
@@ -72,8 +72,8 @@ fn run(options: Options) {
   output = match options.format {
     :report => report.full(old_site, plan)
     :pairs => report.pairs(old_site, plan.verdicts)
-    :apache => servers.apache(plan.rules.in_order(), patterns.Writer { needless_escapes })
-    :nginx => servers.nginx(plan.rules.in_order(), patterns.Writer { needless_escapes })
+    :apache => servers.apache(plan.rules.in_order(), regexes.Writer { needless_escapes })
+    :nginx => servers.nginx(plan.rules.in_order(), regexes.Writer { needless_escapes })
   }
 
   io.with_stdout(add => add(output)) catch e {

@@ -59,10 +59,10 @@ test "a line is refused just if its old address couldn't be in the old listing" 
     "https://staging.example.com", "https://example.com.other.example",
   ]
 
-  listed = page("{origins[each(0..origins.size)]}/story")
+  entry = page("{origins[each(0..origins.size)]}/story")
   source = "{origins[each(0..origins.size)]}/sale"
   var listing = listings.Listing.new()
-  listing.add(listed, 1)
+  listing.add(entry, 1)
   is_same_site = {
     listing.add(page(source), 2)
     true
@@ -73,9 +73,9 @@ test "a line is refused just if its old address couldn't be in the old listing" 
   staging = site([page("https://staging.example.com/shop/")])
   line = each("{source} /shop/", "{source} -", "{source.trim_suffix("/sale")}/shop/ /shop/")
   if is_same_site {
-    expect read("\n{line}", site([listed]).host, staging).pages.size == 1
+    expect read("\n{line}", site([entry]).host, staging).pages.size == 1
   } else {
-    expect read("\n{line}", site([listed]).host, staging) fails BadLine { line: 2, .. }
+    expect read("\n{line}", site([entry]).host, staging) fails BadLine { line: 2, .. }
   }
 }
 

@@ -65,7 +65,7 @@ pub fn Plan.new(old_site: Site, new_site: Site, pairings: manual.Pairings) -> Pl
   }
 
   // Each folder pairing is a rule, and the first that fits decides for a path that no file has.
-  claim result.rules.by_hand == pairings.folders
+  claim result.rules.folder_pairings == pairings.folders
   claim every address: Address {
     if is_in_no_file(address.path, old_site, new_site, pairings)
         and folders.first_fit(pairings.folders, address.path) is some(found) {
@@ -82,13 +82,13 @@ pub fn Plan.new(old_site: Site, new_site: Site, pairings: manual.Pairings) -> Pl
   }
 
   // A rule that's found only sends a folder to one page if most of its listed addresses go there.
-  claim any listed: Map<Address, Outcome> {
+  claim any outcomes: Map<Address, Outcome> {
     (every address: Address {
       is_listed =
         old_site.pages.has(address) or new_site.pages.has(address) or pairings.pages.has(address)
       outcome = result.rules.outcome_of(address)
-      listed.get(address) == if is_listed { outcome.without_gone() } else { none }
-    }) and majority.backs_every_merge(result.rules.prefixes, listed)
+      outcomes.get(address) == if is_listed { outcome.without_gone() } else { none }
+    }) and majority.backs_every_merge(result.rules.prefixes, outcomes)
   }
 
   // No visitor goes in circles, from any address at all, since each redirect lowers a count.
@@ -194,7 +194,8 @@ pub fn Plan.unmatched(self, old_site: Site) -> List<Unmatched> {
   claim result.all_distinct(page => page.address)
 
   claim every page in result {
-    page.visits == if old_site.pages.get(page.address) is some(listed) { listed.visits } else { 0 }
+    page.visits
+      == if old_site.pages.get(page.address) is some(old_page) { old_page.visits } else { 0 }
   }
 
   claim every at in 1..result.size { result[at - 1].visits >= result[at].visits }

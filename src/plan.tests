@@ -40,8 +40,8 @@ fn FolderLine.text(self) -> Text {
 fn Place.address(self, name: Str) -> Text { "{@folder.path}{name}{@tail.text}" }
 
 // Runs the printed list as README.md describes it, calling nothing of the rules module's.
-fn first_match(listed: [Rule], address: Address) -> Outcome {
-  for rule in listed {
+fn first_match(printed: [Rule], address: Address) -> Outcome {
+  for rule in printed {
     match rule {
       :page(source, outcome) => {
         if source.path != address.path
@@ -52,7 +52,7 @@ fn first_match(listed: [Rule], address: Address) -> Outcome {
         :go(target) = outcome else return outcome
         return :go(if source.params.is_empty() { carried(target, address) } else { target })
       }
-      :by_hand(pairing) => {
+      :folder_pairing(pairing) => {
         source = with_own_digits(pairing.source, address.path)
         if star(source, address.path) is none { continue }
         if pairing.action is :gone { return :gone }
@@ -153,10 +153,10 @@ test "the printed list takes each page where it belongs, and leaves the rest alo
   folder_lines: FolderLines,
 ) {
   redesign = Redesign(sections)
-  listed = redesign.plan(folder_lines).rules.in_order()
-  for address in redesign.new_addresses { expect first_match(listed, at(address)) == :stay }
+  printed = redesign.plan(folder_lines).rules.in_order()
+  for address in redesign.new_addresses { expect first_match(printed, at(address)) == :stay }
   for source, target in redesign.fates {
-    expect first_match(listed, at(source))
+    expect first_match(printed, at(source))
       == if target is some(address) { Outcome.go(at(address)) } else { :stay }
   }
 }
@@ -166,7 +166,7 @@ test "the printed list does what the rules do for any visitor, whose journey end
   folder_lines: FolderLines,
 ) {
   rules = Redesign(sections).plan(folder_lines).rules
-  listed = rules.in_order()
+  printed = rules.in_order()
   for folder in Folder.all {
     for tail in Tail.all {
       for name in ["0", "all", "x", "b/0", "a/b/x", "7/x"] {
@@ -176,7 +176,7 @@ test "the printed list does what the rules do for any visitor, whose journey end
           for steps in 0..=10 {
             expect steps < 10
             outcome = rules.follow(address)
-            expect first_match(listed, address) == outcome
+            expect first_match(printed, address) == outcome
             :go(next) = outcome else break
             address = next
           }

@@ -124,27 +124,27 @@ pub fn Destination.apply(self, address: Address, reading: Reading) -> Address? {
 }
 
 // The rule that applies to a path, and where it sends a visitor who has no query.
-pub data Fit { reading: Reading, destination: Destination, target: Address }
+pub data Redirect { reading: Reading, destination: Destination, target: Address }
 
 // The rule for the deepest folder decides.
-pub fn fit(prefixes: Prefixes, path: Str) -> Fit? {
+pub fn redirect_for(prefixes: Prefixes, path: Str) -> Redirect? {
   claim if result is some(found) { found.is_for(prefixes, path) }
 
   address = Address { path }
   for reading in readings(address) {
     destination = prefixes.get(reading.shape) else continue
     target = destination.apply(address, reading) else continue
-    return Fit { reading, destination, target }
+    return Redirect { reading, destination, target }
   }
 
   none
 }
 
-pub spec fn Fit.is_for(self, prefixes: Prefixes, path: Text) -> Bool {
+pub spec fn Redirect.is_for(self, prefixes: Prefixes, path: Text) -> Bool {
   prefixes.get(@reading.shape) == @destination and @leads_from(path)
 }
 
-pub spec fn Fit.leads_from(self, path: Text) -> Bool {
+pub spec fn Redirect.leads_from(self, path: Text) -> Bool {
   source = @reading.shape
   @reading.spells(path) and match @destination {
     :merged(target) => @target == target
@@ -156,5 +156,5 @@ pub spec fn Fit.leads_from(self, path: Text) -> Bool {
 }
 
 pub fn follow(prefixes: Prefixes, address: Address) -> Address? {
-  (try fit(prefixes, address.path)).target.with_query_of(address)
+  (try redirect_for(prefixes, address.path)).target.with_query_of(address)
 }

@@ -15,10 +15,10 @@ const score_worth_a_look = 25
 // The summary, the rules and the unmatched pages.
 pub fn full(old_site: Site, plan: Plan) -> Text {
   var text = summary(plan) + "\n"
-  listed = plan.rules.in_order()
-  if not listed.is_empty() {
+  rules = plan.rules.in_order()
+  if not rules.is_empty() {
     text += "\nRules (the first that fits applies):\n"
-    text += columns(listed.map(rule => rule_row(rule, old_site, plan.verdicts)))
+    text += columns(rules.map(rule => rule_row(rule, old_site, plan.verdicts)))
   }
 
   unmatched = plan.unmatched(old_site)
@@ -35,11 +35,11 @@ pub fn summary(plan: Plan) -> Text {
   kept = plan.verdicts.count((_, verdict) => verdict is :stays)
   unmatched = plan.verdicts.count((_, verdict) => verdict.is_unmatched())
   redirected = plan.verdicts.size - kept - unmatched
-  rule_count = plan.rules.pages.size + plan.rules.by_hand.size + plan.rules.prefixes.size
+  rule_count = plan.rules.pages.size + plan.rules.folder_pairings.size + plan.rules.prefixes.size
   var text = "{plan.verdicts.size.with_noun("old page", "old pages")}: "
   text += "{kept.with_commas()} at the same address, {redirected.with_commas()} redirected by "
   text += "{rule_count.with_noun("rule", "rules")}, {unmatched.with_commas()} unmatched."
-  var capturing = Set.of(plan.rules.by_hand.filter_map(pairing => {
+  var capturing = Set.of(plan.rules.folder_pairings.filter_map(pairing => {
     if pairing.action is :stay { none } else { pairing.source.only_shape() }
   }))
 
@@ -62,7 +62,7 @@ fn rule_row(rule: Rule, old_site: Site, verdicts: Verdicts) -> List<Text> {
       is_unmatched = verdicts.get(page) is some(verdict) and verdict.is_unmatched()
       [source.text(), "no redirect: {if is_unmatched { "unmatched" } else { "on the new site" }}"]
     }
-    :by_hand(pairing) => {
+    :folder_pairing(pairing) => {
       action: Text = match pairing.action {
         :stay => "no redirect"
         :gone => "gone"
@@ -83,8 +83,8 @@ fn arrow(destination: Destination, spared: Shape?) -> Text {
 }
 
 fn unmatched_row(page: Unmatched, old_site: Site, visits_width: Int) -> List<Text> {
-  title = if old_site.pages.get(page.address) is some(listed) {
-    unicode.words(listed.title).join(" ")
+  title = if old_site.pages.get(page.address) is some(old_page) {
+    unicode.words(old_page.title).join(" ")
   } else {
     ""
   }

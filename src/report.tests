@@ -69,7 +69,7 @@ test "an unmatched page that came close names its closest page" {
 }
 
 fn row_for(line: Str) -> Text {
-  rule_row(:by_hand(folder_pairing(line)), site([]), Map()).join(" ")
+  rule_row(:folder_pairing(folder_pairing(line)), site([]), Map()).join(" ")
 }
 
 test row_for {

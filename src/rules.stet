@@ -10,24 +10,24 @@ import ./prefixes { Destination, Prefixes, Shape }
 // found.
 pub type Rules {
   pub readonly pages: Map<Address, Outcome>,
-  pub readonly by_hand: List<FolderPairing>,
+  pub readonly folder_pairings: List<FolderPairing>,
   pub readonly prefixes: Prefixes,
 }
 
-pub type Rule = page(Address, Outcome) | by_hand(FolderPairing) | prefix(Shape, Destination)
+pub type Rule = page(Address, Outcome) | folder_pairing(FolderPairing) | prefix(Shape, Destination)
 
 // Adds a page rule for each address that these wider rules don't already get right.
 pub fn Rules.new(
   wanted: Map<Address, Outcome>,
   take prefixes: Prefixes,
-  by_hand: [FolderPairing] = [],
+  folder_pairings: [FolderPairing] = [],
 ) -> Rules {
   claim every address, outcome in wanted { result.outcome_of(address) == outcome }
   claim every source, outcome in result.pages { wanted.get(source) == outcome }
-  claim identical(result.prefixes, old prefixes) and result.by_hand == by_hand
+  claim identical(result.prefixes, old prefixes) and result.folder_pairings == folder_pairings
   claim every source, _ in result.pages { result.wider_outcome(source) != wanted[source] }
 
-  var rules = Rules { pages: Map(), by_hand, prefixes }
+  var rules = Rules { pages: Map(), folder_pairings, prefixes }
 
   // A page rule also covers longer queries, so those are looked at after it.
   sources = wanted.keys().sorted_by(address => address.params.size)
@@ -71,7 +71,7 @@ fn Rules.add(edit self, source: Address, outcome: Outcome) {
 // What `follow` returns, in a form that a proof can apply to every address.
 pub spec fn Rules.outcome_of(self, address: Address) -> Outcome {
   if page_outcome_within(@pages, address, address.params.size) is some(outcome) { return outcome }
-  prefix_outcome(@by_hand, @prefixes, address)
+  prefix_outcome(@folder_pairings, @prefixes, address)
 }
 
 // What would become of the address without a page rule of its own.
@@ -80,13 +80,21 @@ pub spec fn Rules.wider_outcome(self, address: Address) -> Outcome {
 }
 
 spec fn Rules.outcome_within(self, address: Address, count: Int) -> Outcome {
-  page_outcome_within(@pages, address, count) else prefix_outcome(@by_hand, @prefixes, address)
+  page_outcome_within(@pages, address, count)
+    else prefix_outcome(@folder_pairings, @prefixes, address)
 }
 
-spec fn prefix_outcome(by_hand: List<FolderPairing>, rules: Prefixes, address: Address) -> Outcome {
+spec fn prefix_outcome(
+  folder_pairings: List<FolderPairing>,
+  rules: Prefixes,
+  address: Address,
+) -> Outcome {
   opaque
-  if folders.first_fit(by_hand, address.path) is some(paired) { return paired.outcome_for(address) }
-  found = prefixes.fit(rules, address.path) else return :stay
+  if folders.first_fit(folder_pairings, address.path) is some(paired) {
+    return paired.outcome_for(address)
+  }
+
+  found = prefixes.redirect_for(rules, address.path) else return :stay
   :go(found.target.with_query_of(address))
 }
 
@@ -97,23 +105,24 @@ pub spec fn Rules.steps_left(self, address: Address) -> Int {
 
   // A page rule or a merge can be followed by one more rule, for the query that it carried along.
   if page_outcome_within(@pages, address, address.params.size) is not none { return 2 }
-  found = @wider_fit(address.path) else return 2
+  found = @wider_redirect(address.path) else return 2
   if found.destination is :merged(_) { 2 } else { 3 + found.reading.names.size }
 }
 
 // The folder pairing or other prefix rule that redirects the path, unless a page rule comes first.
-spec fn Rules.wider_fit(self, path: Text) -> prefixes.Fit? {
-  found = folders.first_fit(@by_hand, path) else return prefixes.fit(@prefixes, path)
+spec fn Rules.wider_redirect(self, path: Text) -> prefixes.Redirect? {
+  found =
+    folders.first_fit(@folder_pairings, path) else return prefixes.redirect_for(@prefixes, path)
   :go(target) = found.outcome else return none
-  prefixes.Fit { reading: found.reading, destination: try found.destination, target }
+  prefixes.Redirect { reading: found.reading, destination: try found.destination, target }
 }
 
 // Whether no move, of either kind, takes in all of the addresses that another leads to.
 pub spec fn Rules.only_go_deeper(self) -> Bool {
   prefixes.only_go_deeper(@prefixes)
-    and folders.only_go_deeper(@by_hand)
+    and folders.only_go_deeper(@folder_pairings)
     and every source, destination in @prefixes {
-      every pairing in @by_hand { pairing.allows(source, destination) }
+      every pairing in @folder_pairings { pairing.allows(source, destination) }
     }
 }
 
@@ -122,7 +131,7 @@ pub spec fn Rules.has_final_targets(self) -> Bool {
   (every _, outcome in @pages {
     if outcome is :go(target) { @outcome_of(target) is :stay }
   })
-    and (every pairing in @by_hand {
+    and (every pairing in @folder_pairings {
       if pairing.action is :redirect(:merged(target)) { @outcome_of(target) is :stay }
     })
     and every _, destination in @prefixes {
@@ -134,7 +143,10 @@ pub fn Rules.follow(self, address: Address) -> Outcome {
   claim result == @outcome_of(address)
 
   if page_outcome(@pages, address) is some(outcome) { return outcome }
-  if folders.first_fit(@by_hand, address.path) is some(found) { return found.outcome_for(address) }
+  if folders.first_fit(@folder_pairings, address.path) is some(found) {
+    return found.outcome_for(address)
+  }
+
   if prefixes.follow(@prefixes, address) is some(target) { :go(target) } else { :stay }
 }
 
@@ -198,6 +210,6 @@ pub fn Rules.in_order(self) -> List<Rule> {
   shapes = @prefixes.keys()
     .sorted_by(shape => (-shape.folder.count("/"), shape.folder[..], shape.ending[..]))
   sources.map(source => Rule.page(source, @pages[source]))
-    + @by_hand.map(pairing => Rule.by_hand(pairing))
+    + @folder_pairings.map(pairing => Rule.folder_pairing(pairing))
     + shapes.map(shape => Rule.prefix(shape, @prefixes[shape]))
 }

@@ -50,7 +50,7 @@ test "a folder pairing comes after its exceptions, and before a deeper rule that
   expect rules.in_order() == [
     :page(at("/tag/b"), :go(at("/shop"))),
     :page(at("/tag/kept"), :stay),
-    :by_hand(tags),
+    :folder_pairing(tags),
     :prefix(deeper, :merged(at("/archive"))),
   ]
 }

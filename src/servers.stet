@@ -1,22 +1,22 @@
 // Writes the rules as a web server's configuration.
 import ./addresses { Address }
-import ./patterns
+import ./regexes
 import ./prefixes { Destination }
 import ./rules { Rule }
 
 // A rule as both servers need it.
-data Directive { pattern: Text, answer: Answer }
+data Directive { regex: Text, answer: Answer }
 
 type Answer = exception | gone | redirect(Target)
 
 // `after_names` is none unless what `*` stood for goes after `start`.
 data Target { start: Text, after_names: Text? = none, keeps_query: Bool }
 
-pub fn apache(listed: [Rule], writer: patterns.Writer) -> Text {
+pub fn apache(rules: [Rule], writer: regexes.Writer) -> Text {
   var text = "# For Apache 2.4. Put these at the top of the site's .htaccess.\nRewriteEngine On\n"
-  for index, rule in listed {
+  for index, rule in rules {
     directive = directive_for(rule, writer)
-    text += "\nRewriteCond %\{THE_REQUEST} ^\\S+\\s{directive.pattern}\\s\n"
+    text += "\nRewriteCond %\{THE_REQUEST} ^\\S+\\s{directive.regex}\\s\n"
     text += match directive.answer {
       :redirect(target) => {
         // A plain % before a digit would be taken for a group.
@@ -29,16 +29,16 @@ pub fn apache(listed: [Rule], writer: patterns.Writer) -> Text {
       :gone => "RewriteRule ^ - [G]\n"
 
       // This skips only our rules. L would skip the site's own too, which may serve the page.
-      :exception => "RewriteRule ^ - [S={listed.size - index - 1}]\n"
+      :exception => "RewriteRule ^ - [S={rules.size - index - 1}]\n"
     }
   }
 
   text
 }
 
-pub fn nginx(listed: [Rule], writer: patterns.Writer) -> Text {
+pub fn nginx(rules: [Rule], writer: regexes.Writer) -> Text {
   var text = "# For nginx. Include this in the server block, after its own rewrite and set lines.\n"
-  for rule in listed {
+  for rule in rules {
     directive = directive_for(rule, writer)
     action = match directive.answer {
       :redirect(target) => {
@@ -49,24 +49,24 @@ pub fn nginx(listed: [Rule], writer: patterns.Writer) -> Text {
       :exception => "break"
     }
 
-    text += "if ($request_uri ~ \"^{directive.pattern}$\") \{ {action}; }\n"
+    text += "if ($request_uri ~ \"^{directive.regex}$\") \{ {action}; }\n"
   }
 
   text
 }
 
-fn directive_for(rule: Rule, writer: patterns.Writer) -> Directive {
+fn directive_for(rule: Rule, writer: regexes.Writer) -> Directive {
   match rule {
     :page(source, outcome) => Directive {
-      pattern: writer.for_page(source),
+      regex: writer.for_page(source),
       answer: match outcome {
         :go(target) => :redirect(fixed(target, may_keep_query: source.params.is_empty()))
         :gone => :gone
         :stay => :exception
       },
     }
-    :by_hand(pairing) => Directive {
-      pattern: writer.for_pairing(pairing),
+    :folder_pairing(pairing) => Directive {
+      regex: writer.for_pairing(pairing),
       answer: match pairing.action {
         :redirect(destination) => :redirect(target_for(destination, merge_keeps_query: false))
         :gone => :gone
@@ -74,7 +74,7 @@ fn directive_for(rule: Rule, writer: patterns.Writer) -> Directive {
       },
     }
     :prefix(source, destination) => Directive {
-      pattern: writer.for_prefix(source, destination),
+      regex: writer.for_prefix(source, destination),
       answer: :redirect(target_for(destination, merge_keeps_query: true)),
     }
   }
@@ -95,7 +95,7 @@ fn fixed(target: Address, may_keep_query: Bool) -> Target {
   Target { start: target.text(), keeps_query: may_keep_query and target.params.is_empty() }
 }
 
-// `group` is the server's name for the pattern's first group.
+// `group` is the server's name for the regex's first group.
 fn Target.write(self, group: Str, escape: fn(Str) -> Text) -> Text {
   if @after_names is some(ending) {
     escape(@start) + group + escape(ending)

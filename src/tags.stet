@@ -49,7 +49,7 @@ pub fn with_strays(
   wanted: Map<Address, Outcome>,
   old_site: Site,
   found: Prefixes,
-  by_hand: [FolderPairing],
+  folder_pairings: [FolderPairing],
 ) -> Map<Address, Outcome> {
   claim every address, outcome in wanted { result.get(address) == outcome }
   claim every address, outcome in result {
@@ -60,7 +60,7 @@ pub fn with_strays(
 
   if old_site.aliases.is_empty() { return wanted }
 
-  list = Rules(wanted, found, by_hand)
+  list = Rules(wanted, found, folder_pairings)
   var all = wanted
   for address, _ in old_site.aliases {
     outcome = wanted.get(without_tags(address)) else panic("a tagged address's page is listed")

@@ -1,17 +1,13 @@
 // Proves that a shape's members are the addresses that count toward its majority.
 part of compression
 
-spec fn outcomes_in(
-  members: Map<Shape, List<Member>>,
-  listed: [Listed],
-  shape: Shape,
-) -> [Outcome] {
+spec fn outcomes_in(members: Map<Shape, List<Member>>, heads: [Head], shape: Shape) -> [Outcome] {
   found = members.get(shape) else return []
-  found.map(member => listed.get(member.position)?.wanted else :stay)
+  found.map(member => heads.get(member.position)?.wanted else :stay)
 }
 
-spec fn outcomes_that_fit(listed: [Listed], shape: Shape) -> [Outcome] {
-  listed.filter(entry => shape.fits(entry.address.path)).map(entry => entry.wanted)
+spec fn outcomes_that_fit(heads: [Head], shape: Shape) -> [Outcome] {
+  heads.filter(head => shape.fits(head.address.path)).map(head => head.wanted)
 }
 
 proof fn heads_are_counted(families: Map<Address, List<Address>>, wanted: Map<Address, Outcome>) {
@@ -30,23 +26,23 @@ proof fn heads_are_counted(families: Map<Address, List<Address>>, wanted: Map<Ad
   prove every address in families.keys() { majority.counted(wanted).has(address) }
 }
 
-proof fn same_outcomes(listed: [Listed], wanted: Map<Address, Outcome>, shape: Shape) {
-  require is_permutation(listed.map(entry => entry.address), majority.counted(wanted))
-  require every entry in listed { wanted.get(entry.address) == entry.wanted }
-  claim is_permutation(outcomes_that_fit(listed, shape), majority.counted_outcomes(wanted, shape))
+proof fn same_outcomes(heads: [Head], wanted: Map<Address, Outcome>, shape: Shape) {
+  require is_permutation(heads.map(head => head.address), majority.counted(wanted))
+  require every head in heads { wanted.get(head.address) == head.wanted }
+  claim is_permutation(outcomes_that_fit(heads, shape), majority.counted_outcomes(wanted, shape))
 
-  outcomes_follow_addresses(listed, wanted, shape)
+  outcomes_follow_addresses(heads, wanted, shape)
 }
 
-proof fn outcomes_follow_addresses(listed: [Listed], wanted: Map<Address, Outcome>, shape: Shape) {
-  require every entry in listed { wanted.get(entry.address) == entry.wanted }
-  claim outcomes_that_fit(listed, shape)
-    == listed
-      .map(entry => entry.address)
+proof fn outcomes_follow_addresses(heads: [Head], wanted: Map<Address, Outcome>, shape: Shape) {
+  require every head in heads { wanted.get(head.address) == head.wanted }
+  claim outcomes_that_fit(heads, shape)
+    == heads
+      .map(head => head.address)
       .filter(address => shape.fits(address.path))
       .map(address => wanted.get(address) else :stay)
 
-  if listed.size > 0 {
-    outcomes_follow_addresses(listed[..listed.size - 1], wanted, shape)
+  if heads.size > 0 {
+    outcomes_follow_addresses(heads[..heads.size - 1], wanted, shape)
   }
 }

@@ -17,19 +17,19 @@ pub proof fn gone_has_page_rule(rules: Rules, address: Address, count: Int) {
 // Changing `-` to `gone`, or back, in any lines, redirects every address as before.
 pub proof fn gone_changes_no_redirect(
   first: Map<Address, Outcome>,
-  first_by_hand: List<FolderPairing>,
+  first_pairings: List<FolderPairing>,
   second: Map<Address, Outcome>,
-  second_by_hand: List<FolderPairing>,
+  second_pairings: List<FolderPairing>,
   found: Prefixes,
   address: Address,
 ) {
-  require are_alike(first, second), folders_are_alike(first_by_hand, second_by_hand)
-  require folders.first_fit(first_by_hand, address.path) returns _
-  require folders.first_fit(second_by_hand, address.path) returns _
-  claim Rules(first, found, first_by_hand).outcome_of(address).without_gone()
-    == Rules(second, found, second_by_hand).outcome_of(address).without_gone()
+  require are_alike(first, second), folders_are_alike(first_pairings, second_pairings)
+  require folders.first_fit(first_pairings, address.path) returns _
+  require folders.first_fit(second_pairings, address.path) returns _
+  claim Rules(first, found, first_pairings).outcome_of(address).without_gone()
+    == Rules(second, found, second_pairings).outcome_of(address).without_gone()
 
-  (a, b) = (Rules(first, found, first_by_hand), Rules(second, found, second_by_hand))
+  (a, b) = (Rules(first, found, first_pairings), Rules(second, found, second_pairings))
   redirect_alike(a, first, b, second, address, address.params.size)
 }
 
@@ -62,9 +62,9 @@ proof fn redirect_alike(
   count: Int,
 ) {
   require has_needed_pages(a, first), has_needed_pages(b, second), are_alike(first, second)
-  require folders_are_alike(a.by_hand, b.by_hand), identical(a.prefixes, b.prefixes)
-  require folders.first_fit(a.by_hand, address.path) returns _
-  require folders.first_fit(b.by_hand, address.path) returns _
+  require folders_are_alike(a.folder_pairings, b.folder_pairings), identical(a.prefixes, b.prefixes)
+  require folders.first_fit(a.folder_pairings, address.path) returns _
+  require folders.first_fit(b.folder_pairings, address.path) returns _
   require count <= address.params.size
   claim a.outcome_within(address, count).without_gone()
     == b.outcome_within(address, count).without_gone()
@@ -80,11 +80,11 @@ proof fn redirect_alike(
 }
 
 proof fn prefixes_redirect_alike(a: Rules, b: Rules, address: Address) {
-  require folders_are_alike(a.by_hand, b.by_hand), identical(a.prefixes, b.prefixes)
-  require folders.first_fit(a.by_hand, address.path) returns _
-  require folders.first_fit(b.by_hand, address.path) returns _
-  claim prefix_outcome(a.by_hand, a.prefixes, address).without_gone()
-    == prefix_outcome(b.by_hand, b.prefixes, address).without_gone()
+  require folders_are_alike(a.folder_pairings, b.folder_pairings), identical(a.prefixes, b.prefixes)
+  require folders.first_fit(a.folder_pairings, address.path) returns _
+  require folders.first_fit(b.folder_pairings, address.path) returns _
+  claim prefix_outcome(a.folder_pairings, a.prefixes, address).without_gone()
+    == prefix_outcome(b.folder_pairings, b.prefixes, address).without_gone()
 }
 
 // Parameters that no rule looks at may change where a visitor goes, but not whether.

@@ -10,10 +10,10 @@ pub proof fn journeys_end(rules: Rules, address: Address) {
   :go(next) = rules.outcome_of(address) else return
   if page_outcome_within(rules.pages, address, address.params.size) is not none {
     page_rule_nearly_ends(rules, address, address.params.size)
-  } else if rules.wider_fit(address.path) is some(first) {
+  } else if rules.wider_redirect(address.path) is some(first) {
     if first.destination is :merged(target) {
       query_adds_one_step(rules, target, address)
-    } else if rules.wider_fit(next.path) is some(second) {
+    } else if rules.wider_redirect(next.path) is some(second) {
       takes_no_landing(rules, address.path, first, second)
 
       // This is why a chain of moves ends.
@@ -57,27 +57,32 @@ proof fn query_rule_ends(rules: Rules, page: Address, address: Address, count: I
   claim match page_outcome_within(rules.pages, address, count) {
     some(:go(next)) => rules.outcome_of(next) is :stay
     some(:stay | :gone) => true
-    none => rules.wider_fit(page.path) is none
+    none => rules.wider_redirect(page.path) is none
   }
 
   if count > 0 { query_rule_ends(rules, page, address, count - 1) }
 }
 
-spec fn takes_landing(second: prefixes.Fit, first: prefixes.Fit) -> Bool {
+spec fn takes_landing(second: prefixes.Redirect, first: prefixes.Redirect) -> Bool {
   first.destination is :moved(landing)
     and prefixes.moves_all(second.reading.shape, second.destination, landing)
 }
 
 // Either rule may be a folder pairing or one that was found.
-proof fn takes_no_landing(rules: Rules, path: Text, first: prefixes.Fit, second: prefixes.Fit) {
+proof fn takes_no_landing(
+  rules: Rules,
+  path: Text,
+  first: prefixes.Redirect,
+  second: prefixes.Redirect,
+) {
   require rules.only_go_deeper()
-  require rules.wider_fit(path) == first, rules.wider_fit(first.target.path) == second
+  require rules.wider_redirect(path) == first, rules.wider_redirect(first.target.path) == second
   claim first.leads_from(path) and second.leads_from(first.target.path)
   claim not takes_landing(second, first)
 
   :moved(landing) = first.destination else return
-  found = folders.first_fit(rules.by_hand, first.target.path) else return
-  prove every pairing in rules.by_hand {
+  found = folders.first_fit(rules.folder_pairings, first.target.path) else return
+  prove every pairing in rules.folder_pairings {
     if found.is_by(pairing, first.target.path) { not takes_landing(second, first) }
   } by {
     folders.sees_landing(pairing, first.target.path, found, landing)
@@ -85,7 +90,7 @@ proof fn takes_no_landing(rules: Rules, path: Text, first: prefixes.Fit, second:
 }
 
 // Of two moves in a row, the second is for a deeper folder than the first one led to.
-proof fn names_get_shorter(path: Text, first: prefixes.Fit, second: prefixes.Fit) {
+proof fn names_get_shorter(path: Text, first: prefixes.Redirect, second: prefixes.Redirect) {
   require first.leads_from(path), second.leads_from(first.target.path)
   require not takes_landing(second, first)
   claim if first.destination is :moved(_) and second.destination is :moved(_) {

@@ -10,7 +10,7 @@ const name = `[^/?\s\x5c]+`  // Browsers read a backslash, \x5c, as a slash.
 const undotted = `[^./?\s\x5c]`
 const percent_sign = `%(?:25|(?![0-9A-Fa-f]{2}))`  // It's sent bare if it begins no escape.
 
-// To accept every needless escape would make a pattern unreadable, so it only accepts these.
+// To accept every needless escape would make a regex unreadable, so it only accepts these.
 pub data Writer { needless_escapes: Set<u8> }
 
 pub fn Writer.for_page(self, source: Address) -> Text {
@@ -26,15 +26,15 @@ pub fn Writer.for_prefix(self, source: Shape, destination: Destination) -> Text 
 }
 
 pub fn Writer.for_pairing(self, pairing: FolderPairing) -> Text {
-  var pattern = @outside(pairing.spared()) + "/"
+  var regex = @outside(pairing.spared()) + "/"
   for part in pairing.source.names {
-    pattern += match part {
+    regex += match part {
       :exact(text) => "{@literal(text, :path)}/"
       :number => "{@digit()}+/"
     }
   }
 
-  pattern + @after_folder(pairing.source.ending, pairing.destination())
+  regex + @after_folder(pairing.source.ending, pairing.destination())
 }
 
 fn Writer.outside(self, spared: Shape?) -> Text {
@@ -60,15 +60,15 @@ fn Writer.name_without_dot(self) -> Text {
 
 // Matches each way that a browser may spell this part of an address.
 fn Writer.literal(self, text: Str, part: Part) -> Text {
-  var pattern = "", at = 0
+  var regex = "", at = 0
   while at < text.size {
     escaped = addresses.escape_at(text, at)
     byte = escaped else text.bytes[at]
-    pattern += if escaped is none { @plain(byte, part) } else { escape(byte, part) }
+    regex += if escaped is none { @plain(byte, part) } else { escape(byte, part) }
     at += if escaped is none { 1 } else { 3 }
   }
 
-  pattern
+  regex
 }
 
 fn Writer.plain(self, byte: u8, part: Part) -> Text {
