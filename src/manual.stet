@@ -1,5 +1,5 @@
 // Reads the pairings that the user made by hand.
-import ./addresses { Address, Outcome, any_number }
+import ./addresses { Address, Location, Outcome, any_number }
 import ./folders { FolderPairing, Pattern }
 import ./listings { BadLine, Site }
 
@@ -342,7 +342,8 @@ fn read_folder(first: Str, second: Str, line: Int, new_site: Site) -> FolderPair
     return FolderPairing { source, action: :redirect(:merged(page)) }
   }
 
-  _ = read_new_address(second, line, new_site)
+  // A pattern has no host, so NEW is first read as an address, to check that.
+  refuse_other_host(listings.read_location(second, line), line, new_site)
   target = read_pattern(second, line)
   shape = target.only_shape() else panic("a new address with \{n} was refused")
   if target == source { return FolderPairing { source, action: :stay } }
@@ -362,7 +363,9 @@ fn read_pattern(text: Str, line: Int) -> Pattern {
 }
 
 fn read_new_page(text: Str, line: Int, new_site: Site) -> Address {
-  target = read_new_address(text, line, new_site)
+  location = listings.read_location(text, line)
+  refuse_other_host(location, line, new_site)
+  target = location.address
   if not new_site.pages.has(target) {
     fail BadLine { line, message: "{target.text()} isn't in the new site's listing" }
   }
@@ -370,12 +373,9 @@ fn read_new_page(text: Str, line: Int, new_site: Site) -> Address {
   target
 }
 
-fn read_new_address(text: Str, line: Int, new_site: Site) -> Address {
-  // Otherwise a pairing with another site's home page would be taken for one with ours.
-  location = listings.read_location(text, line)
-  if location.host is some(host) and new_site.host != host {
+// Otherwise a pairing with another site's home page would be taken for one with ours.
+fn refuse_other_host(target: Location, line: Int, new_site: Site) {
+  if target.host is some(host) and new_site.host != host {
     fail BadLine { line, message: "{host} isn't the host in the new site's listing" }
   }
-
-  location.address
 }
