@@ -3,13 +3,11 @@
 
 An argument sets how many features a product has. Each has ten choices.
 """
-import csv
 import itertools
-import json
-import os
 import random
-import subprocess
 import sys
+
+from program import Program, rows_of
 
 FEATURES = ["make", "part", "year", "trim", "size"][: int(sys.argv[1]) if len(sys.argv) > 1 else 4]
 PRODUCTS = [
@@ -24,18 +22,10 @@ def page(form, product, footer=""):
     return {"address": form % product, "title": " ".join(words), "text": f"{text} {footer}"}
 
 
-def run(old, new, output_format):
-    for name, pages in [("old", old), ("new", new)]:
-        with open(name, "w") as listing:
-            listing.writelines(json.dumps(page) + "\n" for page in pages)
-    command = [os.environ["PROGRAM"], "old", "new", "--format", output_format]
-    return subprocess.run(command, check=True, stdout=subprocess.PIPE, text=True).stdout
-
-
 for old_footer, new_footer in [("", ""), ("Telephone Falmouth 555012.", "Subscribe today.")]:
     old = [page("/parts/%s.html", product, old_footer) for product in PRODUCTS]
     new = [page("/shop/%s/", product, new_footer) for product in PRODUCTS]
-    summary, *rest = run(old, new, "report").splitlines()
+    summary, *rest = Program(old, new).run("report").splitlines()
     assert rest == ["", "Rules (the first that fits applies):", "  /parts/*.html  -> /shop/*/"], summary
     assert summary.endswith(" 0 unmatched."), summary
 
@@ -48,6 +38,6 @@ for product in PRODUCTS:
     new += [page(form, product, "Now in stock." if fate == "edited" else "") for form in forms]
     allowed[f"/parts/{product}.html"] = [form % product for form in forms] + [""] * (fate != "copied")
 
-rows = list(csv.DictReader(run(old, new, "pairs").splitlines()))
+rows = rows_of(Program(old, new).run("pairs"))
 wrong = [(row["old"], row["new"]) for row in rows if row["new"] not in allowed[row["old"]]]
 assert len(rows) == len(PRODUCTS) and not wrong, (len(wrong), wrong[:5])

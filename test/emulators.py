@@ -4,6 +4,7 @@
 path and query to where it's redirected, to GONE for a 410, or to None. A line of any other form is an
 error.
 """
+import functools
 import re
 
 from browser import next_request, plainest
@@ -125,3 +126,29 @@ def report(text):
                 return names.join(target) + carried
 
     return follow
+
+
+FORMATS = [report, apache, nginx]
+
+
+def stepper(texts):
+    """Given the text of each of FORMATS, a function from a request to the answer that all give."""
+    followers = [read(text) for read, text in zip(FORMATS, texts, strict=True)]
+
+    @functools.cache
+    def step(request):
+        answers = [follow(request) for follow in followers]
+        ends = {a if a in (None, GONE) else plainest(next_request(a)) for a in answers}
+        assert len(ends) == 1, f"{request} leads to {answers}\n{texts[0]}"
+        return ends.pop()
+
+    return step
+
+
+def journey(step, request, context=""):
+    """The request and each address that it's redirected to, which has to come to an end."""
+    visited = [request]
+    while (end := step(visited[-1])) not in (None, GONE):
+        visited.append(end)
+        assert len(visited) <= 10, f"sent round in circles: {visited}\n{context}"
+    return visited

@@ -5,20 +5,16 @@ The model follows README.md's words. A line is a pair of OLD and NEW, and no pag
 An argument sets the number of random redesigns.
 """
 import collections
-import csv
-import functools
 import itertools
-import os
 import random
 import string
-import subprocess
 import sys
 
 import emulators
-from browser import next_request, plainest, spellings
-from emulators import GONE, split_ending
+from browser import plainest, spellings
+from emulators import FORMATS, GONE, journey, split_ending, stepper
+from program import Program, bare, rows_of
 
-FORMATS = [emulators.report, emulators.apache, emulators.nginx]
 ENDINGS = ["", "/", ".html"]
 TANGLE_COUNT = int(sys.argv[1]) if len(sys.argv) > 1 else 300
 PASSED_BY = "passed by"
@@ -88,34 +84,10 @@ def first_mistake(lines, live):
                     return number
 
 
-def run(output_format):
-    command = [os.environ["PROGRAM"], "old.csv", "new.csv", "-m", "manual", "-f", output_format]
-    return subprocess.run(command, capture_output=True, text=True)
-
-
-def write_manual(pairings):
-    with open("manual", "w") as manual:
-        manual.writelines(f"{a} {b or '-'}\n" for a, b in pairings)
-
-
-def stepper(texts):
-    """A function from a request to its answer, which every format has to agree on."""
-    followers = [read(text) for read, text in zip(FORMATS, texts)]
-
-    @functools.cache
-    def step(request):
-        answers = [follow(request) for follow in followers]
-        ends = {a if a in (None, GONE) else plainest(next_request(a)) for a in answers}
-        assert len(ends) == 1, f"{request} leads to {answers}\n{texts[0]}"
-        return ends.pop()
-
-    return step
-
-
-def check_gone(lines, singles, wanted, unlisted, texts):
+def check_gone(program, lines, singles, wanted, unlisted, texts):
     """Checks just who gets a 410, and that with - for gone, everyone is redirected as before."""
-    write_manual((a, None if b == GONE else b) for a, b in [*lines, *singles.items()])
-    dashed_texts = [run(read.__name__).stdout for read in FORMATS]
+    program.pair((a, None if b == GONE else b) for a, b in [*lines, *singles.items()])
+    dashed_texts = program.rules()
     step, dashed_step = stepper(texts), stepper(dashed_texts)
     tagged = [address + ("&" if "?" in address else "?") + "utm" for address in wanted]
     for address in map(plainest, [*wanted, *tagged, *unlisted]):
@@ -140,12 +112,10 @@ def check_gone(lines, singles, wanted, unlisted, texts):
 
 def check(lines, old, live, unlisted, singles={}):
     """Returns the rows of the report's rules, or None if the lines are rightly refused."""
-    for name, addresses in [("old.csv", old), ("new.csv", live)]:
-        with open(name, "w") as listing:
-            csv.writer(listing).writerows([address] for address in ["address", *addresses])
-    write_manual([*lines, *singles.items()])
+    program = Program(bare(old), bare(live), as_sheets=True)
+    program.pair([*lines, *singles.items()])
 
-    pairs = run("pairs")
+    pairs = program.attempt("pairs")
     if number := first_mistake(lines, live):
         assert (pairs.returncode, pairs.stdout) == (1, ""), lines
         assert f"line {number}:" in pairs.stderr, (lines, pairs.stderr)
@@ -153,7 +123,7 @@ def check(lines, old, live, unlisted, singles={}):
 
     assert pairs.returncode == 0, (lines, pairs.stderr)
     live = set(map(plainest, live))
-    rows = {plainest(row["old"]): row for row in csv.DictReader(pairs.stdout.splitlines())}
+    rows = {plainest(row["old"]): row for row in rows_of(pairs.stdout)}
     assert rows.keys() == set(map(plainest, [*old, *singles]))
     wanted = dict.fromkeys(live)
     chosen = {plainest(source): target for source, target in singles.items()}
@@ -167,7 +137,7 @@ def check(lines, old, live, unlisted, singles={}):
         assert not choices or wanted[address] == choices[0], (lines, address)
         assert is_gone or wanted[address] in (None, *live)
 
-    texts = [run(read.__name__).stdout for read in FORMATS]
+    texts = program.rules()
     step = stepper(texts)
     for address, target in wanted.items():
         for request in spellings(address):
@@ -177,13 +147,10 @@ def check(lines, old, live, unlisted, singles={}):
     for address in unlisted:
         if plainest(address).partition("?")[0] not in paths and (ends := first_fit(lines, address)):
             assert step(address) == (ends[0] and plainest(ends[0])), f"{address}\n{texts[0]}"
-        visited = [address]
-        while (end := step(visited[-1])) not in (None, GONE):
-            visited.append(end)
-            assert len(visited) <= 10, f"sent round in circles: {visited}\n{texts[0]}"
+        journey(step, address, texts[0])
 
     if GONE in [*(new for _, new in lines), *singles.values()]:
-        check_gone(lines, singles, wanted, unlisted, texts)
+        check_gone(program, lines, singles, wanted, unlisted, texts)
 
     rules = emulators.report_rows(texts[0])
     assert sum(bool(rule[3]) for rule in rules) == len({line[0] for line in lines})
@@ -233,8 +200,10 @@ def check_each_character():
 
     assert check([("/%7Bn%7D/*", "/b/*")], ["/1/y"], ["/b/y"], ["/%7Bn%7D/x", "/1/x"])
     assert check([("/{n}/*", "/b/*")], ["/%32019/y"], ["/b/y"], ["/%7Bn%7D/x", "/%32x/x"])
-    for read in FORMATS:
-        assert read(run(read.__name__).stdout)("/%32019/y") == "/b/y"
+    program = Program(bare(["/%32019/y"]), bare(["/b/y"]), as_sheets=True)
+    program.pair([("/{n}/*", "/b/*")])
+    for read, text in zip(FORMATS, program.rules()):
+        assert read(text)("/%32019/y") == "/b/y"
 
 
 def check_tangle(rng, has_gone):

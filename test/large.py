@@ -4,16 +4,13 @@
 An argument sets the number of pages.
 """
 import collections
-import csv
 import itertools
-import json
-import os
 import random
-import subprocess
 import sys
 import time
 
 import emulators
+from program import Program, rows_of
 
 PAGE_COUNT = int(sys.argv[1]) if len(sys.argv) > 1 else 5000
 rng = random.Random(1)
@@ -60,24 +57,39 @@ new_links = collections.defaultdict(list)
 for address, links in old_links.items():
     new_links[truth[address]] += [truth[link] for link in links[:3] if truth[link]]
 
-for name, pages, links in [("old", old, old_links), ("new", new, new_links)]:
+
+def listing(pages, links):
     footer, menu = prose(40), list(pages)[:8]
-    with open(name, "w") as listing:
-        for address, (title, body) in pages.items():
-            page = {"address": address, "title": " ".join(title), "text": " ".join(body + footer)}
-            listing.write(json.dumps({**page, "links": menu + links[address]}) + "\n")
+    return [
+        {"address": a, "title": " ".join(title), "text": " ".join(body + footer), "links": menu + links[a]}
+        for a, (title, body) in pages.items()
+    ]
 
 
-def run(output_format, *options):
+program = Program(listing(old, old_links), listing(new, new_links))
+
+
+def timed(output_format):
     started = time.monotonic()
-    command = [os.environ["PROGRAM"], "old", "new", "--format", output_format, *options]
-    output = subprocess.run(command, check=True, stdout=subprocess.PIPE, text=True).stdout
+    output = program.run(output_format)
     print(f"{output_format}: {time.monotonic() - started:.1f} s")
     return output
 
 
-rows = list(csv.DictReader(run("pairs").splitlines()))
-chosen = {row["old"]: row["new"] or None for row in rows}
+def successors(pairs):
+    return {row["old"]: row["new"] or None for row in rows_of(pairs)}
+
+
+def check_sample(config, wanted):
+    """Checks that nginx's rules do what's wanted to some old pages, and leave some new ones alone."""
+    follow = emulators.nginx(config)
+    for address in rng.sample(addresses, 200):
+        assert follow(address) == wanted[address], address
+    for address in rng.sample(list(new), 200):
+        assert follow(address) is None, address
+
+
+chosen = successors(timed("pairs"))
 assert chosen.keys() == old.keys()
 wrong = [address for address, target in chosen.items() if target and target != truth[address]]
 missed = [address for address in old if not chosen[address] and truth[address] not in (None, address)]
@@ -85,47 +97,32 @@ print(f"wrong: {wrong}, missed: {collections.Counter(fates[address] for address 
 assert not wrong
 assert len(missed) <= PAGE_COUNT // 100
 
-config = run("nginx")
+config = timed("nginx")
 assert config.count("$1") == len(sidebars), "each section has one prefix rule"
-follow = emulators.nginx(config)
-for address in rng.sample(addresses, 200):
-    assert follow(address) == chosen[address], address
-for address in rng.sample(list(new), 200):
-    assert follow(address) is None, address
+check_sample(config, chosen)
 
 # A folder pairing takes the place of each section's rule, and many more fit no listed page.
-with open("manual", "w") as manual:
-    manual.writelines(f"/s{n}/*.html /section{n}/*/\n" for n in range(len(sidebars)))
-    manual.writelines(f"/x{n}/{{n}}/*/ /section0/*/\n" for n in range(PAGE_COUNT // 10))
-rows = list(csv.DictReader(run("pairs", "--manual", "manual").splitlines()))
-by_hand = {row["old"]: row["new"] for row in rows if row["verdict"] == "paired by hand"}
+sections = [(f"/s{n}/*.html", f"/section{n}/*/") for n in range(len(sidebars))]
+program.pair(sections + [(f"/x{n}/{{n}}/*/", "/section0/*/") for n in range(PAGE_COUNT // 10)])
+pairs = timed("pairs")
+by_hand = {row["old"]: row["new"] for row in rows_of(pairs) if row["verdict"] == "paired by hand"}
 assert by_hand == {address: truth[address] for address in old if fates[address] == "moved"}
 
-chosen = {row["old"]: row["new"] or None for row in rows}
-config = run("nginx", "--manual", "manual")
+config = timed("nginx")
 assert config.count("$1") == len(sidebars) + PAGE_COUNT // 10
-follow = emulators.nginx(config)
-for address in rng.sample(addresses, 200):
-    assert follow(address) == chosen[address], address
-for address in rng.sample(list(new), 200):
-    assert follow(address) is None, address
+check_sample(config, successors(pairs))
 
 # Half of the sections are gone, and so is each deleted page. With - in their place, the pairs are alike.
 sources = [f"/s{n}/*.html" for n in range(0, len(sidebars), 2)]
 sources += [address for address in old if fates[address] == "deleted"]
 sheets = []
 for word in ["-", "gone"]:
-    with open("manual", "w") as manual:
-        manual.writelines(f"{source} {word}\n" for source in sources)
-    sheets.append(run("pairs", "--manual", "manual"))
+    program.pair((source, word) for source in sources)
+    sheets.append(timed("pairs"))
 assert sheets[1] == sheets[0].replace("left unmatched by hand", "gone by hand")
 
-chosen = {row["old"]: row["new"] or None for row in csv.DictReader(sheets[1].splitlines())}
+chosen = successors(sheets[1])
 for n, address in enumerate(addresses):
     if fates[address] == "deleted" or n % 2 == 0 and fates[address] != "kept":
         chosen[address] = emulators.GONE
-follow = emulators.nginx(run("nginx", "--manual", "manual"))
-for address in rng.sample(addresses, 200):
-    assert follow(address) == chosen[address], address
-for address in rng.sample(list(new), 200):
-    assert follow(address) is None, address
+check_sample(timed("nginx"), chosen)

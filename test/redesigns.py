@@ -5,18 +5,14 @@ A redesign is a dict from each old address to its successor or None, and a list 
 An argument sets the number of random ones.
 """
 import itertools
-import functools
-import json
-import os
 import random
 import string
-import subprocess
 import sys
 
 import emulators
 from browser import next_request, plainest, spellings
+from program import Program, bare
 
-FORMATS = [emulators.report, emulators.apache, emulators.nginx]
 ENDINGS = ["", "/", ".html", ".php"]
 TANGLE_COUNT = int(sys.argv[1]) if len(sys.argv) > 1 else 100
 
@@ -28,18 +24,11 @@ def printed(pairs, live, plain_files):
         spelled = plainest(address) if file in plain_files else address
         return "https://example.com" + (spelled.replace("*", "%2A") if file == "manual" else spelled)
 
-    for name, addresses in [("old", ["/", *pairs]), ("new", live)]:
-        with open(name, "w") as listing:
-            listing.writelines(json.dumps({"address": written(a, name)}) + "\n" for a in addresses)
-    with open("manual", "w") as manual:
-        for a, b in pairs.items():
-            print(written(a, "manual"), written(b, "manual") if b else "-", file=manual)
-
-    command = [os.environ["PROGRAM"], "old", "new", "-m", "manual", "-f"]
-    return [
-        subprocess.run(command + [f.__name__], check=True, capture_output=True, text=True).stdout
-        for f in FORMATS
-    ]
+    old = [written(address, "old") for address in ["/", *pairs]]
+    new = [written(address, "new") for address in live]
+    program = Program(bare(old), bare(new))
+    program.pair((written(a, "manual"), b and written(b, "manual")) for a, b in pairs.items())
+    return program.rules()
 
 
 def near_misses(address):
@@ -66,21 +55,11 @@ def check(pairs, others=(), plain_files=()):
     pairs = {source: target for source, target in pairs.items() if source not in live}
     wanted = {**pairs, **dict.fromkeys(live)}
     texts = printed(pairs, live, plain_files)
-    followers = [read(text) for read, text in zip(FORMATS, texts)]
-
-    @functools.cache
-    def step(request):
-        """Where the request leads, which every format has to agree on."""
-        locations = [follow(request) for follow in followers]
-        ends = {location and plainest(next_request(location)) for location in locations}
-        assert len(ends) == 1, f"{request} leads to {locations}\n{texts[0]}"
-        return ends.pop()
+    step = emulators.stepper(texts)
 
     def journey(request):
-        visited = [request]
-        while end := step(visited[-1]):
-            visited.append(end)
-            assert len(visited) <= 10, f"sent round in circles: {visited}\n{texts[0]}"
+        visited = emulators.journey(step, request, texts[0])
+        assert step(visited[-1]) is None, f"nothing is gone, but {visited} gets a 410\n{texts[0]}"
         return visited
 
     for address, target in wanted.items():

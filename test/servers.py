@@ -1,10 +1,7 @@
 #!/usr/bin/env python3
 """Runs each server's rules from the built program, $PROGRAM, on awkward addresses."""
-import json
-import os
-import subprocess
-
 import emulators
+from program import Program, bare
 
 PAIRS = {
     "/index.php?id=1": "/tea/",
@@ -55,14 +52,9 @@ UNLISTED = {
     "/map": None,
 }
 
-for name, addresses in [("old", PAIRS), ("new", LIVE)]:
-    with open(name, "w") as listing:
-        listing.writelines(json.dumps({"address": address}) + "\n" for address in addresses)
-with open("manual", "w") as manual:
-    manual.writelines(f"{source} {target or '-'}\n" for source, target in PAIRS.items())
-
+program = Program(bare(PAIRS), bare(LIVE))
+program.pair(PAIRS.items())
 for server in [emulators.apache, emulators.nginx]:
-    command = [os.environ["PROGRAM"], "old", "new", "-m", "manual", "-f", server.__name__]
-    follow = server(subprocess.run(command, check=True, stdout=subprocess.PIPE, text=True).stdout)
+    follow = server(program.run(server.__name__))
     for request, expected in {**PAIRS, **dict.fromkeys(LIVE), **UNLISTED}.items():
         assert follow(request) == expected, (server.__name__, request, follow(request), expected)

@@ -3,15 +3,12 @@
 
 An argument sets the number of random sites.
 """
-import csv
-import os
 import random
-import subprocess
 import sys
 
-import emulators
+from emulators import FORMATS
+from program import Program
 
-FORMATS = [emulators.report, emulators.apache, emulators.nginx]
 SITE_COUNT = int(sys.argv[1]) if len(sys.argv) > 1 else 150
 TAGS = ["utm_source=mail", "utm_", "gclid=7", "fbclid", "msclkid=a"]
 
@@ -23,20 +20,18 @@ def with_tags(address, tags):
     return address + ("&" if "?" in address else "?") + "&".join(tags) if tags else address
 
 
-def run(old, new, manual):
-    """Returns the text of the pairs, and of each format."""
-    for name, rows in [("old.csv", old), ("new.csv", new)]:
-        with open(name, "w") as listing:
-            cells = [(address, text, " ".join(links), visits) for address, text, links, visits in rows]
-            csv.writer(listing).writerows([("address", "text", "links", "visits"), *cells])
-    with open("manual", "w") as file:
-        file.writelines(f"{source} {target}\n" for source, target in manual.items())
-
-    command = [os.environ["PROGRAM"], "old.csv", "new.csv", "-m", "manual", "-f"]
+def listing(rows):
     return [
-        subprocess.run(command + [name], check=True, capture_output=True, text=True).stdout
-        for name in ["pairs", *(read.__name__ for read in FORMATS)]
+        {"address": address, "text": text, "links": " ".join(links), "visits": visits}
+        for address, text, links, visits in rows
     ]
+
+
+def printed(old, new, manual):
+    """Returns the text of the pairs, and of each format."""
+    program = Program(listing(old), listing(new), as_sheets=True)
+    program.pair(manual.items())
+    return [program.run("pairs"), *program.rules()]
 
 
 def check(rng):
@@ -74,7 +69,7 @@ def check(rng):
             tagged_old.append((address, *row))
     rng.shuffle(tagged_old)
 
-    plain, texts = run(old, new, manual), run(tagged_old, new, manual)
+    plain, texts = printed(old, new, manual), printed(tagged_old, new, manual)
     assert texts[0] == plain[0], f"\n{texts[0]}\n{plain[0]}"
     for read, text, plain_text in zip(FORMATS, texts[1:], plain[1:]):
         follow, follow_plain = read(text), read(plain_text)
