@@ -1,6 +1,7 @@
 #!/usr/bin/env python3
-"""Compares the built program, $PROGRAM, with a plain model of folder pairings and of `gone`.
+"""Compares the built program, $PROGRAM, with a plain model of manual pairings.
 
+It covers folder pairings, pairings for single addresses among them, and `gone` for both kinds.
 The model follows README.md's words. A line is a pair of OLD and NEW, and no page has any wording.
 An argument sets the number of random redesigns.
 """
