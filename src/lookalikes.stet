@@ -1,6 +1,5 @@
 // Finds the old pages that only resemble their best candidate through another old page that chose
 // it too, as a withdrawn product may. Pages are named by their positions in their sites.
-import ./addresses { Address }
 import ./bare_files
 import ./guesses { Guess }
 import ./indexes { Indexes }
@@ -8,12 +7,12 @@ import ./indexes { Indexes }
 // An old page whose best candidate is a certain new one.
 data Claimant { page: Int, guess: read Guess }
 
-// Returns the lookalikes whose guesses would otherwise be convincing.
-pub fn find(best: Map<Address, Guess>, indexes: Indexes) -> List<Address> {
+// Given each old page's guess, returns the lookalikes whose guesses would otherwise be convincing.
+pub fn find(best: [Guess?], indexes: Indexes) -> List<Int> {
   old_site = indexes.old_site
   var groups = Map<Int, List<Claimant>>()
-  for address, guess in best {
-    page = old_site.pages.position(address) else panic("a guess is for an old page")
+  for page, choice in best {
+    some(guess) = choice else continue
     target = indexes.new_site.pages.position(guess.target) else panic("a target is a new page")
     groups.get_or_insert(target, []).push(Claimant { page, guess })
   }
@@ -29,7 +28,7 @@ pub fn find(best: Map<Address, Guess>, indexes: Indexes) -> List<Address> {
     found += find_among(files, rivals: group, target: target, indexes: indexes)
   }
 
-  found.map(page => old_site.pages.key_at(page))
+  found
 }
 
 // Compares each claimant with two of the rivals: the one that scores most, and the one that's

@@ -1,4 +1,5 @@
 // Finds the likeliest successor of each old page, by its wording and then by its neighbors.
+import parallel
 import ./addresses { Address }
 import ./bare_files { may_follow }
 import ./census { Census }
@@ -7,7 +8,7 @@ import ./indexes { Indexes }
 import ./listings { Site }
 import ./lookalikes
 import ./neighbors
-import ./shortlists { Shortlist }
+import ./shortlists { Shortlist, may_go_to }
 
 const neighbor_rounds = 3  // How many links away a pair can help to make another.
 
@@ -32,47 +33,57 @@ pub fn best_guesses(
   // These first guesses only give the neighbors somewhere to start, and siblings still count in
   // them.
   var found = choose(lists, indexes)
-  lists.parallel_each((_, edit list) => list.drop_siblings(indexes))
+  lists.parallel_each((page, edit list) => list.drop_siblings(page, indexes))
 
   graphs = neighbors.Graphs(old_rows, new_rows)
   for _ in 0..neighbor_rounds {
-    comparison = graphs.compare(old_site.pages.map((address, _) => {
-      new_site.pages.position(try successor_so_far(address, settled, found))
+    comparison = graphs.compare(List.filled_by(lists.size, page => {
+      target = successor_so_far(settled.get(old_site.pages.key_at(page)), found[page])
+      new_site.pages.position(try target)
     }))
 
-    lists.parallel_each((_, edit list) => list.weigh_neighbors(comparison, indexes))
+    lists.parallel_each((page, edit list) => list.weigh_neighbors(page, comparison, indexes))
     found = choose(lists, indexes)
   }
 
-  found
+  by_address(found, indexes)
 }
 
-fn successor_so_far(
-  address: Address,
-  settled: Map<Address, Settled>,
-  found: Map<Address, Guess>,
-) -> Address? {
-  match settled.get(address) {
-    some(:successor(target)) => target
-    some(:marked) => none
-    none => if found.get(address) is some(guess) and guess.doubt() is none {
-      guess.target
-    } else {
-      none
-    }
-  }
-}
-
-// Takes each old page's best candidate, and marks the lookalikes.
-fn choose(lists: [Shortlist], indexes: Indexes) -> Map<Address, Guess> {
+fn by_address(found: [Guess?], indexes: Indexes) -> Map<Address, Guess> {
+  proved require are_allowed(found, indexes)
   claim every address, guess in result { may_follow(address, guess.target, indexes.new_site) }
 
-  var found = Map<Address, Guess>()
-  for list in lists {
-    guess = list.guess(indexes) else continue
-    found[indexes.old_site.pages.key_at(list.old_page)] = guess
+  var guesses = Map<Address, Guess>()
+  for page, best in found {
+    if best is some(guess) { guesses[indexes.old_site.pages.key_at(page)] = guess }
   }
 
-  for address in lookalikes.find(found, indexes) { found[address].is_lookalike = true }
+  guesses
+}
+
+fn successor_so_far(settled: Settled?, best: Guess?) -> Address? {
+  match settled {
+    some(:successor(target)) => target
+    some(:marked) => none
+    none => if best is some(guess) and guess.doubt() is none { guess.target } else { none }
+  }
+}
+
+// Returns each old page's best candidate, with the lookalikes marked.
+fn choose(lists: [Shortlist], indexes: Indexes) -> List<Guess?> {
+  claim are_allowed(result, indexes)
+
+  var found = parallel.filled_by(lists.size, page => lists[page].guess(page, indexes))
+  for page in lookalikes.find(found, indexes) {
+    edit guess = found[page] else panic("a lookalike has a guess")
+    guess.is_lookalike = true
+  }
+
   found
+}
+
+spec fn are_allowed(found: [Guess?], indexes: Indexes) -> Bool {
+  every page, best in found {
+    if best is some(guess) { may_go_to(page, guess, indexes) }
+  }
 }

@@ -10,8 +10,8 @@ import ./neighbors
 
 pub const shortlist_size = 10  // From each of the two searches.
 
+// Each method takes the old page that the list is for.
 pub type Shortlist {
-  pub readonly old_page: Int,
   candidates: List<Candidate>,
   is_crowded: Bool,  // Whether the searches may have left out candidates that are as good.
 }
@@ -23,7 +23,7 @@ pub fn find(indexes: Indexes) -> List<Shortlist> {
   catalog = Catalog(indexes.new_site, indexes.templates())
   parallel.filled_by(indexes.old_site.pages.size, old_page => {
     candidates = search(old_page, indexes, catalog)
-    Shortlist { old_page, is_crowded: is_crowded(candidates), candidates }
+    Shortlist { is_crowded: is_crowded(candidates), candidates }
   })
 }
 
@@ -59,10 +59,10 @@ fn is_crowded(candidates: [Candidate]) -> Bool {
 // Where a page without wording keeps its last name, a sibling with other numbers is no rival to
 // that candidate. Elsewhere siblings stay, or a withdrawn file could go to the page that lists them
 // all.
-pub fn Shortlist.drop_siblings(edit self, indexes: Indexes) {
-  if indexes.has_wording(@old_page) { return }
+pub fn Shortlist.drop_siblings(edit self, old_page: Int, indexes: Indexes) {
+  if indexes.has_wording(old_page) { return }
 
-  own = Names.at(indexes.old_site, @old_page)
+  own = Names.at(indexes.old_site, old_page)
   survives = @candidates.any(candidate => {
     other = Names.at(indexes.new_site, candidate.page)
     other.last_name == own.last_name and not own.has_other_numbers(other)
@@ -77,9 +77,13 @@ pub fn Shortlist.drop_siblings(edit self, indexes: Indexes) {
 
 // Gives each candidate its points for neighbors. A crowded list first takes in the pages that are
 // next to where the old page's neighbors went.
-pub fn Shortlist.weigh_neighbors(edit self, comparison: neighbors.Comparison, indexes: Indexes) {
-  old_page = @old_page
-  if @is_crowded { @widen(comparison.search(old_page), indexes) }
+pub fn Shortlist.weigh_neighbors(
+  edit self,
+  old_page: Int,
+  comparison: neighbors.Comparison,
+  indexes: Indexes,
+) {
+  if @is_crowded { @widen(old_page, comparison.search(old_page), indexes) }
 
   for edit candidate in @candidates {
     similarity = comparison.similarity(old_page, candidate.page)
@@ -87,26 +91,23 @@ pub fn Shortlist.weigh_neighbors(edit self, comparison: neighbors.Comparison, in
   }
 }
 
-fn Shortlist.widen(edit self, take pages: Set<Int>, indexes: Indexes) {
+fn Shortlist.widen(edit self, old_page: Int, take pages: Set<Int>, indexes: Indexes) {
   for candidate in @candidates { pages.swap_remove(candidate.page) }
   if pages.is_empty() { return }
 
   for page in pages {
-    @candidates.push(Candidate { page, evidence: indexes.evidence(@old_page, page) })
+    @candidates.push(Candidate { page, evidence: indexes.evidence(old_page, page) })
   }
 
   // These may be siblings, or have the page's last name.
-  @drop_siblings(indexes)
+  @drop_siblings(old_page, indexes)
 }
 
 // Returns the best candidate that the old page may go to. See bare_files.stet for why it checks.
-pub fn Shortlist.guess(self, indexes: Indexes) -> Guess? {
-  claim if result is some(guess) {
-    indexes.old_site.pages.keys().get(@old_page) is some(source)
-      and may_follow(source, guess.target, indexes.new_site)
-  }
+pub fn Shortlist.guess(self, old_page: Int, indexes: Indexes) -> Guess? {
+  claim if result is some(guess) { may_go_to(old_page, guess, indexes) }
 
-  address = indexes.old_site.pages.key_at(@old_page)
+  address = indexes.old_site.pages.key_at(old_page)
   new_site = indexes.new_site
   allowed = @candidates.filter(
     candidate => may_follow(address, new_site.pages.key_at(candidate.page), new_site)
@@ -117,8 +118,13 @@ pub fn Shortlist.guess(self, indexes: Indexes) -> Guess? {
     target: new_site.pages.key_at(best.page),
     evidence: best.evidence,
     runner_up,
-    is_misnamed: indexes.is_misnamed(@old_page, best.page),
+    is_misnamed: indexes.is_misnamed(old_page, best.page),
   }
+}
+
+pub spec fn may_go_to(old_page: Int, guess: Guess, indexes: Indexes) -> Bool {
+  indexes.old_site.pages.keys().get(old_page) is some(source)
+    and may_follow(source, guess.target, indexes.new_site)
 }
 
 // Returns the copy or else the best candidate, and the best score among the rest, or 0.
