@@ -1,7 +1,14 @@
 # Old Pages to New Addresses
 
-`redirects` pairs the pages of an old website with those of its redesign, and writes a short list of
-redirects for them. It also lists the pages that it couldn't match, the most visited first.
+When a website is redesigned, its pages often get new addresses, and links to the old ones break.
+`redirects` is a command that keeps those links working. You give it a listing of the old site's pages and
+one of the new site's. It pairs each old page with its successor, and writes a short list of redirects for
+Apache or nginx. It also shows the pages that it couldn't match, the most visited first.
+
+## Running it
+
+Run these from the project's folder. The first builds the command, and the second tries it on a small tea
+shop, for which one page was paired by hand.
 
     stet release -o out/redirects
     out/redirects example/old.jsonl example/new.jsonl --manual example/manual.txt
@@ -25,18 +32,24 @@ Unmatched pages, by past visits:
    48  /blog/christmas-hours.html  Christmas hours - Quay Tea  too little in common
 ```
 
-Add pairings of your own for the unmatched pages that matter, run it again, and then choose a format:
+Add pairings of your own for the unmatched pages that matter, and run it again. Then review the pairs, and
+print the rules for your server:
 
-| `--format` | Prints |
+    out/redirects example/old.jsonl example/new.jsonl -m example/manual.txt --format pairs > out/pairs.csv
+    out/redirects example/old.jsonl example/new.jsonl -m example/manual.txt --format nginx > out/nginx.conf
+
+| `--format` | What it does |
 |-|-|
-| `report` | The report above. This is the default. |
-| `pairs` | A CSV row for each old page, with its successor and its points. Review this before you launch. |
-| `apache` | Rules for the top of `.htaccess`. |
-| `nginx` | Rules to include in the `server` block. |
+| `report` | It prints the report above. This is the default. |
+| `pairs` | It prints a CSV row for each old page, with its successor and its points. |
+| `apache` | It prints rules for the top of `.htaccess`. |
+| `nginx` | It prints rules to include in the `server` block. |
 
-It exits with 1 for a mistake in a file, which it names by line, and with 2 for a wrong option or a
+The command exits with 1 for a mistake in a file, which it names by line, and with 2 for a wrong option or a
 file that it can't read. Unmatched pages aren't an error. On four cores, 5,000 pages take about 2
 seconds, and 50,000 take 15 seconds and 1 GB.
+
+Read [Limits](#limits) before you launch.
 
 ## The files
 
@@ -51,17 +64,17 @@ A file whose name ends in `.csv` has columns with those names instead, and blank
 lower case. An address in the old listing whose query ends in tags is the same page as the address
 without them, listed or not, so it's one row with its visits added up. It stays separate only if the new
 listing or a manual pairing's OLD has that very address. A tag before another parameter is part of the
-address.
+address, and so is every tag in the new listing.
 
 **List everything that the new site serves,** even pages that nothing links to, such as
-`/wp-login.php`. The rules can only keep clear of the addresses that they're told about.
+`/wp-login.php`. An address only counts as existing if it's in the new listing, and the rules also apply
+to addresses that are in neither listing.
 
 **Manual pairings** have `OLD NEW` on each line, `OLD -` for no redirect or `OLD gone` for a 410, and
 `#` begins a comment line. Write a space in an address as `%20`. A pairing is refused if NEW isn't in
 the new listing, or if it would redirect an address that is, or calls that address gone. It's also
 refused if OLD names a host and the old listing names a different one, though scheme, port, case and
-`www.` make no difference. If the old listing has only paths, there's nothing to compare with, so
-**OLD's host is ignored,** whichever site it names.
+`www.` make no difference.
 
 ## Pairing a whole folder
 
@@ -155,19 +168,7 @@ successors are tried too. The best one is convincing if:
   only numbers agrees only with the very same name. A number on one side alone is fine.
 
 Several old pages may have the same successor. An index file, such as `/shop/index.html`, goes to its
-folder if that still exists.
-
-**Names can't settle everything** for pages without text, so list the text where you can, or pair these
-by hand:
-
-- A withdrawn page can still go to a sibling if only one of them has a number (minutes-2023.pdf and
-  minutes.pdf), or their dates are only in their folders, or are in words. So can one whose number was
-  used again, as with /item/2/ and /blog/page/2/.
-- A page that survives stays unmatched if its numbers changed, even with the same title. That includes a
-  new id, a date in another order, and a number in the site's name.
-- Two that were renamed may both stay unmatched if they have the same numbers in another order, such as
-  2023-04-05 and 2023-05-04. A sibling with other numbers only stops being a candidate where another has
-  the old page's very last name.
+folder if that still exists, whatever its wording.
 
 **A file that's listed without text,** such as a picture, is no candidate for a page, though you may pair
 them by hand. An old file may go to a file or a page. An address is a file if its path ends in a dot and
@@ -176,14 +177,12 @@ then only letters and digits, with at least one letter, unless that ending is on
     .html .htm .shtml .shtm .xhtml .phtml .php .php3 .php4 .php5
     .asp .aspx .jsp .jspx .jsf .cfm .cfml .cgi .pl .do .action
 
-So `/v1.2` and `/get.php?file=a.pdf` are pages, but `/team/ann.lee` is taken for a file.
+So `/v1.2` and `/get.php?file=a.pdf` are pages.
 
 **A site's template is ignored.** That's each word on at least three pages and four fifths of either
 site. Rows that are marked `gone` or `-`, files without text, and rows with neither title nor text don't
 count toward that share, or toward how rare a page's words are. Bare rows of one kind can't be told
-apart, so they do count for each other's names, as in a listing of only addresses. **Unmarked spam with a
-title or text can't be told from a page.** If it's over a fifth of the listing, it can hide the template
-and get pages matched on their footer, so mark it before you trust the pairs.
+apart, so they do count for each other's names, as in a listing of only addresses.
 
 ## What the rules mean
 
@@ -199,7 +198,64 @@ listing or is paired singly counts once, even if it's unmatched, exists on the n
 first by another rule. One that only adds parameters to another, such as `/a?page=2` beside
 `/a`, is left out. A folder pairing needs no majority, and nor does a rule that keeps each page's name.
 
+## Limits
+
+### In your files
+
+- A second `-m` replaces the first, so keep all of your pairings in one file.
+- A column or key with another name is ignored. If your visits are under `views`, every page has none.
+- A fragment is dropped, in a listing or a manual pairing, so `/#!/about` and `/#!/tea` are one page.
+- If the old listing has only paths, there's no host to compare a manual pairing's with. OLD's host is
+  then ignored, whichever site it names.
+- A page whose last name has a dot, such as `/team/ann.lee`, may be taken for a file.
+
+### Pages that can get the wrong successor
+
+- A page that was removed can be matched with a near copy of itself, which the listings can't tell from
+  an edited page, or with a huge page that has nearly all of its words. So can one that was both renamed
+  and edited, in a catalog so large that each of its words is on hundreds of pages.
+- A withdrawn page without text can go to a sibling if only one of them has a number (minutes-2023.pdf and
+  minutes.pdf), or their dates are only in their folders, or are in words. So can one whose number was
+  used again, as with /item/2/ and /blog/page/2/. List the text where you can, or pair these by hand.
+- An old script or picture can go to a page by its name, as /js/menu.js does to /menu/.
+- Unmarked spam with a title or text can't be told from a page. If it's over a fifth of the listing, it
+  can hide the template and get pages matched on their footer, so mark it before you trust the pairs.
+- Marking most of a section makes its shared wording count as rare. With 19 of 20 job ads gone, the last
+  can go to a new page that has their common paragraph.
+
+### Pages that can go unmatched
+
+- A page without text stays unmatched if its numbers changed, even with the same title. That includes a
+  new id, as from /node/17 to /p/18, a date in another order, and a number in the site's name.
+- Two pages without text that were renamed may both stay unmatched if they have the same numbers in
+  another order, such as 2023-04-05 and 2023-05-04. A sibling with other numbers only stops being a
+  candidate where another has the old page's very last name.
+- A page that the new listing has at both /story/ and /story/index.html may get no successor, since each
+  fits as well as the other.
+
+### In the rules
+
+- Two pages can earn a large folder a rule that keeps names. That rule then also takes the addresses
+  there that you didn't list, if they have the same ending.
+- A prefix rule may send an unlisted address to a file, if several pages of its folder were paired with
+  files.
+- A gone folder is for one ending, so `/pills/*/ gone` doesn't fit /pills/a or /pills/a.html. On the other
+  hand, `/* gone` also fits unlisted addresses under /.well-known/, which renewing a certificate may need.
+- An address includes its query, so a live page with a query added counts as another address. With
+  `/*/ gone`, a live /about/ stays, but `/about/?page=2` gets a 410 if it's in the old listing and not the
+  new one.
+
+### On the servers
+
+- The Apache and nginx formats **haven't been run on the real servers,** so try them on a staging site.
+- Each server limits the length of a line, which a very long address in a non-Latin script may pass.
+- One escaped letter in an address, such as the `%63` in `/%63at`, lengthens every server rule with that
+  letter.
+
 ## What's proved, and what's tested
+
+`stet prove` checks the proofs, which cover every input. `stet test --scripts` runs the tests, which try
+examples and made-up sites.
 
 These are proved of the rules before they're printed, for any two sites and any manual pairings that
 the program accepts, whenever a run finishes:
@@ -218,20 +274,20 @@ the program accepts, whenever a run finishes:
   above, and decides every address whose path is in none of the files.
 - A page that's "gone by hand" gets a 410, and no address gets one unless a `gone` line fits it.
 - Changing `-` to `gone` doesn't change where any address is redirected, provided that the program
-  still finds the same pairs and prefix rules. That it does is only tested.
+  still finds the same pairs and prefix rules. That it does is only tested. The proof leaves out the
+  rules that tagged addresses get, and those can change. With `/b /`, changing `/?gclid=1 -` to `gone`
+  makes a listed `/b?gclid=1` drop its tag on the way to `/`.
 - No page rule repeats what a wider rule already does to its address.
 - If the old listing names a host, no pairing comes from a line whose old address names another.
 - An old page that you didn't pair by hand is redirected only if it's an index file whose folder still
   exists, or its best candidate was found to be its copy or is convincing, as "How pages are paired"
   defines that.
 - No page in the old listing goes to a file that's listed without text, unless a manual pairing fits it.
-  Telling files from pages is only tested. A prefix rule may still send an unlisted address to a file.
+  Telling files from pages is only tested.
 - The list of unmatched pages has each of them once and no other page, with the visits that the
   listing gave it, the most visited first.
 
-**An address includes its query,** so a live page with a query added counts as another address. With `/*/
-gone`, a live /about/ stays, but `/about/?page=2` gets a 410 if it's in the old listing and not the new
-one. The proofs see the old listing once its tracking tags are dropped. Dropping them, and that a tagged
+**The proofs see the old listing once its tracking tags are dropped.** Dropping them, and that a tagged
 address goes where its page does, are only tested.
 
 **It isn't proved that a page's successor is the right one,** or that a page with a good successor is
@@ -239,9 +295,7 @@ matched at all, so read `--format pairs` before you launch. Finding templates, c
 working out their points and checking for lookalikes, names and numbers are only tested, as is carrying
 those to the page's verdict. Drawn sites test that a page goes to its one copy, that pictures, bare rows
 and marked spam change no page's points, and that a page without text never goes to one with other
-numbers. A page that was removed can be matched with a near copy of itself, or with a huge page that has
-nearly all of its words. So can one that was both renamed and edited, in a catalog so large that each of
-its words is on hundreds of pages.
+numbers.
 
 **The proofs stop before anything is printed.** The report and the servers' text are only tested, by
 small emulators in test/ that use Python's regular expressions. They try each pair of endings, each
@@ -249,9 +303,7 @@ way that two folders can nest, each punctuation mark in each part of a rule, and
 with page rules, folder pairings, merges and queries. All three formats have to take each listed
 address where it belongs, agree on nearby addresses that nobody listed, stay on the visitor's host and
 come to an end. They have to give a 410 just where a plain model does, and to redirect everyone alike
-with `-` in place of `gone`. The Apache and nginx formats **haven't been run on the real servers,** so
-try them on a staging site. Each server limits the length of a line, which a very long address in a
-non-Latin script may pass.
+with `-` in place of `gone`.
 
 These are only tested too:
 
