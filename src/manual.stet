@@ -342,7 +342,7 @@ fn read_folder(first: Str, second: Str, line: Int, new_site: Site) -> FolderPair
     return FolderPairing { source, action: :redirect(:merged(page)) }
   }
 
-  // A pattern has no host, so NEW is first read as an address, to check that.
+  // A pattern keeps no host, so NEW's is checked by reading it as an address first.
   refuse_other_host(listings.read_location(second, line), line, new_site)
   target = read_pattern(second, line)
   shape = target.only_shape() else panic("a new address with \{n} was refused")

@@ -1,7 +1,7 @@
 // An old address that ends in tracking tags is the same page as the one without them, unless that
 // very address is on the new site or paired by hand. That takes two steps:
 // - `finish_old_listing` makes each such address an alias of its page, so that only the page is
-//   judged and reported.
+//   judged and reported. A link with tags counts as one to the page too.
 // - `with_strays` adds a rule for each alias that wouldn't go where its page does.
 import ./addresses { Address, Outcome }
 import ./folders { FolderPairing }
